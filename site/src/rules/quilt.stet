@@ -15,6 +15,10 @@ pub fn Quilt.letter(self, patch: Patch) -> Letter {
   @relit.get(patch) else woven_letter(@seed, patch)
 }
 
+pub spec fn Quilt.differs_only_at(self, other: Quilt, changed: [Patch]) -> Bool {
+  every patch: Patch { changed.has(patch) or @letter(patch) == other.letter(patch) }
+}
+
 // A trail starts beside the needle, and goes through adjoining patches. It uses none of them twice,
 // and never the one that the needle is on.
 pub fn is_trail(needle: Patch, path: [Patch]) -> Bool {
@@ -22,9 +26,13 @@ pub fn is_trail(needle: Patch, path: [Patch]) -> Bool {
     and needle.adjoins(path[0])
     and not path.has(needle)
     and (every i in 1..path.size { path[i - 1].adjoins(path[i]) })
-    and (every i in 0..path.size {
-      every earlier in 0..i { path[earlier] != path[i] }
-    })
+    and are_distinct(path)
+}
+
+pub fn are_distinct(path: [Patch]) -> Bool {
+  every later in 0..path.size {
+    every earlier in 0..later { path[earlier] != path[later] }
+  }
 }
 
 pub fn Quilt.spells(self, move: Move) -> Bool {

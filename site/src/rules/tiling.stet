@@ -66,10 +66,10 @@ table side_toward(seam: Seam, fork: Fork) -> Side {
   _         | :right  => 3
 }
 
-fn Patch.descend(take self, fork: Fork, steps: Int) -> Patch {
+fn Patch.descend(self, fork: Fork, steps: Int) -> Patch {
   proved require @spoke is not none and steps >= 1 and (fork != :middle or @seam() == :nowhere)
 
-  var legs = @legs
+  var legs = copy @legs
   if legs.last() is some(leg) and leg.fork == fork {
     legs[legs.size - 1].steps += steps
   } else {

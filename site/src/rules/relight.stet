@@ -1,0 +1,92 @@
+// New letters for spent patches, chosen so that the next turn has a word to play.
+import random { Rng }
+import ./quilt { Move, Quilt, are_distinct, is_trail }
+import ./tiling { Patch }
+import ./vocabulary { Letter, is_word, shortest, words }
+
+// The longest word that's laid on purpose. So a longer move than this can't simply be undone.
+const longest_laid = 5
+
+// The proof falls back on this word, since it can't search the vocabulary for another.
+const spare_word = "SEW"
+const spare_word_is_known: Bool = is_word(spare_word)
+
+// Gives each `spent` patch a letter, and returns a move that the quilt then allows. The spent
+// patches are themselves a trail from the needle, so a word always fits along them. But where it
+// can, this lays one along `homeward` instead, which keeps the game near the shops.
+pub fn relight(
+  edit quilt: Quilt,
+  needle: Patch,
+  spent: [Patch],
+  homeward: [Patch],
+  edit rng: Rng,
+) -> Move {
+  proved require is_trail(needle, spent) and spent.size >= shortest
+  claim quilt.allows(needle, result)
+  claim quilt.differs_only_at(old quilt, spent)
+
+  scramble(edit quilt, spent, edit rng)
+  reach = rng.between(shortest, longest_laid)
+  proposed = propose(quilt, spent, homeward, reach, edit rng)
+    else propose(quilt, spent, spent, reach, edit rng)
+  move = if proposed is some(move) and can_lay(quilt, needle, spent, move) {
+    move
+  } else {
+    Move { word: spare_word, path: spent[..shortest] }
+  }
+
+  prove spare_word_is_known
+  lay(edit quilt, move)
+  move
+}
+
+// The letters are drawn from words, so that common ones come up more often.
+fn scramble(edit quilt: Quilt, spent: [Patch], edit rng: Rng) {
+  claim quilt.differs_only_at(old quilt, spent)
+
+  for patch in spent {
+    invariant quilt.differs_only_at(old quilt, spent)
+
+    word = words[rng.below(words.size)]
+    quilt.relit[patch] = word[rng.below(word.size)]
+  }
+}
+
+// A word that goes as far along `route` as any can, up to `reach` patches.
+fn propose(quilt: Quilt, spent: [Patch], route: [Patch], reach: Int, edit rng: Rng) -> Move? {
+  for size in reverse shortest..=min(reach, route.size) {
+    path = route[..size]
+    kept = path.map(patch => if spent.has(patch) { none } else { some(quilt.letter(patch)) })
+    if rng.choice(words.filter(word => fits(word, kept))) is some(word) {
+      return Move { word, path }
+    }
+  }
+
+  none
+}
+
+fn fits(word: Str, kept: [Letter?]) -> Bool {
+  word.size == kept.size and every i in 0..kept.size { kept[i] is none or kept[i] == word[i] }
+}
+
+// Whether relighting only the spent patches could make this move playable.
+fn can_lay(quilt: Quilt, needle: Patch, spent: [Patch], move: Move) -> Bool {
+  is_word(move.word)
+    and is_trail(needle, move.path)
+    and move.word.size == move.path.size
+    and every i in 0..move.path.size {
+      spent.has(move.path[i]) or quilt.letter(move.path[i]) == move.word[i]
+    }
+}
+
+fn lay(edit quilt: Quilt, move: Move) {
+  proved require move.word.size == move.path.size and are_distinct(move.path)
+  claim quilt.spells(move) and quilt.differs_only_at(old quilt, move.path)
+
+  for i, patch in move.path {
+    invariant quilt.differs_only_at(old quilt, move.path)
+    invariant every done in 0..i { quilt.letter(move.path[done]) == move.word[done] }
+
+    quilt.relit[patch] = move.word[i]
+  }
+}

@@ -1,0 +1,52 @@
+import random
+import ./routes { route, walk }
+import ./tiling { origin }
+
+// A quilt with nothing but Qs for four steps round the origin.
+fn barren() -> Quilt {
+  var quilt = Quilt { seed: 0 }
+  for n in 0..256 {
+    turns = [n % 4, n / 4 % 4, n / 16 % 4, n / 64]
+    for size in 0..=4 {
+      quilt.relit[walk(turns[..size].map(turn => tiling.Side(turn)))] = 'Q'
+    }
+  }
+
+  quilt
+}
+
+test "a quilt with no words on it gets one along the spent patches" {
+  var quilt = barren(), rng = random.new(each(0..10))
+  expect quilt.moves(origin).is_empty()
+
+  spent = route(origin, walk([0, 2, 2]))
+  homeward = route(origin, walk([2, 2, 2, 2]))
+  move = relight(edit quilt, origin, spent, homeward, edit rng)
+  expect move.path == spent and quilt.moves(origin).has(move)
+  expect homeward.all(patch => quilt.letter(patch) == 'Q')
+}
+
+test "the new word heads home where the letters there allow it" {
+  var quilt = barren(), rng = random.new(each(0..10))
+  quilt.relit[walk([0, 2, 1])] = 'X'
+  move = relight(
+    edit quilt,
+    origin,
+    route(origin, walk([0, 2, 2])),
+    route(origin, walk([0, 2, 1])),
+    edit rng,
+  )
+  expect move.landing() == walk([0, 2, 1]) and move.word.ends_with("X")
+}
+
+test "the new words vary, and none leads all the way back from an eight-letter word" {
+  spent = route(origin, walk([0, 2, 2, 2, 2, 2, 2, 2]))
+  var quilt = Quilt { seed: 0 }, rng = random.new(1), laid = Set<Text>(), sizes = Set<Int>()
+  for _ in 0..40 {
+    word = relight(edit quilt, origin, spent, spent, edit rng).word
+    laid.add(word)
+    sizes.add(word.size)
+  }
+
+  expect laid.size > 30 and sizes == Set.of([3, 4, 5])
+}
