@@ -21,9 +21,14 @@ pub fn relight(
   homeward: [Patch],
   edit rng: Rng,
 ) -> Move {
-  proved require is_trail(needle, spent) and spent.size >= shortest
+  proved require if is_trail(needle, spent) returns answer { answer }
+  proved require spent.size >= shortest
   claim quilt.allows(needle, result)
   claim quilt.differs_only_at(old quilt, spent)
+
+  // Callers have proved that this can't be false. Running it shows that it doesn't overflow either,
+  // as it would for a needle that's 2^63 patches out.
+  if not is_trail(needle, spent) { panic("the spent patches are a trail") }
 
   scramble(edit quilt, spent, edit rng)
   reach = rng.between(shortest, longest_laid)

@@ -1,0 +1,129 @@
+// A game from its first turn to its last.
+import random { Rng }
+import ./quilt { Move, Quilt, are_distinct, is_trail }
+import ./relight { relight }
+import ./routes { distance, route, walk }
+import ./shops { Shop, Signs, hang_signs }
+import ./tiling { Patch, neighbors_are_mutual, origin }
+
+// The shops close after this many turns, which settles a stalemate.
+pub const turn_limit = 24
+
+// `move` is none if the clock ran out.
+pub data Turn { shop: Shop, from: Patch, move: Move? }
+
+pub type Ending = landed(Shop) | nearer_at_closing(Shop) | level_at_closing
+pub type Refusal = game_over | not_playable
+
+pub type Game {
+  pub readonly quilt: Quilt,
+  pub readonly signs: Signs,
+  pub readonly needle: Patch,
+  pub readonly mover: Shop,
+  pub readonly turns: List<Turn>,
+  pub readonly ending: Ending?,
+  promised: Move,
+  rng: Rng,
+}
+  // Every turn offers a playable word.
+  claim @quilt.allows(@needle, @promised)
+  // No game goes on for ever.
+  claim @turns.size < turn_limit or @ending is not none
+  claim every pub method { @signs == old @signs }
+
+// These patches are relit before the first turn, so that it's sure of a word as later turns are.
+const opening_trail: List<Patch> = route(origin, walk([1, 2, 1]))
+const opening_is_a_trail: Bool = is_trail(origin, opening_trail) and opening_trail.size == 3
+
+pub fn Game.new(seed: u32, opener: Shop) -> Game {
+  var quilt = Quilt { seed }, rng = random.new(seed)
+  prove opening_is_a_trail
+  promised = relight(edit quilt, origin, opening_trail, [], edit rng)
+  signs = hang_signs(quilt, edit rng)
+  Game { quilt, signs, needle: origin, mover: opener, turns: [], ending: none, promised, rng }
+}
+
+pub fn Game.steps_from_home(self, shop: Shop) -> Int { distance(@needle, @signs.of(shop)) }
+
+pub fn Game.play(edit self, move: Move) {
+  spec was = old self
+  claim succeeds == (was.ending is none and was.quilt.allows(was.needle, move))
+  claim if fails { identical(self, was) }
+  claim if succeeds { @needle == move.path.last() and @mover != was.mover }
+  claim if succeeds { @turns.size == was.turns.size + 1 }
+
+  // A shop wins by landing just when its own word ends on its own sign.
+  claim if succeeds {
+    every shop: Shop {
+      (@ending == Ending.landed(shop)) == (shop == was.mover and @needle == @signs.of(shop))
+    }
+  }
+
+  // Only the patches that the needle has left behind get new letters.
+  claim every patch: Patch {
+    if patch == @needle or (patch != was.needle and not move.path.has(patch)) {
+      @quilt.letter(patch) == was.quilt.letter(patch)
+    }
+  }
+
+  if @ending is not none { fail Refusal.game_over }
+  if not @quilt.allows(@needle, move) { fail Refusal.not_playable }
+
+  spent = way_back(@needle, move.path)
+  @turns.push(Turn { shop: @mover, from: @needle, move })
+  @needle = move.landing()
+  @ending = if @needle == @signs.of(@mover) {
+    :landed(@mover)
+  } else {
+    closing(@turns.size, @needle, @signs)
+  }
+
+  @mover = @mover.rival()
+  @promised = relight(edit @quilt, @needle, spent, route(@needle, @signs.of(@mover)), edit @rng)
+}
+
+// The mover's clock has run out.
+pub fn Game.pass(edit self) {
+  claim identical(@quilt, old @quilt) and @needle == old @needle
+  claim if old @ending is none {
+    @mover != old @mover and @turns.size == old @turns.size + 1 and @ending is not some(:landed(_))
+  } else {
+    identical(self, old self)
+  }
+
+  if @ending is not none { return }
+  @turns.push(Turn { shop: @mover, from: @needle, move: none })
+  @ending = closing(@turns.size, @needle, @signs)
+  @mover = @mover.rival()
+}
+
+fn closing(turns_taken: Int, needle: Patch, signs: Signs) -> Ending? {
+  if turns_taken < turn_limit { return none }
+  (noodles, tea) = (distance(needle, signs.noodles), distance(needle, signs.tea))
+  if noodles == tea { return :level_at_closing }
+  :nearer_at_closing(if noodles < tea { :noodles } else { :tea })
+}
+
+// The patches that a move spends, in order from where it lands back to where it began.
+fn way_back(start: Patch, path: [Patch]) -> List<Patch> {
+  proved require is_trail(start, path)
+  claim if is_trail(path[path.size - 1], result) returns answer { answer }
+  claim result.size == path.size
+  claim every patch in result { patch == start or path.has(patch) }
+
+  last = path.size - 1
+  back = List.filled_by(path.size, i => if i < last { path[last - 1 - i] } else { start })
+  proof {
+    prove back[0].adjoins(path[last])
+    prove path[last].adjoins(back[0]) by { neighbors_are_mutual(back[0], path[last]) }
+    prove every i in 1..back.size { back[i].adjoins(back[i - 1]) }
+    prove every i in 1..back.size { back[i - 1].adjoins(back[i]) } by {
+      neighbors_are_mutual(back[i], back[i - 1])
+    }
+
+    prove not back.has(path[last])
+    prove are_distinct(back)
+  }
+
+  back
+}

@@ -1,0 +1,49 @@
+// The two rivals, and where their signs hang.
+import random { Rng }
+import ./quilt { Quilt }
+import ./routes { walk }
+import ./tiling { Patch, Side, origin }
+
+pub table Shop | title: Str {
+  noodles      | "Noodle Bar"
+  tea          | "Tea House"
+}
+
+pub table Shop.rival(self) -> Shop {
+  :noodles => :tea
+  :tea     => :noodles
+}
+
+pub data Signs { noodles: Patch, tea: Patch }
+
+pub fn Signs.of(self, shop: Shop) -> read Patch {
+  match shop {
+    :noodles => @noodles
+    :tea => @tea
+  }
+}
+
+// After two straight steps, each of these leads to a patch that's five steps from the origin.
+const last_turns: [[Side; 3]; 8] = [
+  [1, 2, 3],
+  [1, 3, 1],
+  [1, 3, 2],
+  [2, 1, 3],
+  [2, 3, 1],
+  [3, 1, 2],
+  [3, 1, 3],
+  [3, 2, 1],
+]
+
+// Hangs the signs exactly opposite each other, and where it can, out of reach of the first word.
+pub fn hang_signs(quilt: Quilt, edit rng: Rng) -> Signs {
+  var choices = last_turns.map(turns => Signs {
+    noodles: walk([2, 2, turns[0], turns[1], turns[2]]),
+    tea: walk([0, 2, turns[0], turns[1], turns[2]]),
+  })
+
+  rng.shuffle(edit choices)
+  in_reach = quilt.moves(origin).map(move => move.landing())
+  choices.first_where(signs => not in_reach.has(signs.noodles) and not in_reach.has(signs.tea))
+    else choices[0]
+}
