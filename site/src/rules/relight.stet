@@ -5,7 +5,7 @@ import ./tiling { Patch }
 import ./vocabulary { Letter, is_word, shortest, words }
 
 // The longest word that's laid on purpose. So a longer move than this can't simply be undone.
-const longest_laid = 5
+pub const longest_laid = 5
 
 // The proof falls back on this word, since it can't search the vocabulary for another.
 const spare_word = "SEW"

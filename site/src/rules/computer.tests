@@ -1,0 +1,34 @@
+import random
+import ./shops { Shop }
+
+// Plays a whole game. The shops take it in turns to open.
+fn played_out(seed: u32, noodles: Skill, tea: Skill) -> Game {
+  var game = Game(seed, if seed % 2 == 0 { :noodles } else { :tea }), rng = random.new(seed)
+  while game.ending is none {
+    game.play(choose_move(game, if game.mover == :noodles { noodles } else { tea }, edit rng))
+  }
+
+  game
+}
+
+test "each skill usually beats the one below it" {
+  (stronger, weaker) = each((Skill.master, Skill.tailor), (Skill.tailor, Skill.apprentice))
+  games = List.filled_by(60, seed => played_out(u32(seed), stronger, weaker))
+  expect games.count(game => game.ending is some(:landed(:noodles) | :nearer_at_closing(:noodles)))
+    >= 40
+}
+
+test "most games between good players end on a sign" {
+  games = List.filled_by(60, seed => played_out(u32(seed), :master, :master))
+  expect games.count(game => game.ending is some(:landed(_))) > 30
+}
+
+test "the master never misses a win" {
+  seed = u32(each(0..20))
+  var game = Game(seed, :noodles), rng = random.new(seed)
+  while game.ending is none {
+    can_win = game.quilt.moves(game.needle).any(move => move.landing() == game.signs.of(game.mover))
+    game.play(choose_move(game, :master, edit rng))
+    expect can_win == (game.ending is some(:landed(_)))
+  }
+}
