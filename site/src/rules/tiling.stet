@@ -99,15 +99,15 @@ fn Patch.entrance(self) -> Edge {
 }
 
 // The child that lies beyond this edge, if it leads to one.
-fn Edge.child(self) -> Patch? {
+pub fn Edge.child(self) -> Patch? {
   if @patch.spoke is none { return Patch { spoke: @side, legs: [] } }
   if @side == 0 { return none }
   @patch.descend(try fork_beyond(@patch.seam(), @side), 1)
 }
 
 // The edge that's this many sides further round the same patch, clockwise.
-pub fn Edge.turned(take self, sides: Side) -> Edge {
-  Edge { patch: @patch, side: (@side + sides) % 4 }
+pub fn Edge.turned(self, sides: Side) -> Edge {
+  Edge { patch: copy @patch, side: (@side + sides) % 4 }
 }
 
 // Goes back to where the seam begins, steps over to the next branch, and follows the other bank.
