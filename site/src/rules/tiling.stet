@@ -165,3 +165,5 @@ pub fn Patch.way(self) -> List<Side> {
 
   sides
 }
+
+pub fn Patch.name(self) -> Text { "o{@way().map(side => "{side}").join("")}" }

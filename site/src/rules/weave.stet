@@ -48,3 +48,10 @@ pub fn woven_letter(seed: u32, patch: Patch) -> Letter {
   for side in patch.way() { strand = strand.through(side) }
   words[strand.word][strand.at]
 }
+
+// A number that looks random, and is always the same for one patch.
+pub fn noise_at(patch: Patch) -> u32 {
+  var noise: u32 = 1
+  for side in patch.way() { noise = stir(noise, side) }
+  noise
+}
