@@ -1,14 +1,80 @@
-import test_tabs { css, open_tab }
+// Most of these play on quilt 7. There the needle has H, B, T and A beside it, and "HERO" runs
+// through the patches o0, o03, o031 and o023.
+import test_tabs { css }
+import ./helpers {
+  click_patch, letters_drawn, open_game, point_at_patch, position_of_patch, quilt, text_of,
+  type_letters,
+}
 import ./rules/game { Game }
 import ./rules/routes { walk }
-import ./views/alphabet { tube_for }
 
 with test_tabs
 
 test "each patch shows its own letter" {
-  tab = open_tab("/")
+  tab = open_game()
   for patch in [walk([]), walk([1]), walk([2, 3]), walk([3, 1, 2])] {
-    drawn = tab.attribute(css("[data-patch='{patch.name()}'] .letter"), "d")
-    expect drawn == tube_for(Game(7, :noodles).quilt.letter(patch))
+    drawn = letters_drawn(tab, "[data-patch='{patch.name()}'] .letter")
+    expect drawn[0] == Game(7, :noodles).quilt.letter(patch)
   }
+}
+
+test "just the letters that can continue a word glimmer" {
+  tab = open_game()
+  expect letters_drawn(tab, ".glimmer .tube") == "ABHT"
+  click_patch(tab, "o3")
+  expect letters_drawn(tab, ".glimmer .tube") == "N"
+  click_patch(tab, "o33")
+  expect letters_drawn(tab, ".glimmer .tube") == "KT"
+  expect tab.count(css("[data-glimmer=o331], [data-glimmer=o332]")) == 2
+  expect letters_drawn(tab, ".traced .tube") == "AN" and text_of(tab, ".word") == "AN"
+}
+
+test "a wrong patch is refused with the reason, and the word is kept" {
+  tab = open_game()
+  click_patch(tab, "o03")
+  expect text_of(tab, ".advice") == "Start on a patch that shares a side with the needle’s."
+  click_patch(tab, "o3")
+  click_patch(tab, "o32")
+  expect text_of(tab, ".advice") == "No word here begins with AK. Follow the glimmer."
+  click_patch(tab, "o12")
+  expect text_of(tab, ".advice") == "Go on through a side of your last patch."
+  expect text_of(tab, ".word") == "A"
+}
+
+test "a word can be cut back, begun again or cleared" {
+  tab = open_game()
+  type_letters(tab, "hxero")
+  expect text_of(tab, ".word") == "HERO"
+  tab.press("backspace")
+  tab.click("Unpick a letter")
+  expect text_of(tab, ".word") == "HE"
+  click_patch(tab, "o0")
+  expect text_of(tab, ".word") == "H"
+  click_patch(tab, "o2")
+  expect text_of(tab, ".word") == "T"
+  click_patch(tab, "o")
+  expect text_of(tab, ".word") == "" and tab.is_disabled("Unpick a letter")
+}
+
+test "a drag traces, ignores stray patches, and unpicks when it backs up" {
+  tab = open_game()
+  point_at_patch(tab, "o")
+  tab.pointer_down()
+  for name in ["o0", "o3", "o03", "o031"] { point_at_patch(tab, name) }
+  expect text_of(tab, ".word") == "HER"
+  point_at_patch(tab, "o03")
+  tab.pointer_up()
+  point_at_patch(tab, "o031")
+  expect text_of(tab, ".word") == "HE"
+}
+
+test "a second finger is ignored, and an interrupted touch doesn't lock the quilt" {
+  tab = open_game()
+  (h, t) = (position_of_patch(tab, "o0"), position_of_patch(tab, "o2"))
+  tab.finger_down(quilt(), h.0, h.1)
+  tab.finger_down(quilt(), t.0, t.1, finger: 2)
+  expect text_of(tab, ".word") == "H"
+  tab.cancel_touch()
+  tab.finger_down(quilt(), t.0, t.1)
+  expect text_of(tab, ".word") == "T"
 }

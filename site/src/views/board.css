@@ -1,5 +1,9 @@
 .board {
+  grid-area: board;
   position: relative;
+  touch-action: none;
+  user-select: none;
+  -webkit-tap-highlight-color: transparent;
   width: var(--board);
   aspect-ratio: 1;
   background: radial-gradient(closest-side, #6a48ff66 86%, #6a48ff1c 94%, transparent);

@@ -1,9 +1,33 @@
 // The round quilt, in layers, so that what twinkles doesn't have the cloth painted again.
+import ../geometry/disk { Point }
+import ../rules/tiling { Patch }
+import ../state/controls
+import ../state/viewpoint
 import ./cloth { Cloth }
+import ./marks { Glimmers, TracedWord }
 import ./outlines { extent, radius }
 
+fn patch_under(event: PointerEvent) -> Patch? {
+  across = Point { x: event.x / event.width, y: event.y / event.height }
+  viewpoint.camera.patch_at((across * 2.0 - 1.0) * (extent / radius))
+}
+
 pub view Board() {
-  <div class="board">
+  <div
+    class="board"
+    role="img"
+    aria-label="The quilt"
+    on.pointerdown={
+      if event.button == 0 and patch_under(event) is some(patch) { controls.press(event.id, patch) }
+    }
+    on.pointermove={
+      if controls.is_holding(event.id) and patch_under(event) is some(patch) {
+        controls.drag_over(patch)
+      }
+    }
+    on.pointerup={controls.release(event.id)}
+    on.pointercancel={controls.release(event.id)}
+  >
     <Layer>
       <defs>
         <radialGradient id="mist">
@@ -18,9 +42,15 @@ pub view Board() {
       <circle class="hem" r={radius + 16.0}/>
       <circle class="hem-stitches" r={radius + 16.0} pathLength="360"/>
     </Layer>
+    <Layer>
+      <TracedWord/>
+      <Glimmers/>
+    </Layer>
   </div>
 }
 
 view Layer(children: view()) {
-  <svg viewBox="{-extent} {-extent} {2.0 * extent} {2.0 * extent}" aria-hidden="true">children()</svg>
+  <svg viewBox="{-extent} {-extent} {2.0 * extent} {2.0 * extent}" aria-hidden="true">
+    children()
+  </svg>
 }

@@ -6,7 +6,7 @@ import ../rules/weave { noise_at }
 import ../state/play
 import ../state/viewpoint
 import ./alphabet { tube_for }
-import ./outlines { Block, border, outline, pieces, rough_outline, standing_at, stitching }
+import ./outlines { Block, border, letter_at, outline, pieces, rough_outline, stitching }
 
 const dye_count = 5
 
@@ -62,9 +62,14 @@ view LetteredPatch(scrap: Scrap) {
     if @scale >= smallest_stitched {
       <path class="glow" d={@edge} stroke-width={26.0 * @scale}/>
       <path class="pieces" d={pieces(@frame, scrap.block)}/>
-      <path class="stitches" d={outline(@frame, stitching)} pathLength="96" stroke-width={4.0 * @scale}/>
+      <path
+        class="stitches"
+        d={outline(@frame, stitching)}
+        pathLength="96"
+        stroke-width={4.0 * @scale}
+      />
     }
-    <g transform={standing_at(@frame.center(), size: 20.0)}>
+    <g transform={letter_at(@frame.center())}>
       if @scale >= smallest_stitched { <path class="glow" d={@tube} stroke-width="2.8"/> }
       <path class="letter" d={@tube}/>
     </g>

@@ -35,7 +35,10 @@ pub fn curve(from: Point, middle: Point, to: Point) -> Text {
 pub fn outline(frame: Motion, shape: Square) -> Text {
   points = shape.map(point => frame.apply(point))
   var path = "M{plot(points[0])}"
-  for i in 0..8 by 2 { path.add(curve(points[i], points[i + 1], points[(i + 2) % 8])) }
+  for i in 0..8 by 2 {
+    path.add(curve(points[i], points[i + 1], points[(i + 2) % 8]))
+  }
+
   path + "Z"
 }
 
@@ -66,3 +69,6 @@ pub fn pieces(frame: Motion, block: Block) -> Text {
 pub fn standing_at(point: Point, size: F64 = 1.0) -> Text {
   "translate({plot(point)}) scale({(scale_at(point) * size).round_to(3)})"
 }
+
+// Letters fill more of a small patch than of a large one, so that they can be read further out.
+pub fn letter_at(point: Point) -> Text { standing_at(point, size: 29.0 - 9.0 * scale_at(point)) }

@@ -1,0 +1,45 @@
+// Steps and questions for the page's tests. They go by what's drawn, as a person would.
+import test_tabs { BrowserTab, css, open_tab }
+import ./views/alphabet { tube_for }
+
+pub fn open_game() -> BrowserTab { open_tab("/?quilt=7") }
+
+pub fn quilt() -> Text { css(".board svg:last-of-type") }
+
+// Where an element stands. Its transform begins "translate(X Y)".
+pub fn position_of(tab: BrowserTab, selector: Str) -> (F64, F64) {
+  transform = tab.attribute(css(selector), "transform") else panic("it has no transform")
+  (x, y) = transform.replace("translate(", "").cut(')').0.cut(' ')
+  (x.to_float() else panic("x isn't a number"), y?.to_float() else panic("y isn't a number"))
+}
+
+pub fn position_of_patch(tab: BrowserTab, name: Str) -> (F64, F64) {
+  position_of(tab, "[data-patch='{name}'] g")
+}
+
+pub fn point_at_patch(tab: BrowserTab, name: Str) {
+  (x, y) = position_of_patch(tab, name)
+  tab.point_at(quilt(), x, y)
+}
+
+pub fn click_patch(tab: BrowserTab, name: Str) {
+  point_at_patch(tab, name)
+  tab.pointer_down()
+  tab.pointer_up()
+}
+
+pub fn type_letters(tab: BrowserTab, letters: Str) {
+  for letter in letters.lower_ascii().chars { tab.press("{letter}") }
+}
+
+pub fn text_of(tab: BrowserTab, selector: Str) -> Text { tab.texts(css(selector)).join("|") }
+
+// The letters that these paths draw, in the order of the alphabet.
+pub fn letters_drawn(tab: BrowserTab, selector: Str) -> Text {
+  var letters = ""
+  for letter in "ABCDEFGHIJKLMNOPQRSTUVWXYZ".bytes {
+    letters.add("{Char(letter)}".repeat(tab.count(css("{selector}[d='{tube_for(letter)}']"))))
+  }
+
+  letters
+}

@@ -1,0 +1,38 @@
+import ./routes { route, walk }
+import ./tiling { origin }
+
+// There are two Cs beside the needle. One begins CAT and CATCH, and the other COT and a second CAT.
+fn sample() -> Trace {
+  Trace {
+    moves: [
+      Move { word: "CAT", path: route(origin, walk([0, 2, 2])) },
+      Move { word: "CATCH", path: route(origin, walk([0, 2, 2, 2, 2])) },
+      Move { word: "COT", path: route(origin, walk([1, 2, 2])) },
+      Move { word: "CAT", path: route(origin, walk([1, 1, 2])) },
+    ],
+    path: [],
+  }
+}
+
+test "a word that begins a longer one is finished, and can also go on" {
+  var trace = sample()
+  expect trace.continuations() == [walk([0]), walk([1])] and trace.finished_move() is none
+  expect trace.follow(route(origin, walk([0, 2, 2])))
+  expect trace.finished_move()?.word == "CAT" and trace.continuations() == [walk([0, 2, 2, 2])]
+}
+
+test "a patch or a letter that leads to no word is refused" {
+  var trace = sample()
+  expect trace.type_letter('C')
+  expect not trace.type_letter('T') and not trace.follow([walk([0]), walk([0, 1])])
+  expect trace.path == [walk([0])] and trace.letters() == "C"
+}
+
+test "typing moves to another path only if it has to" {
+  var trace = sample()
+  expect trace.type_letter('C') and trace.type_letter('O')
+  expect trace.path == [walk([1]), walk([1, 2])]
+  trace.cut_to(1)
+  expect trace.type_letter('A')
+  expect trace.path == [walk([1]), walk([1, 1])]
+}

@@ -1,0 +1,43 @@
+// What's drawn over the cloth during a turn.
+import ../geometry/disk { scale_at }
+import ../rules/tiling { Patch }
+import ../state/play
+import ../state/viewpoint
+import ./alphabet { tube_for }
+import ./outlines { border, letter_at, outline, standing_at }
+
+const sparkle = "M0-30Q3-3 30 0 3 3 0 30-3 3-30 0-3-3 0-30"
+
+pub view Glimmers() {
+  for patch in play.trace.continuations() key patch.name() {
+    <g class="glimmer" data-glimmer={patch.name()}>
+      <LitPatch patch={patch}/>
+      <g transform={standing_at(viewpoint.camera.center_of(patch))}>
+        <path class="sparkle" d={sparkle} transform="translate(135 -125)"/>
+        <path class="sparkle late" d={sparkle} transform="translate(-140 110) scale(0.7)"/>
+      </g>
+    </g>
+  }
+}
+
+pub view TracedWord() {
+  for patch in play.trace.path key patch.name() {
+    <g class="traced" data-traced={patch.name()}><LitPatch patch={patch}/></g>
+  }
+}
+
+view LitPatch(patch: Patch) {
+  live frame = viewpoint.camera.frame_of(patch)
+  live tube = tube_for(play.game.quilt.letter(patch))
+
+  <path
+    class="edge"
+    d={outline(@frame, border)}
+    stroke-width={3.0 + 6.0 * scale_at(@frame.center())}
+  />
+  <g transform={letter_at(@frame.center())}>
+    <path class="glow" d={@tube} stroke-width="4.4"/>
+    <path class="glow" d={@tube} stroke-width="2.6"/>
+    <path class="tube" d={@tube}/>
+  </g>
+}

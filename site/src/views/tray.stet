@@ -1,0 +1,42 @@
+// The strip under the quilt, with the word so far and what to do next.
+import icons { Icon }
+import ../state/play
+
+fn advice() -> Text {
+  is_empty = play.trace.path.is_empty()
+  match play.slip {
+    some(:no_such_word(letters)) => "No word here begins with {letters}. Follow the glimmer."
+    some(:not_adjoining) if is_empty => "Start on a patch that shares a side with the needle’s."
+    some(:not_adjoining) => "Go on through a side of your last patch."
+    none if is_empty => "{play.game.mover.title}: tap, drag or type the glimmering letters."
+    none if play.trace.finished_move() is none => "Keep following the glimmer."
+    none => "That’s a word."
+  }
+}
+
+fn glimmering_letters() -> Text {
+  play.trace.continuations()
+    .map(patch => "{Char(play.game.quilt.letter(patch))}")
+    .sorted()
+    .join(", ")
+}
+
+pub view Tray() {
+  <div class="tray">
+    <button
+      class="unpick"
+      aria-label="Unpick a letter"
+      disabled={play.trace.path.is_empty()}
+      on.click={play.unpick_one()}
+    >
+      <Icon name={icons.delete}/>
+    </button>
+    <div class="word neon">{play.trace.letters()}</div>
+    <p role="status">
+      <span class="advice">{advice()}</span>
+      if not play.trace.continuations().is_empty() {
+        <span class="sr-only">" Glimmering: {glimmering_letters()}"</span>
+      }
+    </p>
+  </div>
+}
