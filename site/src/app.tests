@@ -1,9 +1,9 @@
 // Most of these play on quilt 7. There the needle has H, B, T and A beside it, and "HERO" runs
 // through the patches o0, o03, o031 and o023.
-import test_tabs { css }
+import test_tabs { css, wait }
 import ./helpers {
-  click_patch, letters_drawn, open_game, point_at_patch, position_of_patch, quilt, text_of,
-  type_letters,
+  click_patch, letters_drawn, open_game, point_at_patch, position_of, position_of_patch, quilt, sew,
+  text_of, type_letters,
 }
 import ./rules/game { Game }
 import ./rules/routes { walk }
@@ -77,4 +77,68 @@ test "a second finger is ignored, and an interrupted touch doesn't lock the quil
   tab.cancel_touch()
   tab.finger_down(quilt(), t.0, t.1)
   expect text_of(tab, ".word") == "T"
+}
+
+fn is_in_the_middle(position: (F64, F64)) -> Bool { position == (0.0, 0.0) }
+
+test "the needle runs along a word, and its last letter swings into the middle" {
+  tab = open_game()
+  type_letters(tab, "hero")
+  tab.press("enter")
+  wait(1s)
+  expect not is_in_the_middle(position_of(tab, ".needle"))
+  expect tab.count(css("[data-patch=o].spent")) == 1 and tab.count(css(".glimmer")) == 0
+  wait(2s)
+  expect is_in_the_middle(position_of(tab, ".needle"))
+  expect is_in_the_middle(position_of_patch(tab, "o023"))
+  expect letters_drawn(tab, "[data-patch=o023] .letter") == "O"
+  expect text_of(tab, ".advice").starts_with("Tea House") and tab.count(css(".glimmer")) > 0
+}
+
+test "the spent patches relight with their new letters" {
+  tab = open_game()
+  sew(tab, "hero")
+  var game = Game(7, :noodles)
+  game.play(
+    game.quilt.moves(game.needle).first_where(move => move.word == "HERO") else panic("it's there")
+  )
+  expect tab.count(css(".relit")) == 4
+  for patch in [walk([]), walk([0]), walk([0, 3]), walk([0, 3, 1])] {
+    expect letters_drawn(tab, ".relit[data-patch={patch.name()}] .letter")[0]
+      == game.quilt.letter(patch)
+  }
+}
+
+test "half a word can't be sewn" {
+  tab = open_game()
+  type_letters(tab, "hun")
+  tab.press("enter")
+  expect tab.is_disabled("Sew") and text_of(tab, ".advice") == "That isn’t a whole word yet."
+}
+
+test "tapping the last letter again sews the word, and nothing disturbs the needle as it runs" {
+  tab = open_game()
+  for name in ["o0", "o03", "o031", "o031"] { click_patch(tab, name) }
+  tab.press("o")
+  tab.press("enter")
+  tab.press("escape")
+  click_patch(tab, "o2")
+  wait(3s)
+  expect is_in_the_middle(position_of_patch(tab, "o031"))
+  expect text_of(tab, ".advice").starts_with("Tea House")
+}
+
+test "the quilt leans toward a long word, but never under a finger" {
+  tab = open_game()
+  point_at_patch(tab, "o2")
+  tab.pointer_down()
+  for name in ["o22", "o222"] { point_at_patch(tab, name) }
+  wait(2s)
+  expect is_in_the_middle(position_of_patch(tab, "o"))
+  tab.pointer_up()
+  wait(2s)
+  expect is_in_the_middle(position_of_patch(tab, "o2"))
+  tab.press("escape")
+  wait(2s)
+  expect is_in_the_middle(position_of_patch(tab, "o"))
 }

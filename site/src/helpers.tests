@@ -1,8 +1,12 @@
 // Steps and questions for the page's tests. They go by what's drawn, as a person would.
-import test_tabs { BrowserTab, css, open_tab }
+import test_tabs { BrowserTab, becomes_true, css, open_tab }
 import ./views/alphabet { tube_for }
 
-pub fn open_game() -> BrowserTab { open_tab("/?quilt=7") }
+pub fn open_game() -> BrowserTab {
+  tab = open_tab("/?quilt=7")
+  tab.set_frame_rate(4)
+  tab
+}
 
 pub fn quilt() -> Text { css(".board svg:last-of-type") }
 
@@ -30,6 +34,13 @@ pub fn click_patch(tab: BrowserTab, name: Str) {
 
 pub fn type_letters(tab: BrowserTab, letters: Str) {
   for letter in letters.lower_ascii().chars { tab.press("{letter}") }
+}
+
+// Types a word, and waits until the needle has run along it.
+pub fn sew(tab: BrowserTab, word: Str) {
+  type_letters(tab, word)
+  tab.press("enter")
+  expect becomes_true(4s, () => text_of(tab, ".word") == "")
 }
 
 pub fn text_of(tab: BrowserTab, selector: Str) -> Text { tab.texts(css(selector)).join("|") }

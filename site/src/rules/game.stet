@@ -12,6 +12,11 @@ pub const turn_limit = 24
 // `move` is none if the clock ran out.
 pub data Turn { shop: Shop, from: Patch, move: Move? }
 
+pub fn Turn.spent(self) -> List<Patch> {
+  move = @move else return []
+  [@from] + move.path[..move.path.size - 1]
+}
+
 pub type Ending = landed(Shop) | nearer_at_closing(Shop) | level_at_closing
 pub type Refusal = game_over | not_playable
 

@@ -1,15 +1,30 @@
 // What the pointer and the keys do.
 import ../rules/tiling { Patch }
 import ./play
+import ./viewpoint
 
 // The pointer that's tracing. Any other finger is ignored until it lifts.
 var held: Int? = none
 
+// The far end of a long word is too small to aim at, so the quilt leans toward it. But it keeps
+// still under a finger, and for long enough afterward to allow a double tap.
+task lean {
+  run while @held is none and not play.is_sewing
+  restart on play.trail
+
+  await sleep(250ms)
+  (width, height) = Window.size()
+  steps_in_view = if min(width, height) < 600 { 2 } else { 3 }
+  await viewpoint.glide(play.trail[max(0, play.trail.size - steps_in_view)])
+}
+
 pub fn press(pointer: Int, patch: Patch) {
-  if @held is some(other) and other != pointer { return }
+  if not play.takes_input or (@held is some(other) and other != pointer) { return }
   @held = pointer
   if patch == play.game.needle {
     play.unpick_to(0)
+  } else if play.trace.finished_move()?.landing() == patch {
+    play.sew()
   } else if play.trace.path.find(patch) is some(index) {
     play.unpick_to(index + 1)
   } else {
@@ -21,8 +36,8 @@ pub fn is_holding(pointer: Int) -> Bool { @held == pointer }
 
 // A drag brushes many patches by accident, so it heeds only the next one and the one before.
 pub fn drag_over(patch: Patch) {
-  trail = [play.game.needle] + play.trace.path
-  if trail.size >= 2 and patch == trail[trail.size - 2] {
+  if not play.takes_input { return }
+  if play.trail.get(play.trail.size - 2) == patch {
     play.unpick_one()
   } else if play.trace.continuations().has(patch) {
     play.add_patch(patch)
@@ -34,9 +49,10 @@ pub fn release(pointer: Int) {
 }
 
 pub fn press_key(event: KeyEvent) {
-  if event.ctrl or event.meta or event.alt { return }
+  if not play.takes_input or event.ctrl or event.meta or event.alt { return }
   key = event.key.upper_ascii()
   match key {
+    "ENTER" if not play.trace.path.is_empty() => play.sew()
     "BACKSPACE" => play.unpick_one()
     "ESCAPE" => play.unpick_to(0)
     _ if key.size == 1 and key[0] is 'A'..='Z' => play.add_letter(key[0])

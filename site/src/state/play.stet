@@ -4,13 +4,28 @@ import ../rules/game { Game }
 import ../rules/tiling { Patch }
 import ../rules/trace { Trace }
 import ../rules/vocabulary { Letter }
+import ./animation { animate, eased_share }
+import ./viewpoint
 
-// Why the last patch or letter was refused.
-pub type Slip = not_adjoining | no_such_word(Text)
+// Why the last patch, letter or word was refused.
+pub type Slip = not_adjoining | no_such_word(Text) | unfinished
 
 pub var game = Game(new_seed(), :noodles)
 pub var trace = Trace(@game)
 pub var slip: Slip? = none
+
+// How far the needle has run along the word.
+pub var stitches_sewn = 0.0
+
+// The needle's patch, and then those that have been traced.
+pub live trail: List<Patch> = [@game.needle] + @trace.path
+pub live is_sewing = sew.running
+pub live takes_input = not @is_sewing
+
+// The patches that the needle has left behind on this turn, and on the one before.
+live passed = @stitches_sewn.ceil().to_int_clamped(0, @trace.path.size)
+pub live spent: List<Patch> = @trail[..@passed]
+pub live relit = @game.turns.last()?.spent() else []
 
 // An address such as ?quilt=7 always gives the same quilt.
 fn new_seed() -> u32 {
@@ -40,3 +55,28 @@ pub fn unpick_to(size: Size) {
 }
 
 pub fn unpick_one() { unpick_to(max(0, @trace.path.size - 1)) }
+
+// The needle runs along the word while the quilt swings after it, and then the move is made.
+pub action sew() {
+  skip if running
+
+  move = @trace.finished_move() else {
+    @slip = :unfinished
+    return
+  }
+
+  @slip = none
+  await animate(700ms + 220ms * move.path.size, (from, to) => {
+    @stitches_sewn = min(1.0, to * 1.3) * F64(move.path.size)
+    viewpoint.swing(move.landing(), @game.signs, eased_share(from, to))
+  })
+
+  @game.play(move)
+  begin_turn()
+}
+
+fn begin_turn() {
+  @trace = Trace(@game)
+  @stitches_sewn = 0.0
+  @slip = none
+}

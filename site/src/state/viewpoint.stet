@@ -1,8 +1,22 @@
 // Which part of the quilt is in the middle of the picture.
 import ../geometry/camera { Camera, surroundings }
+import ../rules/shops { Signs }
+import ../rules/tiling { Patch }
+import ./animation { animate, eased_share }
 
 pub var camera = Camera()
 
 // The camera moves on every frame, but this is only worked out again when its anchor changes.
 live anchor = @camera.anchor
 pub live in_sight = surroundings(@anchor)
+
+// The quilt turns as it slides, to keep each sign on the same side of the page as its shop.
+pub fn swing(to: Patch, signs: Signs, share: F64) {
+  @camera.approach(to, share)
+  @camera.level(signs.noodles, signs.tea, share)
+}
+
+pub fn glide(to: Patch) {
+  if @camera.center_of(to).length() < 1e-6 { return }
+  await animate(400ms, (from, done) => @camera.approach(to, eased_share(from, done)))
+}

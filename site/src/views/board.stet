@@ -2,9 +2,11 @@
 import ../geometry/disk { Point }
 import ../rules/tiling { Patch }
 import ../state/controls
+import ../state/play
 import ../state/viewpoint
 import ./cloth { Cloth }
 import ./marks { Glimmers, TracedWord }
+import ./needle { Needle, Thread }
 import ./outlines { extent, radius }
 
 fn patch_under(event: PointerEvent) -> Patch? {
@@ -44,7 +46,9 @@ pub view Board() {
     </Layer>
     <Layer>
       <TracedWord/>
-      <Glimmers/>
+      if not play.is_sewing { <Glimmers/> }
+      <Thread/>
+      <Needle/>
     </Layer>
   </div>
 }

@@ -12,3 +12,10 @@ path { fill: none; stroke-linecap: round; stroke-linejoin: round; }
 .pieces { fill: var(--neon); fill-opacity: 0.1; }
 .stitches { stroke: var(--pale); stroke-opacity: 0.4; stroke-dasharray: 1 1; stroke-linecap: butt; }
 .letter { stroke: var(--pale); stroke-width: 1; }
+
+.spent { animation: sputter 0.5s steps(1) both; }
+.relit { animation: relight 0.7s steps(1); }
+.spent.relit { animation: sputter 0.5s steps(1) both; }
+
+@keyframes sputter { 0% { opacity: 0.5; } 35% { opacity: 0.9; } 70%, 100% { opacity: 0.2; } }
+@keyframes relight { 0% { opacity: 0.2; } 25% { opacity: 0.9; } 45% { opacity: 0.35; } 75% { opacity: 1; } }

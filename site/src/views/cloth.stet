@@ -57,7 +57,12 @@ view LetteredPatch(scrap: Scrap) {
   live edge = outline(@frame, border)
   live tube = tube_for(play.game.quilt.letter(scrap.patch))
 
-  <g class="patch dye-{scrap.dye}" data-patch={scrap.name}>
+  <g
+    class="patch dye-{scrap.dye}"
+    class.spent={play.spent.has(scrap.patch)}
+    class.relit={play.relit.has(scrap.patch)}
+    data-patch={scrap.name}
+  >
     <path class="fabric" d={@edge} stroke-width={1.5 + 5.0 * @scale}/>
     if @scale >= smallest_stitched {
       <path class="glow" d={@edge} stroke-width={26.0 * @scale}/>

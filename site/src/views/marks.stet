@@ -21,7 +21,7 @@ pub view Glimmers() {
 }
 
 pub view TracedWord() {
-  for patch in play.trace.path key patch.name() {
+  for patch in play.trace.path if not play.spent.has(patch) key patch.name() {
     <g class="traced" data-traced={patch.name()}><LitPatch patch={patch}/></g>
   }
 }

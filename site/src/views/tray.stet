@@ -8,6 +8,7 @@ fn advice() -> Text {
     some(:no_such_word(letters)) => "No word here begins with {letters}. Follow the glimmer."
     some(:not_adjoining) if is_empty => "Start on a patch that shares a side with the needle’s."
     some(:not_adjoining) => "Go on through a side of your last patch."
+    some(:unfinished) => "That isn’t a whole word yet."
     none if is_empty => "{play.game.mover.title}: tap, drag or type the glimmering letters."
     none if play.trace.finished_move() is none => "Keep following the glimmer."
     none => "That’s a word."
@@ -26,12 +27,19 @@ pub view Tray() {
     <button
       class="unpick"
       aria-label="Unpick a letter"
-      disabled={play.trace.path.is_empty()}
+      disabled={not play.takes_input or play.trace.path.is_empty()}
       on.click={play.unpick_one()}
     >
       <Icon name={icons.delete}/>
     </button>
     <div class="word neon">{play.trace.letters()}</div>
+    <button
+      class="sew"
+      disabled={not play.takes_input or play.trace.finished_move() is none}
+      on.click={play.sew()}
+    >
+      "Sew"
+    </button>
     <p role="status">
       <span class="advice">{advice()}</span>
       if not play.trace.continuations().is_empty() {
