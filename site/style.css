@@ -15,11 +15,31 @@
 
 .noodles { --shop: #ff5a7e; }
 .tea { --shop: #3dffb5; }
+.nobody { --shop: #a98bff; }
 
 .neon {
   color: #fff;
   font-weight: 600;
   text-shadow: 0 0 0.1em var(--shop), 0 0 0.45em var(--shop), 0 0 1.1em var(--shop);
+}
+
+.panel {
+  padding: 1.2rem;
+  border: 1px solid #8a63ff66;
+  border-radius: 1.2rem;
+  background: #0a0722f0;
+  box-shadow: 0 0.5rem 3rem #000a;
+}
+
+button { border-color: #8a63ff77; background: #171040; color: #fff; }
+button:enabled:hover { filter: brightness(1.25); }
+
+button.bright:enabled {
+  border-color: transparent;
+  background: var(--shop);
+  box-shadow: 0 0 1.4rem -0.2rem var(--shop);
+  color: var(--night);
+  font-weight: 700;
 }
 
 main.street {

@@ -1,11 +1,20 @@
+import ./rules/shops { Shop }
 import ./state/controls
 import ./state/play
 import ./views/board { Board }
+import ./views/masthead { Masthead }
+import ./views/shopfront { Shopfront }
 import ./views/tray { Tray }
+import ./views/verdict { Verdict }
 
 view Page() {
-  <main class="dark street {play.game.mover.name}" on.keydown={controls.press_key(event)}>
+  <main
+    class="dark street {play.spotlight?.name else "nobody"}"
+    on.keydown={controls.press_key(event)}
+  >
+    <Masthead/>
+    for shop in Shop.all { <Shopfront shop={shop}/> }
     <Board/>
-    <Tray/>
+    if play.game.ending is some(ending) { <Verdict ending={ending}/> } else { <Tray/> }
   </main>
 }

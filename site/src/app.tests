@@ -1,144 +1,47 @@
-// Most of these play on quilt 7. There the needle has H, B, T and A beside it, and "HERO" runs
-// through the patches o0, o03, o031 and o023.
-import test_tabs { css, wait }
-import ./helpers {
-  click_patch, letters_drawn, open_game, point_at_patch, position_of, position_of_patch, quilt, sew,
-  text_of, type_letters,
-}
-import ./rules/game { Game }
-import ./rules/routes { walk }
+import test_tabs { BrowserTab, css }
+import ./helpers { open_game, position_of, position_of_patch, sew, text_of, type_letters }
 
 with test_tabs
 
-test "each patch shows its own letter" {
+fn distances(tab: BrowserTab) -> Text { text_of(tab, ".steps strong") }
+
+test "the signs begin as specks by the hem, each on its shop's side, with arrows leading there" {
   tab = open_game()
-  for patch in [walk([]), walk([1]), walk([2, 3]), walk([3, 1, 2])] {
-    drawn = letters_drawn(tab, "[data-patch='{patch.name()}'] .letter")
-    expect drawn[0] == Game(7, :noodles).quilt.letter(patch)
-  }
+  (noodles, tea) = (position_of(tab, ".sign.noodles .halo"), position_of(tab, ".sign.tea .halo"))
+  expect -1000.0 < noodles.0 < -950.0 and tea == (-noodles.0, -noodles.1)
+  expect position_of(tab, ".tag.noodles").0 < -1000.0 and position_of(tab, ".tag.tea").0 > 1000.0
+  expect distances(tab) == "5|5"
+  sew(tab, "taken")
+  expect tab.count(css(".arrow.noodles")) == 1 and tab.count(css(".arrow.tea")) == 8
+  expect position_of(tab, ".sign.noodles .halo") == position_of_patch(tab, "o22313")
 }
 
-test "just the letters that can continue a word glimmer" {
+test "a whole word shows where it would leave both shops" {
   tab = open_game()
-  expect letters_drawn(tab, ".glimmer .tube") == "ABHT"
-  click_patch(tab, "o3")
-  expect letters_drawn(tab, ".glimmer .tube") == "N"
-  click_patch(tab, "o33")
-  expect letters_drawn(tab, ".glimmer .tube") == "KT"
-  expect tab.count(css("[data-glimmer=o331], [data-glimmer=o332]")) == 2
-  expect letters_drawn(tab, ".traced .tube") == "AN" and text_of(tab, ".word") == "AN"
+  type_letters(tab, "tak")
+  expect distances(tab) == "5|5"
+  tab.press("e")
+  expect distances(tab) == "5 → 2|5 → 9"
+  sew(tab, "n")
+  expect text_of(tab, ".steps") == "1 step away|9 steps away"
+  expect text_of(tab, ".turns") == "Closing in 23 turns"
 }
 
-test "a wrong patch is refused with the reason, and the word is kept" {
+test "a little word steals the game, and the other shop opens the next one" {
   tab = open_game()
-  click_patch(tab, "o03")
-  expect text_of(tab, ".advice") == "Start on a patch that shares a side with the needle’s."
-  click_patch(tab, "o3")
-  click_patch(tab, "o32")
-  expect text_of(tab, ".advice") == "No word here begins with AK. Follow the glimmer."
-  click_patch(tab, "o12")
-  expect text_of(tab, ".advice") == "Go on through a side of your last patch."
-  expect text_of(tab, ".word") == "A"
-}
+  sew(tab, "taken")
+  sew(tab, "tell")
+  type_letters(tab, "gum")
+  expect text_of(tab, ".advice") == "That lands on your sign. Sew it!"
+  sew(tab, "")
+  expect tab.is_visible("The Noodle Bar wins") and tab.count(css(".triumph.noodles")) == 1
+  expect tab.is_visible("GUM brought the needle home on turn 3.")
+  expect text_of(tab, ".shopfront.noodles li") == "TAKEN|GUM"
+    and text_of(tab, ".shopfront.tea li") == "TELL"
+  expect tab.count(css(".glimmer")) == 0
 
-test "a word can be cut back, begun again or cleared" {
-  tab = open_game()
-  type_letters(tab, "hxero")
-  expect text_of(tab, ".word") == "HERO"
-  tab.press("backspace")
-  tab.click("Unpick a letter")
-  expect text_of(tab, ".word") == "HE"
-  click_patch(tab, "o0")
-  expect text_of(tab, ".word") == "H"
-  click_patch(tab, "o2")
-  expect text_of(tab, ".word") == "T"
-  click_patch(tab, "o")
-  expect text_of(tab, ".word") == "" and tab.is_disabled("Unpick a letter")
-}
-
-test "a drag traces, ignores stray patches, and unpicks when it backs up" {
-  tab = open_game()
-  point_at_patch(tab, "o")
-  tab.pointer_down()
-  for name in ["o0", "o3", "o03", "o031"] { point_at_patch(tab, name) }
-  expect text_of(tab, ".word") == "HER"
-  point_at_patch(tab, "o03")
-  tab.pointer_up()
-  point_at_patch(tab, "o031")
-  expect text_of(tab, ".word") == "HE"
-}
-
-test "a second finger is ignored, and an interrupted touch doesn't lock the quilt" {
-  tab = open_game()
-  (h, t) = (position_of_patch(tab, "o0"), position_of_patch(tab, "o2"))
-  tab.finger_down(quilt(), h.0, h.1)
-  tab.finger_down(quilt(), t.0, t.1, finger: 2)
-  expect text_of(tab, ".word") == "H"
-  tab.cancel_touch()
-  tab.finger_down(quilt(), t.0, t.1)
-  expect text_of(tab, ".word") == "T"
-}
-
-fn is_in_the_middle(position: (F64, F64)) -> Bool { position == (0.0, 0.0) }
-
-test "the needle runs along a word, and its last letter swings into the middle" {
-  tab = open_game()
-  type_letters(tab, "hero")
-  tab.press("enter")
-  wait(1s)
-  expect not is_in_the_middle(position_of(tab, ".needle"))
-  expect tab.count(css("[data-patch=o].spent")) == 1 and tab.count(css(".glimmer")) == 0
-  wait(2s)
-  expect is_in_the_middle(position_of(tab, ".needle"))
-  expect is_in_the_middle(position_of_patch(tab, "o023"))
-  expect letters_drawn(tab, "[data-patch=o023] .letter") == "O"
-  expect text_of(tab, ".advice").starts_with("Tea House") and tab.count(css(".glimmer")) > 0
-}
-
-test "the spent patches relight with their new letters" {
-  tab = open_game()
-  sew(tab, "hero")
-  var game = Game(7, :noodles)
-  game.play(
-    game.quilt.moves(game.needle).first_where(move => move.word == "HERO") else panic("it's there")
-  )
-  expect tab.count(css(".relit")) == 4
-  for patch in [walk([]), walk([0]), walk([0, 3]), walk([0, 3, 1])] {
-    expect letters_drawn(tab, ".relit[data-patch={patch.name()}] .letter")[0]
-      == game.quilt.letter(patch)
-  }
-}
-
-test "half a word can't be sewn" {
-  tab = open_game()
-  type_letters(tab, "hun")
-  tab.press("enter")
-  expect tab.is_disabled("Sew") and text_of(tab, ".advice") == "That isn’t a whole word yet."
-}
-
-test "tapping the last letter again sews the word, and nothing disturbs the needle as it runs" {
-  tab = open_game()
-  for name in ["o0", "o03", "o031", "o031"] { click_patch(tab, name) }
-  tab.press("o")
-  tab.press("enter")
-  tab.press("escape")
-  click_patch(tab, "o2")
-  wait(3s)
-  expect is_in_the_middle(position_of_patch(tab, "o031"))
-  expect text_of(tab, ".advice").starts_with("Tea House")
-}
-
-test "the quilt leans toward a long word, but never under a finger" {
-  tab = open_game()
-  point_at_patch(tab, "o2")
-  tab.pointer_down()
-  for name in ["o22", "o222"] { point_at_patch(tab, name) }
-  wait(2s)
-  expect is_in_the_middle(position_of_patch(tab, "o"))
-  tab.pointer_up()
-  wait(2s)
-  expect is_in_the_middle(position_of_patch(tab, "o2"))
-  tab.press("escape")
-  wait(2s)
-  expect is_in_the_middle(position_of_patch(tab, "o"))
+  tab.click("Play again")
+  expect distances(tab) == "5|5" and tab.count(css(".words li")) == 0
+  expect position_of_patch(tab, "o") == (0.0, 0.0)
+  expect text_of(tab, ".lit h2").upper_ascii() == "TEA HOUSE"
 }

@@ -20,6 +20,13 @@ pub fn Turn.spent(self) -> List<Patch> {
 pub type Ending = landed(Shop) | nearer_at_closing(Shop) | level_at_closing
 pub type Refusal = game_over | not_playable
 
+pub fn Ending.winner(self) -> Shop? {
+  match self {
+    :landed(shop) | :nearer_at_closing(shop) => shop
+    :level_at_closing => none
+  }
+}
+
 pub type Game {
   pub readonly quilt: Quilt,
   pub readonly signs: Signs,

@@ -1,6 +1,7 @@
 // The game that's being played, and the word that's being traced in it.
 import router
 import ../rules/game { Game }
+import ../rules/shops { Shop }
 import ../rules/tiling { Patch }
 import ../rules/trace { Trace }
 import ../rules/vocabulary { Letter }
@@ -10,7 +11,8 @@ import ./viewpoint
 // Why the last patch, letter or word was refused.
 pub type Slip = not_adjoining | no_such_word(Text) | unfinished
 
-pub var game = Game(new_seed(), :noodles)
+var opener = Shop.noodles
+pub var game = Game(new_seed(), @opener)
 pub var trace = Trace(@game)
 pub var slip: Slip? = none
 
@@ -20,7 +22,10 @@ pub var stitches_sewn = 0.0
 // The needle's patch, and then those that have been traced.
 pub live trail: List<Patch> = [@game.needle] + @trace.path
 pub live is_sewing = sew.running
-pub live takes_input = not @is_sewing
+pub live takes_input = @game.ending is none and not @is_sewing
+
+// The shop whose color the page is lit in.
+pub live spotlight: Shop? = if @game.ending is some(ending) { ending.winner() } else { @game.mover }
 
 // The patches that the needle has left behind on this turn, and on the one before.
 live passed = @stitches_sewn.ceil().to_int_clamped(0, @trace.path.size)
@@ -30,6 +35,14 @@ pub live relit = @game.turns.last()?.spent() else []
 // An address such as ?quilt=7 always gives the same quilt.
 fn new_seed() -> u32 {
   u32.wrap(router.query("quilt")?.to_int() else Random.below(1_000_000_000))
+}
+
+// Going first is an advantage, so the shops take it in turns.
+pub fn play_again() {
+  @opener = @opener.rival()
+  @game = Game(new_seed(), @opener)
+  viewpoint.reset()
+  begin_turn()
 }
 
 pub fn add_patch(patch: Patch) {

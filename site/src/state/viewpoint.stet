@@ -10,6 +10,8 @@ pub var camera = Camera()
 live anchor = @camera.anchor
 pub live in_sight = surroundings(@anchor)
 
+pub fn reset() { @camera = Camera() }
+
 // The quilt turns as it slides, to keep each sign on the same side of the page as its shop.
 pub fn swing(to: Patch, signs: Signs, share: F64) {
   @camera.approach(to, share)

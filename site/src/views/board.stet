@@ -1,5 +1,6 @@
 // The round quilt, in layers, so that what twinkles doesn't have the cloth painted again.
 import ../geometry/disk { Point }
+import ../rules/shops { Shop }
 import ../rules/tiling { Patch }
 import ../state/controls
 import ../state/play
@@ -8,6 +9,7 @@ import ./cloth { Cloth }
 import ./marks { Glimmers, TracedWord }
 import ./needle { Needle, Thread }
 import ./outlines { extent, radius }
+import ./signs { HemTag, Sign, Triumph, WayHome }
 
 fn patch_under(event: PointerEvent) -> Patch? {
   across = Point { x: event.x / event.width, y: event.y / event.height }
@@ -45,10 +47,15 @@ pub view Board() {
       <circle class="hem-stitches" r={radius + 16.0} pathLength="360"/>
     </Layer>
     <Layer>
+      for shop in Shop.all { <Sign shop={shop}/> }
       <TracedWord/>
       if not play.is_sewing { <Glimmers/> }
+      for shop in Shop.all {
+        <WayHome shop={shop}/>
+        <HemTag shop={shop}/>
+      }
       <Thread/>
-      <Needle/>
+      if play.game.ending is some(:landed(shop)) { <Triumph shop={shop}/> } else { <Needle/> }
     </Layer>
   </div>
 }

@@ -19,7 +19,8 @@ pub view Thread() {
   for i in 1..@stops.size {
     (from, to) = (@stops[i - 1], @stops[i])
     seam = between(from, to, 0.5)
-    path = curve(between(from, to, 0.3), seam, between(from, to, 0.7))
+    start = between(from, to, 0.3)
+    path = "M{plot(start)}{curve(start, seam, between(from, to, 0.7))}"
     <path class="thread-glow" d={path} stroke-width={44.0 * scale_at(seam)}/>
     <path class="thread" d={path} stroke-width={16.0 * scale_at(seam)}/>
   }

@@ -9,8 +9,6 @@
 
 button { height: 3rem; border-radius: 0.8rem; font-size: 1.1rem; }
 
-.sew:enabled { border: 0; background: var(--shop); color: var(--night); box-shadow: 0 0 1.4rem var(--shop); font-weight: 700; }
-
 .word {
   height: 3rem;
   border: 2px dashed color-mix(in srgb, var(--shop) 55%, transparent);

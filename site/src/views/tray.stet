@@ -11,7 +11,9 @@ fn advice() -> Text {
     some(:unfinished) => "That isn’t a whole word yet."
     none if is_empty => "{play.game.mover.title}: tap, drag or type the glimmering letters."
     none if play.trace.finished_move() is none => "Keep following the glimmer."
-    none => "That’s a word."
+    none if play.trace.path.last() == play.game.signs.of(play.game.mover) =>
+      "That lands on your sign. Sew it!"
+    none => "That’s a word. Sew it, or tap its last letter again."
   }
 }
 
@@ -34,7 +36,7 @@ pub view Tray() {
     </button>
     <div class="word neon">{play.trace.letters()}</div>
     <button
-      class="sew"
+      class="bright"
       disabled={not play.takes_input or play.trace.finished_move() is none}
       on.click={play.sew()}
     >

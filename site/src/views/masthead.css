@@ -1,0 +1,13 @@
+header {
+  position: absolute;
+  inset: 0 0 auto;
+  z-index: 1;
+  display: flex;
+  justify-content: space-between;
+  align-items: start;
+  padding: 1rem 1.4rem;
+  pointer-events: none;
+}
+
+h1 { margin: 0; color: #fff; font-size: 1.15rem; text-shadow: 0 0 0.8em #8a63ff; }
+p { margin: 0; color: var(--gold); }

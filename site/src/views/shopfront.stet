@@ -1,0 +1,30 @@
+// A shop beside the quilt: its sign, how far it is from the needle, and the words that it has sewn.
+import ../rules/routes { distance }
+import ../rules/shops { Shop }
+import ../state/play
+import ./emblems { Emblem }
+
+pub view Shopfront(shop: Shop) {
+  live steps = play.game.steps_from_home(shop)
+  live steps_after =
+    play.trace.finished_move().map(move => distance(move.landing(), play.game.signs.of(shop)))
+
+  <section class="shopfront {shop.name}" class.lit={play.spotlight == shop} aria-label={shop.title}>
+    <div class="signboard">
+      <svg viewBox="-55 -55 110 110" aria-hidden="true"><Emblem shop={shop}/></svg>
+      <h2 class="neon">{shop.title}</h2>
+      <p class="steps">
+        <strong>
+          "{@steps}"
+          if @steps_after is some(after) { <span class="after">" → {after}"</span> }
+        </strong>
+        if (@steps_after else @steps) == 1 { " step away" } else { " steps away" }
+      </p>
+    </div>
+    <ol class="words" aria-label="Words sewn">
+      for i, turn in play.game.turns if turn.shop == shop key i {
+        <li class.missed={turn.move is none}>{turn.move?.word else "too slow"}</li>
+      }
+    </ol>
+  </section>
+}

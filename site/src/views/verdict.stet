@@ -1,0 +1,29 @@
+// How the game ended.
+import ../rules/game { Ending }
+import ../state/play
+
+fn headline(ending: Ending) -> Text {
+  if ending.winner() is some(shop) { "The {shop.title} wins" } else { "A draw" }
+}
+
+fn reason(ending: Ending) -> Text {
+  game = play.game
+  match ending {
+    :landed(_) =>
+      "{game.turns.last()?.move?.word else ""} brought the needle home on turn {game.turns.size}."
+    :nearer_at_closing(shop) => "At closing time its sign was nearer, by {game.steps_from_home(shop)} to {game.steps_from_home(shop.rival())}."
+    :level_at_closing => "At closing time both signs were {game.steps_from_home(:tea)} steps away."
+  }
+}
+
+pub view Verdict(ending: Ending) {
+  <section class="verdict panel">
+    <div role="alert">
+      <h2 class="neon">{headline(ending)}</h2>
+      <p>{reason(ending)}</p>
+    </div>
+    <div class="row">
+      <button class="bright" autofocus on.click={play.play_again()}>"Play again"</button>
+    </div>
+  </section>
+}
