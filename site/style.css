@@ -31,6 +31,9 @@
   box-shadow: 0 0.5rem 3rem #000a;
 }
 
+/* A pause is no time to study the quilt. */
+dialog::backdrop { background: #07051ab0; backdrop-filter: blur(1rem); }
+
 button { border-color: #8a63ff77; background: #171040; color: #fff; }
 button:enabled:hover { filter: brightness(1.25); }
 

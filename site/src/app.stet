@@ -1,8 +1,10 @@
 import ./rules/shops { Shop }
 import ./state/controls
 import ./state/play
+import ./state/timer
 import ./views/board { Board }
 import ./views/masthead { Masthead }
+import ./views/pause { PauseDialog }
 import ./views/shopfront { Shopfront }
 import ./views/tray { Tray }
 import ./views/verdict { Verdict }
@@ -16,5 +18,6 @@ view Page() {
     for shop in Shop.all { <Shopfront shop={shop}/> }
     <Board/>
     if play.game.ending is some(ending) { <Verdict ending={ending}/> } else { <Tray/> }
+    if timer.is_paused { <PauseDialog/> }
   </main>
 }

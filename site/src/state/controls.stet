@@ -1,10 +1,18 @@
 // What the pointer and the keys do.
 import ../rules/tiling { Patch }
 import ./play
+import ./timer
 import ./viewpoint
 
 // The pointer that's tracing. Any other finger is ignored until it lifts.
 var held: Int? = none
+
+// A drag that outlasts its turn mustn't trace for the next player.
+task let_go {
+  restart on play.game.turns.size
+
+  @held = none
+}
 
 // The far end of a long word is too small to aim at, so the quilt leans toward it. But it keeps
 // still under a finger, and for long enough afterward to allow a double tap.
@@ -54,6 +62,7 @@ pub fn press_key(event: KeyEvent) {
   match key {
     "ENTER" if not play.trace.path.is_empty() => play.sew()
     "BACKSPACE" => play.unpick_one()
+    "ESCAPE" if play.trace.path.is_empty() => timer.pause()
     "ESCAPE" => play.unpick_to(0)
     _ if key.size == 1 and key[0] is 'A'..='Z' => play.add_letter(key[0])
     else => return

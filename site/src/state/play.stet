@@ -6,6 +6,7 @@ import ../rules/tiling { Patch }
 import ../rules/trace { Trace }
 import ../rules/vocabulary { Letter }
 import ./animation { animate, eased_share }
+import ./timer
 import ./viewpoint
 
 // Why the last patch, letter or word was refused.
@@ -22,7 +23,8 @@ pub var stitches_sewn = 0.0
 // The needle's patch, and then those that have been traced.
 pub live trail: List<Patch> = [@game.needle] + @trace.path
 pub live is_sewing = sew.running
-pub live takes_input = @game.ending is none and not @is_sewing
+live is_tracing = @game.ending is none and not @is_sewing and not timer.is_paused
+pub live takes_input = @is_tracing and not timer.has_run_out
 
 // The shop whose color the page is lit in.
 pub live spotlight: Shop? = if @game.ending is some(ending) { ending.winner() } else { @game.mover }
@@ -92,4 +94,26 @@ fn begin_turn() {
   @trace = Trace(@game)
   @stitches_sewn = 0.0
   @slip = none
+  timer.wind()
+}
+
+// When time runs out, a whole word is sewn as it stands, and anything less loses the turn.
+task keep_time {
+  run while @is_tracing
+  restart on @game.turns.size
+
+  await timer.count_down()
+  if @trace.finished_move() is not none { return sew() }
+
+  // This gap keeps one player's late keys and taps out of the other's word.
+  await sleep(1200ms)
+  @game.pass()
+  begin_turn()
+}
+
+task pause_when_hidden {
+  loop {
+    await Window.wait_for(["visibilitychange"])
+    if not Window.is_visible() and @game.ending is none { timer.pause() }
+  }
 }

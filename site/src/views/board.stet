@@ -4,6 +4,7 @@ import ../rules/shops { Shop }
 import ../rules/tiling { Patch }
 import ../state/controls
 import ../state/play
+import ../state/timer
 import ../state/viewpoint
 import ./cloth { Cloth }
 import ./marks { Glimmers, TracedWord }
@@ -47,6 +48,14 @@ pub view Board() {
       <circle class="hem-stitches" r={radius + 16.0} pathLength="360"/>
     </Layer>
     <Layer>
+      <circle
+        class="fuse"
+        class.urgent={timer.is_urgent}
+        r={radius + 16.0}
+        transform="rotate(-90)"
+        pathLength="1"
+        stroke-dasharray="{timer.share_left} 1"
+      />
       for shop in Shop.all { <Sign shop={shop}/> }
       <TracedWord/>
       if not play.is_sewing { <Glimmers/> }

@@ -9,5 +9,7 @@ header {
   pointer-events: none;
 }
 
+.row { flex-wrap: nowrap; pointer-events: auto; }
+
 h1 { margin: 0; color: #fff; font-size: 1.15rem; text-shadow: 0 0 0.8em #8a63ff; }
 p { margin: 0; color: var(--gold); }

@@ -1,6 +1,8 @@
 // The title, and how near it is to closing time.
+import icons { Icon }
 import ../rules/game { turn_limit }
 import ../state/play
+import ../state/timer
 
 fn turn_caption() -> Text {
   left = turn_limit - play.game.turns.size
@@ -14,5 +16,15 @@ pub view Masthead() {
       <h1>"Needle on the Endless Quilt"</h1>
       <p class="turns">{turn_caption()}</p>
     </hgroup>
+    <div class="row">
+      <button
+        class="icon"
+        aria-label="Pause and rules"
+        title="Pause and rules"
+        on.click={timer.pause()}
+      >
+        <Icon name={icons.pause}/>
+      </button>
+    </div>
   </header>
 }

@@ -1,8 +1,12 @@
 // The strip under the quilt, with the word so far and what to do next.
 import icons { Icon }
 import ../state/play
+import ../state/timer
 
 fn advice() -> Text {
+  if play.is_sewing { return "Sewing…" }
+  if timer.has_run_out { return "Out of time. The turn passes." }
+
   is_empty = play.trace.path.is_empty()
   match play.slip {
     some(:no_such_word(letters)) => "No word here begins with {letters}. Follow the glimmer."
@@ -34,7 +38,12 @@ pub view Tray() {
     >
       <Icon name={icons.delete}/>
     </button>
-    <div class="word neon">{play.trace.letters()}</div>
+    <div class="label">
+      <span class="word neon">{play.trace.letters()}</span>
+      <span role="timer" aria-label="Seconds left" class.urgent={timer.is_urgent}>
+        "{timer.seconds_left}"
+      </span>
+    </div>
     <button
       class="bright"
       disabled={not play.takes_input or play.trace.finished_move() is none}

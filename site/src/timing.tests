@@ -1,0 +1,88 @@
+import test_tabs { css, wait }
+import ./helpers { open_game, point_at_patch, sew, text_of, type_letters }
+
+with test_tabs
+
+test "the clock and the hem run down, and half a word loses the turn" {
+  tab = open_game()
+  type_letters(tab, "he")
+  wait(15050ms)
+  expect text_of(tab, "[role=timer]") == "10"
+  expect tab.attribute(css(".fuse"), "stroke-dasharray") == "0.4 1"
+  wait(10s)
+  tab.press("r")
+  expect text_of(tab, ".advice") == "Out of time. The turn passes."
+    and text_of(tab, ".word") == "HE"
+  wait(1500ms)
+  expect text_of(tab, ".shopfront.noodles li") == "too slow" and text_of(tab, ".word") == ""
+  expect text_of(tab, "[role=timer]") == "25" and text_of(tab, ".advice").starts_with("Tea House")
+}
+
+test "a whole word is sewn when time runs out" {
+  tab = open_game()
+  type_letters(tab, "her")
+  wait(30s)
+  expect text_of(tab, ".words li") == "HER"
+}
+
+test "a word that's sewn at the last moment counts once" {
+  tab = open_game()
+  wait(24800ms)
+  sew(tab, "her")
+  wait(5s)
+  expect text_of(tab, ".words li") == "HER"
+}
+
+test "a pause keeps the time and the word, whether it's asked for or the tab is hidden" {
+  tab = open_game()
+  type_letters(tab, "he")
+  wait(5500ms)
+  if each(true, false) { tab.click("Pause and rules") } else { tab.hide() }
+  wait(1m)
+  tab.show()
+  tab.press("r")
+  tab.click("Resume")
+  expect text_of(tab, "[role=timer]") == "20" and text_of(tab, ".word") == "HE"
+  wait(1s)
+  tab.press("r")
+  expect text_of(tab, "[role=timer]") == "19" and text_of(tab, ".word") == "HER"
+}
+
+test "Escape clears the word, then pauses, and then resumes" {
+  tab = open_game()
+  tab.press("h")
+  for is_paused in [false, true, false] {
+    tab.press("escape")
+    expect tab.is_visible("Resume") == is_paused
+  }
+}
+
+test "a drag that outlasts its turn doesn't trace for the rival" {
+  tab = open_game()
+  point_at_patch(tab, "o0")
+  tab.pointer_down()
+  wait(27s)
+  point_at_patch(tab, "o2")
+  expect text_of(tab, ".advice").starts_with("Tea House") and text_of(tab, ".word") == ""
+}
+
+test "at closing time the nearer sign wins" {
+  set_time_limit(120s)
+  tab = open_game()
+  sew(tab, "hood")
+  wait(26200ms * 22 + 1s)
+  expect text_of(tab, ".turns") == "Last turn: nearer sign wins"
+  wait(26s)
+  expect tab.is_visible("The Tea House wins")
+
+  // HOOD ends on o0232, which shares a corner with the sign on o02313.
+  expect tab.is_visible("At closing time its sign was nearer, by 2 to 9.")
+}
+
+test "if nobody moves, it's a draw" {
+  set_time_limit(120s)
+  tab = open_game()
+  wait(11m)
+  expect tab.is_visible("A draw")
+    and tab.is_visible("At closing time both signs were 5 steps away.")
+}

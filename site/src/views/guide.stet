@@ -1,0 +1,30 @@
+// The rules, in a player's words.
+import ../rules/game { turn_limit }
+
+pub view Guide() {
+  <ol class="guide">
+    <li>
+      <strong>"Trace a word"</strong>
+      " of three letters or more, from beside the needle, through patches that share a side."
+      " Tap, drag or type. Letters that can come next " <em>"glimmer"</em> "."
+    </li>
+    <li>
+      <strong>"Sew it"</strong>
+      " before the hem burns down. The needle runs to your last letter, and the patches behind it"
+      " relight for your rival."
+    </li>
+    <li>
+      <strong>"Land on your own sign"</strong>
+      " to win. Arrows in your color show the way. After {turn_limit} turns the shops close, and the"
+      " nearer sign wins."
+    </li>
+  </ol>
+  <p class="keys">
+    <kbd>"Enter"</kbd>
+    " sews, "
+    <kbd>"⌫"</kbd>
+    " unpicks, and "
+    <kbd>"Esc"</kbd>
+    " clears or pauses."
+  </p>
+}

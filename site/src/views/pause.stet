@@ -1,0 +1,13 @@
+import widgets/dialog { Dialog }
+import ../state/timer
+import ./guide { Guide }
+
+pub view PauseDialog() {
+  <Dialog class="panel" aria-label="Paused" on.close={timer.resume()}>
+    <h2 class="neon">"Paused"</h2>
+    <Guide/>
+    <footer>
+      <button class="bright" autofocus on.click={timer.resume()}>"Resume"</button>
+    </footer>
+  </Dialog>
+}
