@@ -4,9 +4,10 @@ import ./state/play
 import ./state/timer
 import ./views/board { Board }
 import ./views/masthead { Masthead }
+import ./views/menu { Menu }
 import ./views/pause { PauseDialog }
 import ./views/shopfront { Shopfront }
-import ./views/tray { Tray }
+import ./views/tray { DemoTray, Tray }
 import ./views/verdict { Verdict }
 
 view Page() {
@@ -14,10 +15,15 @@ view Page() {
     class="dark street {play.spotlight?.name else "nobody"}"
     on.keydown={controls.press_key(event)}
   >
-    <Masthead/>
-    for shop in Shop.all { <Shopfront shop={shop}/> }
+    if play.is_demo {
+      <Menu/>
+      <DemoTray/>
+    } else {
+      <Masthead/>
+      for shop in Shop.all { <Shopfront shop={shop}/> }
+      if play.game.ending is some(ending) { <Verdict ending={ending}/> } else { <Tray/> }
+    }
     <Board/>
-    if play.game.ending is some(ending) { <Verdict ending={ending}/> } else { <Tray/> }
     if timer.is_paused { <PauseDialog/> }
   </main>
 }

@@ -1,5 +1,4 @@
 import random
-import ./shops { Shop }
 
 // Plays a whole game. The shops take it in turns to open.
 fn played_out(seed: u32, noodles: Skill, tea: Skill) -> Game {

@@ -9,7 +9,7 @@ var held: Int? = none
 
 // A drag that outlasts its turn mustn't trace for the next player.
 task let_go {
-  restart on play.game.turns.size
+  restart on play.turns_begun
 
   @held = none
 }
@@ -23,7 +23,8 @@ task lean {
   await sleep(250ms)
   (width, height) = Window.size()
   steps_in_view = if min(width, height) < 600 { 2 } else { 3 }
-  await viewpoint.glide(play.trail[max(0, play.trail.size - steps_in_view)])
+  steps_out = if play.is_computers_turn { 0 } else { max(0, play.trail.size - steps_in_view) }
+  await viewpoint.glide(play.trail[steps_out])
 }
 
 pub fn press(pointer: Int, patch: Patch) {

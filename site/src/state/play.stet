@@ -1,21 +1,29 @@
 // The game that's being played, and the word that's being traced in it.
+import random
 import router
+import ../rules/computer { Skill, choose_move }
 import ../rules/game { Game }
 import ../rules/shops { Shop }
 import ../rules/tiling { Patch }
 import ../rules/trace { Trace }
 import ../rules/vocabulary { Letter }
-import ./animation { animate, eased_share }
+import ./animation { animate, eased_share, prefers_stillness }
+import ./preferences { Opponent, Preferences }
 import ./timer
 import ./viewpoint
 
 // Why the last patch, letter or word was refused.
 pub type Slip = not_adjoining | no_such_word(Text) | unfinished
 
+// This is none on the first screen, where the computer plays itself.
+pub var opponent: Opponent? = none
 var opener = Shop.noodles
 pub var game = Game(new_seed(), @opener)
 pub var trace = Trace(@game)
 pub var slip: Slip? = none
+
+// This goes on counting from one game to the next, so that tasks can start afresh on any new turn.
+pub var turns_begun = 0
 
 // How far the needle has run along the word.
 pub var stitches_sewn = 0.0
@@ -23,8 +31,10 @@ pub var stitches_sewn = 0.0
 // The needle's patch, and then those that have been traced.
 pub live trail: List<Patch> = [@game.needle] + @trace.path
 pub live is_sewing = sew.running
+pub live is_demo = @opponent is none
 live is_tracing = @game.ending is none and not @is_sewing and not timer.is_paused
-pub live takes_input = @is_tracing and not timer.has_run_out
+pub live is_computers_turn = skill_of(@game.mover) is not none
+pub live takes_input = @is_tracing and not @is_computers_turn and not timer.has_run_out
 
 // The shop whose color the page is lit in.
 pub live spotlight: Shop? = if @game.ending is some(ending) { ending.winner() } else { @game.mover }
@@ -39,11 +49,32 @@ fn new_seed() -> u32 {
   u32.wrap(router.query("quilt")?.to_int() else Random.below(1_000_000_000))
 }
 
+// How well the computer plays this shop, or none if a person does.
+fn skill_of(shop: Shop) -> Skill? {
+  rival = @opponent else return :master
+  if shop == :tea { rival.skill } else { none }
+}
+
+pub fn start(preferences: Preferences) {
+  @opponent = preferences.opponent
+  timer.allow(1s * preferences.pace.seconds)
+  begin_game(:noodles)
+}
+
 // Going first is an advantage, so the shops take it in turns.
-pub fn play_again() {
-  @opener = @opener.rival()
-  @game = Game(new_seed(), @opener)
+pub fn play_again() { begin_game(@opener.rival()) }
+
+pub fn leave() {
+  @opponent = none
+  begin_game(:noodles)
+}
+
+fn begin_game(first: Shop) {
+  sew.stop()
+  @opener = first
+  @game = Game(new_seed(), first)
   viewpoint.reset()
+  timer.resume()
   begin_turn()
 }
 
@@ -91,6 +122,7 @@ pub action sew() {
 }
 
 fn begin_turn() {
+  @turns_begun += 1
   @trace = Trace(@game)
   @stitches_sewn = 0.0
   @slip = none
@@ -99,8 +131,8 @@ fn begin_turn() {
 
 // When time runs out, a whole word is sewn as it stands, and anything less loses the turn.
 task keep_time {
-  run while @is_tracing
-  restart on @game.turns.size
+  run while @is_tracing and not @is_computers_turn
+  restart on @turns_begun
 
   await timer.count_down()
   if @trace.finished_move() is not none { return sew() }
@@ -111,9 +143,34 @@ task keep_time {
   begin_turn()
 }
 
+task play_for_computer {
+  run while @is_tracing and @is_computers_turn
+  restart on @turns_begun
+
+  if @is_demo and prefers_stillness() { return }
+
+  // With this seed it comes back to the same word after a pause.
+  var rng = random.stream(@game.quilt.seed, @game.turns.size)
+  move = choose_move(@game, skill_of(@game.mover) else return, edit rng)
+  await sleep(1100ms)
+  for patch in move.path[@trace.path.size..] {
+    add_patch(patch)
+    await sleep(330ms)
+  }
+
+  sew()
+}
+
+task repeat_demo {
+  run while @is_demo and @game.ending is not none
+
+  await sleep(4s)
+  play_again()
+}
+
 task pause_when_hidden {
   loop {
     await Window.wait_for(["visibilitychange"])
-    if not Window.is_visible() and @game.ending is none { timer.pause() }
+    if not Window.is_visible() and not @is_demo and @game.ending is none { timer.pause() }
   }
 }

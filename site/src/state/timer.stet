@@ -1,6 +1,6 @@
 // The clock that each turn is played against, and pausing it.
 
-pub var allowed: Duration = 25s
+var allowed: Duration = 25s
 pub var left: Duration = 25s
 pub var is_paused = false
 
@@ -9,6 +9,7 @@ pub live share_left = F64(@left.ms()) / F64(@allowed.ms())
 pub live is_urgent = @seconds_left <= 5
 pub live has_run_out = @left == 0s
 
+pub fn allow(time: Duration) { @allowed = time }
 pub fn wind() { @left = @allowed }
 pub fn pause() { @is_paused = true }
 pub fn resume() { @is_paused = false }

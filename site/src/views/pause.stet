@@ -1,4 +1,5 @@
 import widgets/dialog { Dialog }
+import ../state/play
 import ../state/timer
 import ./guide { Guide }
 
@@ -7,6 +8,7 @@ pub view PauseDialog() {
     <h2 class="neon">"Paused"</h2>
     <Guide/>
     <footer>
+      <button on.click={play.leave()}>"Leave this game"</button>
       <button class="bright" autofocus on.click={timer.resume()}>"Resume"</button>
     </footer>
   </Dialog>

@@ -4,6 +4,15 @@ import ../rules/shops { Shop }
 import ../state/play
 import ./emblems { Emblem }
 
+fn keeper(shop: Shop) -> Str {
+  match (play.opponent else :friend, shop) {
+    (:friend, :noodles) => "Player one"
+    (:friend, :tea) => "Player two"
+    (_, :noodles) => "You"
+    (computer, :tea) => computer.title
+  }
+}
+
 pub view Shopfront(shop: Shop) {
   live steps = play.game.steps_from_home(shop)
   live steps_after =
@@ -13,6 +22,7 @@ pub view Shopfront(shop: Shop) {
     <div class="signboard">
       <svg viewBox="-55 -55 110 110" aria-hidden="true"><Emblem shop={shop}/></svg>
       <h2 class="neon">{shop.title}</h2>
+      <p class="keeper">{keeper(shop)}</p>
       <p class="steps">
         <strong>
           "{@steps}"

@@ -19,7 +19,7 @@ button { height: 3rem; border-radius: 0.8rem; font-size: 1.1rem; }
   background: #0b0824cc;
 }
 
-.word { flex: 1; font-size: clamp(1.1rem, 5vw, 1.8rem); letter-spacing: 0.14em; text-align: center; }
+.word { flex: 1; color: #fff; font-size: clamp(1.1rem, 5vw, 1.8rem); letter-spacing: 0.14em; text-align: center; }
 
 [role="timer"] { width: 2ch; color: var(--mist); font-variant-numeric: tabular-nums; text-align: right; }
 .urgent { color: var(--gold); font-weight: 700; scale: 1.4; }

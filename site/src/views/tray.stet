@@ -5,6 +5,7 @@ import ../state/timer
 
 fn advice() -> Text {
   if play.is_sewing { return "Sewing…" }
+  if play.is_computers_turn { return "The {play.game.mover.title} is choosing a word…" }
   if timer.has_run_out { return "Out of time. The turn passes." }
 
   is_empty = play.trace.path.is_empty()
@@ -28,6 +29,11 @@ fn glimmering_letters() -> Text {
     .join(", ")
 }
 
+// The computer's word, as it plays itself on the first screen.
+pub view DemoTray() {
+  <div class="tray" aria-hidden="true"><p class="word neon">{play.trace.letters()}</p></div>
+}
+
 pub view Tray() {
   <div class="tray">
     <button
@@ -40,7 +46,12 @@ pub view Tray() {
     </button>
     <div class="label">
       <span class="word neon">{play.trace.letters()}</span>
-      <span role="timer" aria-label="Seconds left" class.urgent={timer.is_urgent}>
+      <span
+        role="timer"
+        hidden={play.is_computers_turn}
+        aria-label="Seconds left"
+        class.urgent={timer.is_urgent}
+      >
         "{timer.seconds_left}"
       </span>
     </div>

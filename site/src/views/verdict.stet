@@ -24,6 +24,7 @@ pub view Verdict(ending: Ending) {
     </div>
     <div class="row">
       <button class="bright" autofocus on.click={play.play_again()}>"Play again"</button>
+      <button on.click={play.leave()}>"Change rival"</button>
     </div>
   </section>
 }

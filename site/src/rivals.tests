@@ -1,0 +1,67 @@
+import test_tabs { becomes_true, css, open_tab, wait }
+import ./helpers { open_game, position_of_patch, sew, text_of, type_letters }
+
+with test_tabs
+
+test "the computer plays itself on the first screen, and Play cuts it off in mid-swing" {
+  tab = open_tab("/?quilt=7")
+  tab.set_frame_rate(4)
+  expect becomes_true(5s, () => tab.count(css(".spent")) > 1)
+  expect text_of(tab, ".word") == "TAKEN"
+  tab.click("Play")
+  wait(5s)
+  expect text_of(tab, ".keeper") == "You|Apprentice" and text_of(tab, ".steps strong") == "5|5"
+  expect text_of(tab, ".word") == "" and position_of_patch(tab, "o") == (0.0, 0.0)
+}
+
+test "the computer answers, and neither keys nor a pause change its word" {
+  var answers = Set<Text>()
+  for meddles in [false, true] {
+    tab = open_game(rival: "Master")
+    sew(tab, "tan")
+    if meddles {
+      type_letters(tab, "abcdefghijklmnopqrstuvwxyz")
+      expect text_of(tab, ".word") == ""
+      expect becomes_true(3s, () => text_of(tab, ".word").size == 2)
+      tab.click("Pause and rules")
+      wait(1m)
+      expect text_of(tab, ".word").size == 2
+      tab.click("Resume")
+    }
+
+    wait(8s)
+    expect tab.count(css(".words li")) == 2 and text_of(tab, ".advice").starts_with("Noodle Bar")
+    answers.add(text_of(tab, ".shopfront.tea li"))
+    tab.close()
+  }
+
+  expect answers.size == 1
+}
+
+test "the rival and the pace are remembered" {
+  tab = open_tab("/")
+  tab.click(css("button", showing: "Tailor"))
+  tab.click("12 s")
+  tab.reload()
+  tab.click("Play")
+  expect text_of(tab, ".keeper") == "You|Tailor" and text_of(tab, "[role=timer]") == "12"
+}
+
+test "a rival can be chosen even if the choice can't be saved" {
+  tab = open_tab("/")
+  tab.set_storage_full(true)
+  tab.click(css("button", showing: "A friend"))
+  tab.click("Play")
+  expect text_of(tab, ".keeper") == "Player one|Player two"
+}
+
+test "leaving a game while the needle runs gives a clean start" {
+  tab = open_game()
+  type_letters(tab, "her")
+  tab.click("Sew")
+  tab.click("Pause and rules")
+  tab.click("Leave this game")
+  tab.click("Play")
+  wait(3500ms)
+  expect tab.count(css(".words li")) == 0 and text_of(tab, "[role=timer]") == "22"
+}
