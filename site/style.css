@@ -8,7 +8,7 @@
   --night: #07051a;
   --mist: #c3bbe8;
   --gold: #ffd25e;
-  --board: min(100dvh - 6rem, 100vw - 31rem);
+  --board: min(100dvh - 6rem, 56vw);
 }
 
 :root, body { background: var(--night); }
@@ -34,7 +34,7 @@
 /* A pause is no time to study the quilt. */
 dialog::backdrop { background: #07051ab0; backdrop-filter: blur(1rem); }
 
-button { border-color: #8a63ff77; background: #171040; color: #fff; }
+button { border: 1px solid #8a63ff66; background: #171040; color: #fff; }
 button:enabled:hover { filter: brightness(1.25); }
 
 button.bright:enabled {
@@ -52,8 +52,36 @@ main.street {
     "left tray right" 5.5rem / minmax(0, 24rem) var(--board) minmax(0, 24rem);
   place-content: center;
   min-height: 100dvh;
+  isolation: isolate;
+  overflow-x: clip;
   background: none;
   outline: none;
+}
+
+@media (orientation: portrait) {
+  :root { --board: min(100vw, max(100dvh - 18.5rem, 18rem)); }
+
+  main.street {
+    grid-template:
+      "top top" auto
+      "left right" auto
+      "board board" auto
+      "tray tray" var(--tray) / 50% 50%;
+    --tray: 7rem;
+  }
+
+  main.street.demo { --tray: 2.6rem; }
+}
+
+/* On a phone that's on its side, the quilt takes the whole height. */
+@media (orientation: landscape) and (max-height: 32rem) {
+  main.street:not(.demo) {
+    --board: min(100dvh, 50vw);
+    grid-template:
+      "board top top" auto
+      "board left right" 1fr
+      "board tray tray" 7rem / var(--board) minmax(0, 14rem) minmax(0, 14rem);
+  }
 }
 
 @media (prefers-reduced-motion: reduce) {

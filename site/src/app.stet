@@ -7,14 +7,19 @@ import ./views/masthead { Masthead }
 import ./views/menu { Menu }
 import ./views/pause { PauseDialog }
 import ./views/shopfront { Shopfront }
+import ./views/street { Rain, Street }
 import ./views/tray { DemoTray, Tray }
 import ./views/verdict { Verdict }
 
 view Page() {
   <main
     class="dark street {play.spotlight?.name else "nobody"}"
+    class.demo={play.is_demo}
     on.keydown={controls.press_key(event)}
   >
+    <Street/>
+    <Board/>
+    <Rain/>
     if play.is_demo {
       <Menu/>
       <DemoTray/>
@@ -23,7 +28,6 @@ view Page() {
       for shop in Shop.all { <Shopfront shop={shop}/> }
       if play.game.ending is some(ending) { <Verdict ending={ending}/> } else { <Tray/> }
     }
-    <Board/>
     if timer.is_paused { <PauseDialog/> }
   </main>
 }

@@ -1,4 +1,4 @@
-import test_tabs { BrowserTab, css }
+import test_tabs { BrowserTab, css, open_tab }
 import ./helpers { open_game, position_of, position_of_patch, sew, text_of, type_letters }
 
 with test_tabs
@@ -44,4 +44,20 @@ test "a little word steals the game, and the other shop opens the next one" {
   expect distances(tab) == "5|5" and tab.count(css(".words li")) == 0
   expect position_of_patch(tab, "o") == (0.0, 0.0)
   expect text_of(tab, ".lit h2").upper_ascii() == "TEA HOUSE"
+}
+
+test "a game fits the window, with nothing over the quilt" {
+  (width, height) = each((360, 640), (844, 390), (820, 1180), (1024, 768), (1920, 1080))
+  tab = open_tab("/")
+  tab.resize(width, height)
+  expect not tab.overflows_horizontally(css("html"))
+  tab.click("Play")
+  board = tab.bounding_box(css(".board"))
+  for part in tab.bounding_boxes(css(".signboard, .tray > :not(p), header button")) {
+    expect not part.overlaps(board)
+    expect part.x >= 0.0 and part.x + part.width <= F64(width)
+    expect part.y >= 0.0 and part.y + part.height <= F64(height)
+  }
+
+  expect not tab.overflows_horizontally(css(".signboard"))
 }

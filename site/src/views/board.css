@@ -1,5 +1,6 @@
 .board {
   grid-area: board;
+  place-self: center;
   position: relative;
   touch-action: none;
   user-select: none;

@@ -1,5 +1,6 @@
 // The round quilt, in layers, so that what twinkles doesn't have the cloth painted again.
 import ../geometry/disk { Point }
+import ../rules/game { Ending }
 import ../rules/shops { Shop }
 import ../rules/tiling { Patch }
 import ../state/controls
@@ -56,7 +57,7 @@ pub view Board() {
         pathLength="1"
         stroke-dasharray="{timer.share_left} 1"
       />
-      for shop in Shop.all { <Sign shop={shop}/> }
+      for shop in Shop.all if play.game.ending != Ending.landed(shop) { <Sign shop={shop}/> }
       <TracedWord/>
       if not play.is_sewing { <Glimmers/> }
       for shop in Shop.all {

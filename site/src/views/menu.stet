@@ -5,10 +5,15 @@ import ./guide { Guide }
 
 pub view Menu() {
   <section class="menu noodles">
-    <h1 class="neon">
-      "Needle " <small>"on the "</small> <span class="tea neon">"Endless Quilt"</span>
-    </h1>
-    <p>"Two shops, one needle. Spell it home before your rival does."</p>
+    <hgroup>
+      <h1 class="neon">
+        "Needle " <small>"on the "</small> <span class="tea neon">"Endless Quilt"</span>
+      </h1>
+      <p>"Two shops, one needle. Spell it home before your rival does."</p>
+    </hgroup>
+    <button class="bright start" autofocus on.click={play.start(preferences.current)}>
+      "Play"
+    </button>
     <div class="choices" role="group" aria-labelledby="rival">
       <h2 id="rival">"Your rival"</h2>
       for opponent in Opponent.all {
@@ -31,9 +36,6 @@ pub view Menu() {
         </button>
       }
     </div>
-    <button class="bright start" autofocus on.click={play.start(preferences.current)}>
-      "Play"
-    </button>
   </section>
   <section class="rules panel">
     <h2>"How to play"</h2>

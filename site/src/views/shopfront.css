@@ -51,3 +51,20 @@ li {
 }
 
 li.missed { color: var(--mist); font-style: italic; }
+
+@media (orientation: portrait), (max-height: 32rem) {
+  .shopfront { width: calc(100% - 1.2rem); }
+  .signboard { grid-template-columns: auto 1fr; align-items: center; gap: 0 0.3rem; padding: 0.5rem; border-radius: 0.9rem; }
+  svg { grid-row: span 2; width: 2.4rem; }
+  .steps { grid-column: 1 / -1; }
+}
+
+@media (orientation: portrait), (max-height: 36rem), (max-width: 60rem) {
+  h2 { font-size: min(0.9rem, 3.3vw); letter-spacing: 0.03em; }
+  p { font-size: 0.8rem; }
+  .steps strong { display: inline; font-size: 1.25rem; }
+
+  /* There's room for only the latest word. */
+  .words { height: 1.7rem; margin-top: 0.5rem; }
+  li:not(:last-child) { display: none; }
+}

@@ -7,7 +7,7 @@ import ../state/play
 import ../state/viewpoint
 import ./alphabet { tube_for }
 import ./emblems { Emblem }
-import ./outlines { border, letter_at, outline, plot, standing_at }
+import ./outlines { border, letter_at, outline, plot, standing_at, stitching }
 
 // Further along a route than this, its arrows would be too small to see.
 const most_arrows = 8
@@ -24,8 +24,14 @@ pub view Sign(shop: Shop) {
   <g class="sign {shop.name}">
     <circle class="halo" transform="translate({plot(@center)})" r={34.0 + 300.0 * @scale}/>
     <path class="plate" d={outline(@frame, border)} stroke-width={9.0 + 6.0 * @scale}/>
+    <path
+      class="bulbs"
+      d={outline(@frame, stitching)}
+      pathLength="28"
+      stroke-width={18.0 * @scale}
+    />
     <path class="tube" d={tube_for(play.game.quilt.letter(@patch))} transform={letter_at(@center)}/>
-    <g transform="{standing_at(@center)} translate(0 -180)"><Emblem shop={shop}/></g>
+    <g transform="{standing_at(@center, size: 1.7)} translate(0 -135)"><Badge shop={shop}/></g>
   </g>
 }
 
@@ -42,10 +48,16 @@ fn tag_position(shop: Shop) -> Point {
 
 // A tag on the hem, which shows where to look for a sign that's only a speck.
 pub view HemTag(shop: Shop) {
-  <g class="tag {shop.name}" transform="translate({plot(tag_position(shop))})">
-    <circle r="52"/>
-    <g transform="scale(0.7)"><Emblem shop={shop}/></g>
+  live is_needed = scale_at(viewpoint.camera.center_of(play.game.signs.of(shop))) < 0.3
+
+  <g class="tag {shop.name}" class.idle={not @is_needed} transform="translate({plot(tag_position(shop))})">
+    <Badge shop={shop}/>
   </g>
+}
+
+view Badge(shop: Shop) {
+  <circle class="disc" r="52"/>
+  <g transform="scale(0.7)"><Emblem shop={shop}/></g>
 }
 
 // An arrow on each seam of a shortest route from the needle to the sign.
@@ -58,11 +70,11 @@ pub view WayHome(shop: Shop) {
     heading = (between(from, to, 0.6) - between(from, to, 0.4)).angle().to_degrees().round()
 
     // The shops' arrows keep to either side of the thread, since their routes often run together.
-    lane = if shop == :noodles { 78 } else { -78 }
+    lane = if shop == :noodles { -3.4 } else { 3.4 }
     <path
       class="arrow {shop.name}"
-      d="M-16-30 18 0-16 30"
-      transform="{standing_at(between(from, to, 0.5))} rotate({heading}) translate(0 {lane})"
+      d="M-2.2-2.3 2.8 0-2.2 2.3-1 0Z"
+      transform="{letter_at(between(from, to, 0.5))} rotate({heading}) translate(0 {lane})"
     />
   }
 }

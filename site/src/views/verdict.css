@@ -8,7 +8,7 @@
   animation: rise 0.5s ease-out;
 }
 
-h2 { margin: 0; font-size: 1.8rem; }
+h2 { margin: 0; font-size: clamp(1.3rem, 6vw, 1.8rem); }
 p { margin: 0.4rem 0 1rem; color: var(--mist); }
 .row { justify-content: center; }
 
