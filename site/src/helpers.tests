@@ -20,7 +20,7 @@ pub fn position_of(tab: BrowserTab, selector: Str) -> (F64, F64) {
 }
 
 pub fn position_of_patch(tab: BrowserTab, name: Str) -> (F64, F64) {
-  position_of(tab, "[data-patch='{name}'] g")
+  position_of(tab, "[data-patch='{name}'] .letter")
 }
 
 pub fn point_at_patch(tab: BrowserTab, name: Str) {

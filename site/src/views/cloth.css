@@ -6,7 +6,7 @@
 
 path { fill: none; stroke-linecap: round; stroke-linejoin: round; }
 
-.specks { fill: var(--neon); fill-opacity: 0.25; stroke: var(--neon); stroke-width: 1.5; }
+.small { fill: var(--fabric); stroke: var(--neon); stroke-width: 2; stroke-linejoin: bevel; }
 .fabric { fill: var(--fabric); stroke: var(--neon); }
 .glow { stroke: var(--neon); stroke-opacity: 0.2; }
 .pieces { fill: var(--neon); fill-opacity: 0.1; }

@@ -11,8 +11,8 @@ import ./outlines { Block, border, letter_at, outline, pieces, rough_outline, st
 const dye_count = 5
 
 // Patches smaller than these scales are drawn without a letter, and without their needlework.
-const smallest_lettered = 0.065
-const smallest_stitched = 0.14
+const smallest_lettered = 0.09
+const smallest_stitched = 0.24
 
 data Scrap { key name: Text, patch: Patch, frame: Motion, dye: Int, block: Block }
 
@@ -27,56 +27,61 @@ fn cut(placed: Placed) -> Scrap {
   }
 }
 
-fn is_lettered(frame: Motion) -> Bool { scale_at(frame.center()) >= smallest_lettered }
+// `lettered` has the index and the frame of each scrap that's large enough for its letter.
+data Picture { small_fabric: List<Text>, lettered: List<(Int, Motion)> }
 
-// There are hundreds of specks, so those of each dye share one path.
-fn specks(scraps: [Scrap], slide: Motion) -> List<Text> {
-  var paths: List<Text> = List.filled(dye_count, "")
-  for scrap in scraps {
+// There are hundreds of small patches, so those of each dye share one path.
+fn lay_out(scraps: [Scrap], slide: Motion) -> Picture {
+  var picture = Picture { small_fabric: List.filled(dye_count, ""), lettered: [] }
+  for i, scrap in scraps {
     frame = slide.after(scrap.frame)
-    if not is_lettered(frame) { paths[scrap.dye].add(rough_outline(frame)) }
+    scale = scale_at(frame.center())
+    if scale < smallest_lettered {
+      picture.small_fabric[scrap.dye].add(rough_outline(frame))
+    } else {
+      picture.lettered.push((i, frame))
+      if scale < smallest_stitched { picture.small_fabric[scrap.dye].add(outline(frame, border)) }
+    }
   }
 
-  paths
+  picture
 }
 
 pub view Cloth() {
   live scraps = viewpoint.in_sight.map(cut)
+  live picture = lay_out(@scraps, viewpoint.camera.frame)
 
-  for dye, path in specks(@scraps, viewpoint.camera.frame) key dye {
-    <path class="specks dye-{dye}" d={path}/>
-  }
-  for scrap in @scraps if is_lettered(viewpoint.camera.frame.after(scrap.frame)) {
-    <LetteredPatch scrap={scrap}/>
+  for dye, path in @picture.small_fabric key dye { <path class="small dye-{dye}" d={path}/> }
+  for (i, frame) in @picture.lettered key @scraps[i].name {
+    <LetteredPatch scrap={@scraps[i]} frame={frame}/>
   }
 }
 
-view LetteredPatch(scrap: Scrap) {
-  live frame = viewpoint.camera.frame.after(scrap.frame)
-  live scale = scale_at(@frame.center()).round_to(3)
-  live edge = outline(@frame, border)
+view LetteredPatch(scrap: Scrap, frame: Motion) {
   live tube = tube_for(play.game.quilt.letter(scrap.patch))
 
+  scale = scale_at(frame.center()).round_to(2)
+  place = letter_at(frame.center())
+
   <g
-    class="patch dye-{scrap.dye}"
+    class="dye-{scrap.dye}"
     class.spent={play.spent.has(scrap.patch)}
     class.relit={play.relit.has(scrap.patch)}
     data-patch={scrap.name}
   >
-    <path class="fabric" d={@edge} stroke-width={1.5 + 5.0 * @scale}/>
-    if @scale >= smallest_stitched {
-      <path class="glow" d={@edge} stroke-width={26.0 * @scale}/>
-      <path class="pieces" d={pieces(@frame, scrap.block)}/>
+    if scale_at(frame.center()) >= smallest_stitched {
+      edge = outline(frame, border)
+      <path class="fabric" d={edge} stroke-width={1.5 + 5.0 * scale}/>
+      <path class="glow" d={edge} stroke-width={26.0 * scale}/>
+      <path class="pieces" d={pieces(frame, scrap.block)}/>
       <path
         class="stitches"
-        d={outline(@frame, stitching)}
+        d={outline(frame, stitching)}
         pathLength="96"
-        stroke-width={4.0 * @scale}
+        stroke-width={4.0 * scale}
       />
+      <path class="glow" d={@tube} transform={place} stroke-width="2.8"/>
     }
-    <g transform={letter_at(@frame.center())}>
-      if @scale >= smallest_stitched { <path class="glow" d={@tube} stroke-width="2.8"/> }
-      <path class="letter" d={@tube}/>
-    </g>
+    <path class="letter" d={@tube} transform={place}/>
   </g>
 }

@@ -50,7 +50,11 @@ fn tag_position(shop: Shop) -> Point {
 pub view HemTag(shop: Shop) {
   live is_needed = scale_at(viewpoint.camera.center_of(play.game.signs.of(shop))) < 0.3
 
-  <g class="tag {shop.name}" class.idle={not @is_needed} transform="translate({plot(tag_position(shop))})">
+  <g
+    class="tag {shop.name}"
+    class.idle={not @is_needed}
+    transform="translate({plot(tag_position(shop))})"
+  >
     <Badge shop={shop}/>
   </g>
 }
