@@ -61,3 +61,12 @@ test "a game fits the window, with nothing over the quilt" {
 
   expect not tab.overflows_horizontally(css(".signboard"))
 }
+
+test "muting is remembered" {
+  tab = open_game()
+  expect tab.attribute("Mute", "aria-pressed") == "false"
+  tab.click("Mute")
+  tab.reload()
+  tab.click("Play")
+  expect tab.attribute("Mute", "aria-pressed") == "true"
+}

@@ -16,7 +16,7 @@ pub table Pace | seconds: Int {
   brisk        | 12
 }
 
-pub data Preferences { opponent: Opponent = :apprentice, pace: Pace = :steady }
+pub data Preferences { opponent: Opponent = :apprentice, pace: Pace = :steady, is_muted: Bool = false }
 Preferences is Json
 
 live saved = storage.slot("preferences", Preferences {}, shows_notice: false)
@@ -24,3 +24,4 @@ pub live current = @saved.value
 
 pub fn choose_opponent(opponent: Opponent) { @saved.change(it => it.opponent = opponent) }
 pub fn choose_pace(pace: Pace) { @saved.change(it => it.pace = pace) }
+pub fn set_muted(is_muted: Bool) { @saved.change(it => it.is_muted = is_muted) }

@@ -3,6 +3,7 @@ import icons { Icon }
 import ../rules/game { turn_limit }
 import ../state/play
 import ../state/timer
+import ./sound { Sound }
 
 fn turn_caption() -> Text {
   left = turn_limit - play.game.turns.size
@@ -17,6 +18,7 @@ pub view Masthead() {
       <p class="turns">{turn_caption()}</p>
     </hgroup>
     <div class="row">
+      <Sound/>
       <button
         class="icon"
         aria-label="Pause and rules"
