@@ -28,7 +28,7 @@ test "a whole word shows where it would leave both shops" {
 }
 
 test "a little word steals the game, and the other shop opens the next one" {
-  tab = open_game()
+  tab = open_game(is_muted: false)
   sew(tab, "taken")
   sew(tab, "tell")
   type_letters(tab, "gum")
@@ -63,7 +63,7 @@ test "a game fits the window, with nothing over the quilt" {
 }
 
 test "muting is remembered" {
-  tab = open_game()
+  tab = open_game(is_muted: false)
   expect tab.attribute("Mute", "aria-pressed") == "false"
   tab.click("Mute")
   tab.reload()

@@ -2,9 +2,11 @@
 import test_tabs { BrowserTab, becomes_true, css, open_tab }
 import ./views/alphabet { tube_for }
 
-pub fn open_game(rival: Str = "A friend") -> BrowserTab {
+// Sound needs Chromium, which is slower than the simulated browser.
+pub fn open_game(rival: Str = "A friend", is_muted: Bool = true) -> BrowserTab {
   tab = open_tab("/?quilt=7")
   tab.set_frame_rate(4)
+  if is_muted { tab.store(:local, "preferences", `{"is_muted":true}`) }
   tab.click(css("button", showing: rival))
   tab.click("Play")
   tab

@@ -151,3 +151,32 @@ test "a stitch joins the needle to the first letter" {
   stitch = tab.attribute(css(".thread"), "d") else ""
   expect stitch.starts_with("M157.9 0Q") and stitch.ends_with(" 355.3 0")
 }
+
+test "the keys still work after the button that had the focus is disabled" {
+  tab = open_game()
+  click_patch(tab, "o0")
+  tab.click("Unpick a letter")
+  type_letters(tab, "taken")
+  tab.click("Sew")
+  wait(3s)
+  type_letters(tab, "tell")
+  expect text_of(tab, ".word") == "TELL"
+}
+
+test "a double click on the last letter sews the word" {
+  tab = open_game()
+  type_letters(tab, "he")
+  point_at_patch(tab, "o031")
+  tab.double_click(quilt())
+  wait(3s)
+  expect text_of(tab, ".words li") == "HER"
+}
+
+test "with reduced motion, the quilt goes straight to the last letter" {
+  tab = open_game()
+  tab.set_reduced_motion(true)
+  type_letters(tab, "her")
+  tab.press("enter")
+  wait(300ms)
+  expect is_in_the_middle(position_of_patch(tab, "o031"))
+}

@@ -16,7 +16,12 @@ pub table Pace | seconds: Int {
   brisk        | 12
 }
 
-pub data Preferences { opponent: Opponent = :apprentice, pace: Pace = :steady, is_muted: Bool = false }
+pub data Preferences {
+  opponent: Opponent = :apprentice,
+  pace: Pace = :steady,
+  is_muted: Bool = false,
+}
+
 Preferences is Json
 
 live saved = storage.slot("preferences", Preferences {}, shows_notice: false)

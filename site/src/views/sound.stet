@@ -16,7 +16,8 @@ fn pluck(semitones: Int, after: F64 = 0.0, lasting: F64 = 0.4) {
   context = @audio else return
 
   start = context.current_time + after
-  tone = OscillatorNode(context, frequency: 261.63 * (F64(semitones) / 12.0).exp2(), type: :triangle)
+  tone =
+    OscillatorNode(context, frequency: 261.63 * (F64(semitones) / 12.0).exp2(), type: :triangle)
   volume = GainNode(context)
   volume.gain.set_value_at_time(0.12, start)
   volume.gain.exponential_ramp_to_value_at_time(0.001, start + lasting)
@@ -60,7 +61,13 @@ pub view Sound() {
     for i, note in scale { pluck(note, after: F64(i) * 0.09, lasting: 1.2) }
   }
 
-  <button class="icon" aria-label="Mute" title="Mute" aria-pressed={@is_muted} on.click={preferences.set_muted(not @is_muted)}>
+  <button
+    class="icon"
+    aria-label="Mute"
+    title="Mute"
+    aria-pressed={@is_muted}
+    on.click={preferences.set_muted(not @is_muted)}
+  >
     <Icon name={if @is_muted { icons.volume_x } else { icons.volume_2 }}/>
   </button>
 }
