@@ -35,7 +35,9 @@ test "a wrong patch is refused with the reason, and the word is kept" {
   expect text_of(tab, ".advice") == "Start on a patch that shares a side with the needle’s."
   click_patch(tab, "o3")
   click_patch(tab, "o32")
-  expect text_of(tab, ".advice") == "No word here begins with AK. Follow the glimmer."
+  expect text_of(tab, ".advice") == "No known word goes that way. Follow the glimmer."
+  tab.press("k")
+  expect text_of(tab, ".advice") == "No known word here begins with AK."
   click_patch(tab, "o12")
   expect text_of(tab, ".advice") == "Go on through a side of your last patch."
   expect text_of(tab, ".word") == "A"

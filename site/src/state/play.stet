@@ -13,7 +13,7 @@ import ./timer
 import ./viewpoint
 
 // Why the last patch, letter or word was refused.
-pub type Slip = not_adjoining | no_such_word(Text) | unfinished
+pub type Slip = not_adjoining | dead_end | no_such_word(Text) | unfinished
 
 // This is none on the first screen, where the computer plays itself.
 pub var opponent: Opponent? = none
@@ -83,17 +83,16 @@ pub fn add_patch(patch: Patch) {
   if @trace.follow(@trace.path + [patch]) or @trace.follow([patch]) {
     @slip = none
   } else if patch.adjoins(@trace.path.last() else @game.needle) {
-    refuse(@game.quilt.letter(patch))
+    @slip = :dead_end
   } else {
     @slip = :not_adjoining
   }
 }
 
 pub fn add_letter(letter: Letter) {
-  if @trace.type_letter(letter) { @slip = none } else { refuse(letter) }
+  typed = "{@trace.letters()}{Char(letter)}"
+  @slip = if @trace.type_letter(letter) { none } else { :no_such_word(typed) }
 }
-
-fn refuse(letter: Letter) { @slip = :no_such_word("{@trace.letters()}{Char(letter)}") }
 
 pub fn unpick_to(size: Size) {
   @trace.cut_to(size)

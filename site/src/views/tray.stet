@@ -10,7 +10,8 @@ fn advice() -> Text {
 
   is_empty = play.trace.path.is_empty()
   match play.slip {
-    some(:no_such_word(letters)) => "No word here begins with {letters}. Follow the glimmer."
+    some(:no_such_word(letters)) => "No known word here begins with {letters}."
+    some(:dead_end) => "No known word goes that way. Follow the glimmer."
     some(:not_adjoining) if is_empty => "Start on a patch that shares a side with the needle’s."
     some(:not_adjoining) => "Go on through a side of your last patch."
     some(:unfinished) => "That isn’t a whole word yet."
