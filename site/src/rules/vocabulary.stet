@@ -1,7 +1,6 @@
 // The words that the game knows.
 
 pub const shortest = 3
-pub const longest = 8
 
 pub type Letter = u8
 

@@ -1,6 +1,6 @@
 test "every word is 3 to 8 capitals, and is listed once" {
   for i, word in words {
-    expect shortest <= word.size <= longest and word.bytes.all(letter => letter is 'A'..='Z')
+    expect 3 <= word.size <= 8 and word.bytes.all(letter => letter is 'A'..='Z')
     expect i == 0 or words[i - 1] < word
   }
 }

@@ -61,7 +61,7 @@ pub view Board() {
       <TracedWord/>
       if not play.is_sewing { <Glimmers/> }
       for shop in Shop.all {
-        <WayHome shop={shop}/>
+        if play.game.ending is not some(:landed(_)) { <WayHome shop={shop}/> }
         <HemTag shop={shop}/>
       }
       <Thread/>
