@@ -1,5 +1,6 @@
 // The title, and how near it is to closing time.
 import icons { Icon }
+import widgets/tooltips { Tooltips }
 import ../rules/game { turn_limit }
 import ../state/play
 import ../state/timer
@@ -22,11 +23,12 @@ pub view Masthead() {
       <button
         class="icon"
         aria-label="Pause and rules"
-        title="Pause and rules"
+        data-tip="Pause and rules"
         on.click={timer.pause()}
       >
         <Icon name={icons.pause}/>
       </button>
     </div>
   </header>
+  <Tooltips/>
 }

@@ -64,7 +64,7 @@ pub view Sound() {
   <button
     class="icon"
     aria-label="Mute"
-    title="Mute"
+    data-tip="Mute"
     aria-pressed={@is_muted}
     on.click={preferences.set_muted(not @is_muted)}
   >
