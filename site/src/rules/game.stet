@@ -125,6 +125,8 @@ fn way_back(start: Patch, path: [Patch]) -> List<Patch> {
 
   last = path.size - 1
   back = List.filled_by(path.size, i => if i < last { path[last - 1 - i] } else { start })
+
+  // Each step can be taken backward, because neighbors are mutual.
   proof {
     prove back[0].adjoins(path[last])
     prove path[last].adjoins(back[0]) by { neighbors_are_mutual(back[0], path[last]) }

@@ -50,6 +50,7 @@ fn scramble(edit quilt: Quilt, spent: [Patch], edit rng: Rng) {
   claim quilt.differs_only_at(old quilt, spent)
 
   for patch in spent {
+    // Each pass changes one spent patch, so the rest keep their letters throughout.
     invariant quilt.differs_only_at(old quilt, spent)
 
     word = words[rng.below(words.size)]
