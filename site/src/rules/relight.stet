@@ -41,6 +41,12 @@ pub fn relight(
   }
 
   prove spare_word_is_known
+
+  // Where the word runs past the spent patches, it uses the letters that were there already.
+  prove every i in 0..move.path.size {
+    spent.has(move.path[i]) or (old quilt).letter(move.path[i]) == move.word[i]
+  }
+
   lay(edit quilt, move)
   move
 }
