@@ -1,5 +1,7 @@
 import test_tabs { BrowserTab, css, open_tab }
-import ./helpers { open_game, position_of, position_of_patch, sew, text_of, type_letters }
+import ./helpers {
+  letters_drawn, open_game, position_of, position_of_patch, sew, text_of, type_letters,
+}
 
 with test_tabs
 
@@ -69,4 +71,18 @@ test "muting is remembered" {
   tab.reload()
   tab.click("Play")
   expect tab.attribute("Mute", "aria-pressed") == "true"
+}
+
+test "each shop's first arrow points away from the needle, toward its own side" {
+  tab = open_game()
+  expect tab.count(css(".arrow.tea[transform^='translate(259.3 0)'][transform*='rotate(0)']")) == 1
+  expect tab.count(css(".arrow.noodles[transform^='translate(-259.3 0)'][transform*='180)']")) == 1
+}
+
+test "after a swing, the signs show their letters and are level, each on its shop's side" {
+  tab = open_game()
+  sew(tab, "bog")
+  (noodles, tea) = (position_of(tab, ".sign.noodles .halo"), position_of(tab, ".sign.tea .halo"))
+  expect noodles.0 < tea.0 and noodles.1 == tea.1
+  expect letters_drawn(tab, ".sign.noodles .tube") == "T"
 }

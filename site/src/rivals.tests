@@ -65,3 +65,19 @@ test "leaving a game while the needle runs gives a clean start" {
   wait(3500ms)
   expect tab.count(css(".words li")) == 0 and text_of(tab, "[role=timer]") == "22"
 }
+
+// The apprentice sometimes notices the best word too, so this adds up several games.
+test "the master drags the needle nearer its sign than the apprentice does" {
+  var steps = [0, 0]
+  for i, rival in ["Master", "Apprentice"] {
+    for opening in ["taken", "bog", "ant", "heap"] {
+      tab = open_game(rival: rival)
+      sew(tab, opening)
+      wait(8s)
+      steps[i] += (text_of(tab, ".shopfront.tea strong").to_int() else panic("it's a number"))
+      tab.close()
+    }
+  }
+
+  expect steps[0] < steps[1]
+}

@@ -182,3 +182,10 @@ test "with reduced motion, the quilt goes straight to the last letter" {
   wait(300ms)
   expect is_in_the_middle(position_of_patch(tab, "o031"))
 }
+
+// A corner is 397.98 from the middle, and the border is drawn at 0.93 of that, on the diagonal.
+test "the middle patch has its corners between its neighbors" {
+  tab = open_game()
+  border = tab.attribute(css("[data-patch=o] .fabric"), "d") else ""
+  expect border.starts_with("M261.7 261.7Q") and border.contains(" -261.7 -261.7Q")
+}

@@ -1,4 +1,5 @@
 import ./routes { route, walk }
+import ./shops { Shop }
 import ./tiling { origin }
 
 // There are two Cs beside the needle. One begins CAT and CATCH, and the other COT and a second CAT.
@@ -35,4 +36,10 @@ test "typing moves to another path only if it has to" {
   trace.cut_to(1)
   expect trace.type_letter('A')
   expect trace.path == [walk([1]), walk([1, 1])]
+}
+
+test "the moves that end nearest the mover's own sign come first" (seed: u32, mover: Shop) {
+  game = Game(seed, mover)
+  steps = Trace(game).moves.map(move => distance(move.landing(), game.signs.of(mover)))
+  expect steps == steps.sorted()
 }
