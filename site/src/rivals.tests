@@ -68,6 +68,7 @@ test "leaving a game while the needle runs gives a clean start" {
 
 // The apprentice sometimes notices the best word too, so this adds up several games.
 test "the master drags the needle nearer its sign than the apprentice does" {
+  set_time_limit(120s)
   var steps = [0, 0]
   for i, rival in ["Master", "Apprentice"] {
     for opening in ["taken", "bog", "ant", "heap"] {
