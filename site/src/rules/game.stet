@@ -21,6 +21,10 @@ pub type Ending = landed(Shop) | nearer_at_closing(Shop) | level_at_closing
 pub type Refusal = game_over | not_playable
 
 pub fn Ending.winner(self) -> Shop? {
+  claim every shop: Shop {
+    (result == shop) == (self == Ending.landed(shop) or self == Ending.nearer_at_closing(shop))
+  }
+
   match self {
     :landed(shop) | :nearer_at_closing(shop) => shop
     :level_at_closing => none
@@ -41,6 +45,15 @@ pub type Game {
   claim @quilt.allows(@needle, @promised)
   // No game goes on for ever.
   claim @turns.size < turn_limit or @ending is not none
+  // The shops close on the 24th turn and no sooner. Then the nearer sign wins, or it's a draw.
+  claim match @ending {
+    none => @turns.size < 24
+    some(:landed(shop)) => @turns.size <= 24 and @needle == @signs.of(shop)
+    some(:nearer_at_closing(shop)) => @turns.size == 24
+      and distance(@needle, @signs.of(shop)) < distance(@needle, @signs.of(shop.rival()))
+    some(:level_at_closing) =>
+      @turns.size == 24 and distance(@needle, @signs.noodles) == distance(@needle, @signs.tea)
+  }
   claim every pub method { @signs == old @signs }
 
 // These patches are relit before the first turn, so that it's sure of a word as later turns are.
@@ -48,6 +61,9 @@ const opening_trail: List<Patch> = route(origin, walk([1, 2, 1]))
 const opening_is_a_trail: Bool = is_trail(origin, opening_trail) and opening_trail.size == 3
 
 pub fn Game.new(seed: u32, opener: Shop) -> Game {
+  claim result.needle == origin and result.mover == opener
+  claim result.turns.is_empty() and result.ending is none
+
   var quilt = Quilt { seed }, rng = random.new(seed)
   prove opening_is_a_trail
   promised = relight(edit quilt, origin, opening_trail, [], edit rng)

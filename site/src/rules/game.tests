@@ -53,6 +53,17 @@ test "at closing time, the nearer sign wins" {
   expect game.ending == Ending.nearer_at_closing(:tea)
 }
 
+test "a word on the last turn counts, whichever sign it lands on" {
+  (shop, ending) =
+    each((Shop.noodles, Ending.landed(:noodles)), (Shop.tea, Ending.nearer_at_closing(:tea)))
+  (start, move) = one_word_from(shop)
+  var game = start
+  game.mover = :tea
+  for _ in 0..23 { game.pass() }
+  game.play(move)
+  expect game.ending == ending
+}
+
 test "at closing time, equal distances are a draw" {
   var game = Game(3, :noodles)
   for _ in 0..24 { game.pass() }
