@@ -12,6 +12,9 @@ pub const turn_limit = 24
 // `move` is none if the clock ran out.
 pub data Turn { shop: Shop, from: Patch, move: Move? }
 
+// Where this turn left the needle.
+spec fn Turn.to(self) -> Patch { @move?.path.last() else @from }
+
 pub fn Turn.spent(self) -> List<Patch> {
   move = @move else return []
   [@from] + move.path[..move.path.size - 1]
@@ -54,6 +57,11 @@ pub type Game {
     some(:level_at_closing) =>
       @turns.size == 24 and distance(@needle, @signs.noodles) == distance(@needle, @signs.tea)
   }
+  // The record has no gaps: the shops alternate, and each turn starts where the last one ended.
+  claim every i in 1..@turns.size {
+    @turns[i].shop != @turns[i - 1].shop and @turns[i].from == @turns[i - 1].to()
+  }
+  claim if @turns.last() is some(turn) { @mover != turn.shop and @needle == turn.to() }
   claim every pub method { @signs == old @signs }
 
 // These patches are relit before the first turn, so that it's sure of a word as later turns are.
@@ -78,7 +86,9 @@ pub fn Game.play(edit self, move: Move) {
   claim succeeds == (was.ending is none and was.quilt.allows(was.needle, move))
   claim if fails { identical(self, was) }
   claim if succeeds { @needle == move.path.last() and @mover != was.mover }
-  claim if succeeds { @turns.size == was.turns.size + 1 }
+  claim if succeeds {
+    @turns == was.turns + [Turn { shop: was.mover, from: was.needle, move }]
+  }
 
   // A shop wins by landing just when its own word ends on its own sign.
   claim if succeeds {
@@ -114,7 +124,9 @@ pub fn Game.play(edit self, move: Move) {
 pub fn Game.pass(edit self) {
   claim identical(@quilt, old @quilt) and @needle == old @needle
   claim if old @ending is none {
-    @mover != old @mover and @turns.size == old @turns.size + 1 and @ending is not some(:landed(_))
+    @mover != old @mover
+      and @turns == old @turns + [Turn { shop: old @mover, from: @needle, move: none }]
+      and @ending is not some(:landed(_))
   } else {
     identical(self, old self)
   }

@@ -70,6 +70,14 @@ test "at closing time, equal distances are a draw" {
   expect game.ending == Ending.level_at_closing
 }
 
+test "a word spends the needle's patch and all but its own last one, and a pass spends none" {
+  var game = Game(7, :noodles)
+  game.play(Move { word: "HER", path: [walk([0]), walk([0, 3]), walk([0, 3, 1])] })
+  game.pass()
+  expect game.turns[0].spent() == [origin, walk([0]), walk([0, 3])]
+  expect game.turns[1].spent().is_empty()
+}
+
 test "however far the longest words carry the needle, the search finds the promised word" {
   var game = Game(u32(each(0..12)), :noodles)
   while game.ending is none {
