@@ -16,7 +16,8 @@ test "the signs start five steps off on opposite sides, out of reach of the firs
   game = Game(seed, :tea)
   expect game.steps_from_home(:noodles) == 5 and game.steps_from_home(:tea) == 5
   expect distance(game.signs.noodles, game.signs.tea) == 10
-  expect not game.quilt.moves(origin).any(move => move.landing() == game.signs.tea)
+  in_reach = game.quilt.moves(origin).map(move => move.landing())
+  expect not in_reach.has(game.signs.noodles) and not in_reach.has(game.signs.tea)
 }
 
 test "landing on your own sign wins, and nothing more can be played" {
