@@ -1,0 +1,47 @@
+// Why a binary search finds the words that begin alike.
+part of vocabulary
+
+// The build works these out from words.txt, so a bad entry there fails the proof.
+const words_are_sorted: Bool = words.sorted() == words
+const words_are_long_enough: Bool = words.all(word => word.size >= shortest)
+
+proof fn words_are_in_order(earlier: Int, later: Int) {
+  require 0 <= earlier < later < words.size
+  claim words[earlier] <= words[later]
+
+  next_word_is_in_order(later)
+  if earlier < later - 1 { words_are_in_order(earlier, later - 1) }
+}
+
+proof fn next_word_is_in_order(i: Int) {
+  require 1 <= i < words.size
+  claim words[i - 1] <= words[i]
+  prove words_are_sorted
+}
+
+// Of two words that agree before `at`, one that ends there comes first, or else the lesser letter.
+spec fn are_ordered_at(earlier: [Letter], later: [Letter], at: Int) -> Bool {
+  earlier.size == at or (0 <= at < min(earlier.size, later.size) and earlier[at] <= later[at])
+}
+
+spec fn Prefix.is_sorted_by_next_letter(self) -> Bool {
+  0 <= @from <= @to <= words.size and every later in @from..@to {
+    every earlier in @from..later {
+      are_ordered_at(words[earlier].bytes, words[later].bytes, @size)
+    }
+  }
+}
+
+proof fn sorted_by_next_letter(prefix: Prefix, letters: [Letter]) {
+  require prefix.stands_for(letters)
+  claim prefix.is_sorted_by_next_letter()
+
+  prove every later in prefix.from..prefix.to {
+    every earlier in prefix.from..later {
+      are_ordered_at(words[earlier].bytes, words[later].bytes, prefix.size)
+    }
+  } by {
+    words_are_in_order(earlier, later)
+    less_past(words[later].bytes, words[earlier].bytes, prefix.size)
+  }
+}
