@@ -3,6 +3,8 @@ import ./tiling { Patch }
 import ./vocabulary { Letter, Prefix, is_word, no_letters }
 import ./weave { woven_letter }
 
+part quilt_laws
+
 // `relit` has the patches whose letters have been replaced since the quilt was woven.
 pub data Quilt { seed: u32, relit: Map<Patch, Letter> = Map() }
 
@@ -46,19 +48,75 @@ pub fn Quilt.allows(self, needle: Patch, move: Move) -> Bool {
 
 // Every move that the quilt allows.
 pub fn Quilt.moves(self, needle: Patch) -> List<Move> {
+  claim every move in result { @allows(needle, move) }
+  claim every move: Move {
+    if @allows(needle, move) { result.has(move) }
+  }
+
   var trail: List<Patch> = [needle], found = List<Move>()
-  @search(edit trail, no_letters, edit found)
+  @search(edit trail, no_letters, proof_only([]), edit found)
   found
 }
 
-// Finds the moves that go on from `trail`, which has the needle's patch and then spells `prefix`.
-fn Quilt.search(self, edit trail: List<Patch>, prefix: Prefix, edit found: List<Move>) {
-  for patch in trail[trail.size - 1].neighbors() {
+// Finds the moves that go on from `trail`, which has the needle's patch and then spells `letters`.
+fn Quilt.search(
+  self,
+  edit trail: List<Patch>,
+  prefix: Prefix,
+  letters: ProofOnly<List<Letter>>,
+  edit found: List<Move>,
+) {
+  spec begun = old trail
+  proved require prefix.stands_for(letters) and @is_traced(trail, letters)
+  claim trail == begun
+  claim every move in old found { found.has(move) }
+  claim every move in found { (old found).has(move) or @allows(begun[0], move) }
+  claim every move: Move {
+    if @goes_on_from(begun, move) { found.has(move) }
+  }
+
+  neighbors = trail[trail.size - 1].neighbors()
+  for side, patch in neighbors {
+    invariant trail == begun
+    invariant every move in old found { found.has(move) }
+    invariant every move in found { (old found).has(move) or @allows(begun[0], move) }
+    invariant every move: Move {
+      if @goes_on_from(begun, move) and neighbors[..side].has(move.path[letters.size]) {
+        found.has(move)
+      }
+    }
+
+    prove every move: Move {
+      if @goes_on_from(begun, move) { @takes_a_step(begun, letters, move) }
+    } by {
+      next_step(self, begun, letters, move)
+    }
+
     if trail.has(patch) { continue }
-    longer = prefix.then(@letter(patch)) else continue
+    letter = @letter(patch)
+    longer = prefix.then(letter) else continue
     trail.push(patch)
-    if longer.whole_word() is some(word) { found.push(Move { word, path: trail[1..] }) }
-    @search(edit trail, longer, edit found)
+    prove longer.stands_for(letters + [letter])
+    proof tracing_goes_on(self, begun, letters, patch, trail)
+    if longer.whole_word() is some(word) {
+      move = Move { word, path: trail[1..] }
+      proof traced_word_is_allowed(self, trail, move)
+      found.push(move)
+    }
+
+    prove every move: Move {
+      if @goes_on_from(begun, move) and move.path[letters.size] == patch {
+        found.has(move) or @goes_on_from(trail, move)
+      }
+    }
+
+    @search(edit trail, longer, proof_only(letters + [letter]), edit found)
     _ = trail.pop()
+  }
+
+  prove every move: Move {
+    if @goes_on_from(begun, move) { @takes_a_step(begun, letters, move) }
+  } by {
+    next_step(self, begun, letters, move)
   }
 }
