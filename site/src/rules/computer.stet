@@ -14,10 +14,17 @@ pub table Skill | notices: Int | is_wary: Bool {
 }
 
 pub fn choose_move(game: Game, skill: Skill, edit rng: Rng) -> Move {
-  var moves = game.quilt.moves(game.needle)
+  require game.ending is none
+  claim game.accepts(result)
+
+  var moves = game.moves()
   rng.shuffle(edit moves)
   moves.truncate(min(skill.notices, moves.size))
-  moves.max_by(move => worth(game, move, skill)) else panic("every turn offers a word")
+  best: read Move? = moves.max_by(move => worth(game, move, skill))
+
+  // So the panic below is never reached.
+  prove best is not none
+  best else panic("every turn offers a word")
 }
 
 fn worth(game: Game, move: Move, skill: Skill) -> Int {

@@ -81,9 +81,26 @@ pub fn Game.new(seed: u32, opener: Shop) -> Game {
 
 pub fn Game.steps_from_home(self, shop: Shop) -> Int { distance(@needle, @signs.of(shop)) }
 
+pub spec fn Game.accepts(self, move: Move) -> Bool {
+  @ending is none and @quilt.allows(@needle, move)
+}
+
+// The moves on offer, which both the glimmer and the computer go by.
+pub fn Game.moves(self) -> List<Move> {
+  claim every move in result { @accepts(move) }
+  claim every move: Move {
+    if @accepts(move) { result.has(move) }
+  }
+
+  // Nobody is ever left with nothing to play.
+  claim result.is_empty() == (@ending is not none)
+
+  if @ending is none { @quilt.moves(@needle) } else { [] }
+}
+
 pub fn Game.play(edit self, move: Move) {
   spec was = old self
-  claim succeeds == (was.ending is none and was.quilt.allows(was.needle, move))
+  claim succeeds == was.accepts(move)
   claim if fails { identical(self, was) }
   claim if succeeds { @needle == move.path.last() and @mover != was.mover }
   claim if succeeds {
