@@ -1,26 +1,37 @@
 // A word that's being traced.
 import ./game { Game }
-import ./quilt { Move }
+import ./quilt { Move, are_distinct }
 import ./routes { distance }
 import ./tiling { Patch }
 import ./vocabulary { Letter }
 
+part trace_laws
+
 pub type Trace { moves: List<Move>, pub readonly path: List<Patch> }
   // A trace never runs into a dead end.
   claim @path.is_empty() or @moves.any(move => begins_with(move, @path))
+  claim every pub method { @moves == old @moves }
+
+pub spec fn Trace.is_for(self, game: Game) -> Bool {
+  (every move in @moves { game.accepts(move) })
+    and (every move: Move {
+      if game.accepts(move) { @moves.has(move) }
+    })
+    and @moves.is_empty() == (game.ending is not none)
+}
 
 fn begins_with(move: Move, path: [Patch]) -> Bool {
+  claim result == path.is_prefix_of(move.path)
+
   path.size <= move.path.size and every i in 0..path.size { move.path[i] == path[i] }
 }
 
 // Where a typed word can be spelled two ways, the one that ends nearer home comes first.
 pub fn Trace.new(game: Game) -> Trace {
-  if game.ending is not none { return Trace { moves: [], path: [] } }
+  claim result.is_for(game) and result.path.is_empty()
+
   home = game.signs.of(game.mover)
-  Trace {
-    moves: game.quilt.moves(game.needle).sorted_by(move => distance(move.landing(), home)),
-    path: [],
-  }
+  Trace { moves: game.moves().sorted_by(move => distance(move.landing(), home)), path: [] }
 }
 
 pub fn Trace.letters(self) -> Text {
@@ -28,10 +39,31 @@ pub fn Trace.letters(self) -> Text {
   move.word.first_bytes(@path.size)
 }
 
-pub fn Trace.finished_move(self) -> Move? { @moves.first_where(move => move.path == @path) }
+pub fn Trace.finished_move(self) -> Move? {
+  claim match result {
+    some(move) => @moves.has(move) and move.path == @path
+    none => every move in @moves { move.path != @path }
+  }
+
+  @moves.first_where(move => move.path == @path)
+}
 
 // The patches that can come next, on the way to a whole word.
 pub fn Trace.continuations(self) -> List<Patch> {
+  claim every move in @moves {
+    if begins_with(move, @path) and move.path.size > @path.size {
+      result.has(move.path[@path.size])
+    }
+  }
+
+  claim every patch in result {
+    any move in @moves {
+      begins_with(move, @path) and move.path.get(@path.size) == patch
+    }
+  }
+
+  claim are_distinct(result)
+
   var patches = List<Patch>()
   for move in @moves {
     next = move.path.get(@path.size) else continue
@@ -43,12 +75,19 @@ pub fn Trace.continuations(self) -> List<Patch> {
 
 // Replaces the path, unless no word begins that way.
 pub fn Trace.follow(edit self, path: [Patch]) -> Bool {
+  claim result == (path.is_empty() or any move in @moves { begins_with(move, path) })
+  claim if result { @path == path } else { @path == old @path }
+
   if not path.is_empty() and not @moves.any(move => begins_with(move, path)) { return false }
   @path = path
   true
 }
 
-pub fn Trace.cut_to(edit self, size: Size) { _ = @follow(copy @path[..min(size, @path.size)]) }
+pub fn Trace.cut_to(edit self, size: Size) {
+  claim @path == (old @path)[..min(size, old @path.size)]
+
+  _ = @follow(copy @path[..min(size, @path.size)])
+}
 
 // Two patches may bear the same letter, so a later one can move the whole trace to another path.
 pub fn Trace.type_letter(edit self, letter: Letter) -> Bool {
