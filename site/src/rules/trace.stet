@@ -1,15 +1,20 @@
 // A word that's being traced.
 import ./game { Game }
-import ./quilt { Move, are_distinct }
+import ./quilt { Move, a_word_that_begins_a_move_is_allowed, are_distinct }
 import ./routes { distance }
 import ./tiling { Patch }
-import ./vocabulary { Letter }
+import ./vocabulary { Letter, every_letter_has_a_key }
 
 part trace_laws
 
 pub type Trace { moves: List<Move>, pub readonly path: List<Patch> }
   // A trace never runs into a dead end.
   claim @path.is_empty() or @moves.any(move => begins_with(move, @path))
+  // Each patch of a move has one capital, and has the same one in every move.
+  claim every move in @moves { has_a_key_for_each_patch(move) }
+  claim every a in @moves {
+    every b in @moves { agree_on_letters(a, b) }
+  }
   claim every pub method { @moves == old @moves }
 
 pub spec fn Trace.is_for(self, game: Game) -> Bool {
@@ -30,11 +35,22 @@ fn begins_with(move: Move, path: [Patch]) -> Bool {
 pub fn Trace.new(game: Game) -> Trace {
   claim result.is_for(game) and result.path.is_empty()
 
+  prove every move: Move {
+    if game.accepts(move) { has_a_key_for_each_patch(move) }
+  } by {
+    every_letter_has_a_key(move.word)
+  }
+
   home = game.signs.of(game.mover)
   Trace { moves: game.moves().sorted_by(move => distance(move.landing(), home)), path: [] }
 }
 
 pub fn Trace.letters(self) -> Text {
+  claim result.size == @path.size
+  claim every move in @moves {
+    if begins_with(move, @path) { result.bytes.is_prefix_of(move.word.bytes) }
+  }
+
   move = @moves.first_where(move => begins_with(move, @path)) else return ""
   move.word.first_bytes(@path.size)
 }
@@ -91,6 +107,10 @@ pub fn Trace.cut_to(edit self, size: Size) {
 
 // Two patches may bear the same letter, so a later one can move the whole trace to another path.
 pub fn Trace.type_letter(edit self, letter: Letter) -> Bool {
+  spec wanted = (old self).letters().bytes + [letter]
+  claim result == any move in @moves { wanted.is_prefix_of(move.word.bytes) }
+  claim if result { @letters().bytes == wanted } else { @path == old @path }
+
   typed = concat([@letters(), [letter]])
   fitting = @moves.filter(move => move.word.bytes.starts_with(typed))
   move =

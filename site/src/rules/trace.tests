@@ -43,3 +43,17 @@ test "the moves that end nearest the mover's own sign come first" (seed: u32, mo
   steps = Trace(game).moves.map(move => distance(move.landing(), game.signs.of(mover)))
   expect steps == steps.sorted()
 }
+
+test "every word on offer can be typed, on every turn of a game" {
+  var game = Game(u32(each(0..20)), :noodles)
+  while game.ending is none {
+    start = Trace(game)
+    for move in start.moves {
+      var trace = copy start
+      for letter in move.word.bytes { expect trace.type_letter(letter) }
+      expect trace.finished_move()?.word == move.word
+    }
+
+    game.play(start.moves[0])
+  }
+}

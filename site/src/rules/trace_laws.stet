@@ -22,3 +22,38 @@ pub proof fn nobody_is_left_stuck(game: Game, trace: Trace) {
   require trace.is_for(game), game.ending is none
   claim trace.finished_move() is not none or not trace.continuations().is_empty()
 }
+
+spec fn has_a_key_for_each_patch(move: Move) -> Bool {
+  move.word.size == move.path.size and every i in 0..move.word.size { 'A' <= move.word[i] <= 'Z' }
+}
+
+spec fn agree_on_letters(a: Move, b: Move) -> Bool {
+  every i in 0..min(a.word.size, b.word.size) {
+    a.path.get(i) != b.path.get(i) or a.word[i] == b.word[i]
+  }
+}
+
+// A claim can't call a method that edits, so this acts the turn out. The page never calls it.
+pub fn every_playable_word_can_be_typed(game: Game, move: Move) -> Move? {
+  proved require game.accepts(move)
+  claim result is some(typed) and typed.word == move.word and game.accepts(typed)
+
+  var trace = Trace(game)
+  for i, letter in move.word.bytes {
+    invariant trace.is_for(game) and trace.letters().bytes == move.word.bytes[..i]
+
+    _ = trace.type_letter(letter)
+  }
+
+  // The letters may have gone along a longer word's patches, but they spell this word there too.
+  spec typed = Move { word: move.word, path: trace.path }
+  prove every longer in trace.moves {
+    if begins_with(longer, trace.path) { game.accepts(typed) }
+  } by {
+    a_word_that_begins_a_move_is_allowed(game.quilt, game.needle, typed, longer)
+  }
+
+  prove trace.moves.has(typed)
+
+  trace.finished_move()
+}

@@ -5,6 +5,19 @@ part of vocabulary
 const words_are_sorted: Bool = words.sorted() == words
 const words_are_long_enough: Bool = words.all(word => word.size >= shortest)
 
+const words_are_capitals: Bool = words.filter(word => not is_in_capitals(word)).is_empty()
+
+fn is_in_capitals(word: Str) -> Bool { word.bytes.all(letter => 'A' <= letter <= 'Z') }
+
+pub proof fn every_letter_has_a_key(word: Str) {
+  require is_word(word)
+  claim every i in 0..word.size { 'A' <= word[i] <= 'Z' }
+
+  prove words_are_capitals
+  prove every known in words { is_in_capitals(known) }
+  prove is_in_capitals(word)
+}
+
 proof fn words_are_in_order(earlier: Int, later: Int) {
   require 0 <= earlier < later < words.size
   claim words[earlier] <= words[later]
