@@ -7,6 +7,7 @@
 // a child. The rest lie on a *seam*, where the rightmost patches of one branch run up against the
 // leftmost patches of the next.
 part tiling_laws
+part way_laws
 
 // Sides are numbered clockwise. Everywhere but at the origin, side 0 faces the patch's parent.
 pub type Side = Int where 0 <= it <= 3
@@ -149,17 +150,26 @@ pub fn Patch.adjoins(self, other: Patch) -> Bool { @neighbors().has(other) }
 
 // How many steps it is from the origin.
 pub fn Patch.depth(self) -> Int {
+  claim result == @steps_out()
+
   if @spoke is none { 0 } else { 1 + @legs.sum(leg => leg.steps) }
 }
 
 // The side by which each patch is left, on the way here from the origin.
 pub fn Patch.way(self) -> List<Side> {
+  claim result == @entrances()
+
   spoke = @spoke else return []
   var sides: List<Side> = [spoke], seam = Seam.nowhere
-  for leg in @legs {
-    for steps in 1..=leg.steps {
+  for at, leg in @legs {
+    invariant sides == @ancestor(at, 0).entrances() and seam == @ancestor(at, 0).seam()
+
+    for done in 0..leg.steps {
+      invariant sides == @ancestor(at, done).entrances() and seam == @ancestor(at, done).seam()
+
+      proof next_ancestor(self, at, done)
       sides.push(side_toward(seam, leg.fork))
-      seam = Leg { fork: leg.fork, steps }.seam()
+      seam = Leg { fork: leg.fork, steps: done + 1 }.seam()
     }
   }
 
