@@ -8,6 +8,7 @@
 // leftmost patches of the next.
 part tiling_laws
 part way_laws
+part slide_laws
 
 // Sides are numbered clockwise. Everywhere but at the origin, side 0 faces the patch's parent.
 pub type Side = Int where 0 <= it <= 3
