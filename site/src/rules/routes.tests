@@ -1,3 +1,5 @@
+import random
+
 // The patches at each distance from `center`, by a plain breadth-first search.
 fn rings_around(center: Patch, count: Int) -> List<List<Patch>> {
   var seen = Set.of([center]), rings: List<List<Patch>> = [[center]]
@@ -44,6 +46,21 @@ test "a route steps from neighbor to neighbor, and arrives" (out: List<Side>, ba
 
   expect here == to
   expect route(from, to).size == distance(to, from)
+}
+
+// The proofs say nothing of a call that panics, so this runs the code further out than a game goes.
+test "on a long wander, each step changes a distance by one at most, and some step shortens it" {
+  var rng = random.new(each(0..4))
+  sign = walk(List.filled_by(each(5, 100), _ => Side(rng.between(1, 3))))
+  var edge = first_edge
+  while edge.patch.depth() < 200 {
+    edge = edge.turned(Side(rng.between(1, 3))).crossed()
+    steps = distance(edge.patch, sign)
+    changes = edge.patch.neighbors().map(patch => distance(patch, sign) - steps)
+    expect changes.all(change => change.abs() <= 1) and changes.has(-1) == (edge.patch != sign)
+    expect distance(sign, edge.patch) == steps
+    expect (route(edge.patch, sign).last() else edge.patch) == sign
+  }
 }
 
 test "it takes five left turns to get round a corner, and four aren't enough" {

@@ -1,6 +1,6 @@
 // A word that's being traced.
 import ./game { Game }
-import ./quilt { Move, a_word_that_begins_a_move_is_allowed, are_distinct }
+import ./quilt { Move, Quilt, a_word_that_begins_a_move_is_allowed, are_distinct }
 import ./routes { distance }
 import ./tiling { Patch }
 import ./vocabulary { Letter, every_letter_has_a_key }
@@ -39,6 +39,14 @@ pub fn Trace.new(game: Game) -> Trace {
     if game.accepts(move) { has_a_key_for_each_patch(move) }
   } by {
     every_letter_has_a_key(move.word)
+  }
+
+  prove every a: Move {
+    every b: Move {
+      if game.accepts(a) and game.accepts(b) { agree_on_letters(a, b) }
+    }
+  } by {
+    moves_on_one_quilt_agree(game.quilt, a, b)
   }
 
   home = game.signs.of(game.mover)
