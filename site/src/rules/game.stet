@@ -2,9 +2,13 @@
 import random { Rng }
 import ./quilt { Move, Quilt, are_distinct, is_trail }
 import ./relight { relight }
-import ./routes { distance, route, walk }
+import ./routes {
+  a_path_goes_no_further_than_its_steps, distance, steps_between, is_in_range, leads,
+  no_path_is_shorter_than_the_distance, route, walk,
+}
 import ./shops { Shop, Signs, hang_signs }
 import ./tiling { Patch, neighbors_are_mutual, origin }
+import ./vocabulary { no_word_has_over_eight_letters }
 
 // The shops close after this many turns, which settles a stalemate.
 pub const turn_limit = 24
@@ -53,15 +57,18 @@ pub type Game {
     none => @turns.size < 24
     some(:landed(shop)) => @turns.size <= 24 and @needle == @signs.of(shop)
     some(:nearer_at_closing(shop)) => @turns.size == 24
-      and distance(@needle, @signs.of(shop)) < distance(@needle, @signs.of(shop.rival()))
-    some(:level_at_closing) =>
-      @turns.size == 24 and distance(@needle, @signs.noodles) == distance(@needle, @signs.tea)
+      and steps_between(@needle, @signs.of(shop)) < steps_between(@needle, @signs.of(shop.rival()))
+    some(:level_at_closing) => @turns.size == 24
+      and steps_between(@needle, @signs.noodles) == steps_between(@needle, @signs.tea)
   }
   // The record has no gaps: the shops alternate, and each turn starts where the last one ended.
   claim every i in 1..@turns.size {
     @turns[i].shop != @turns[i - 1].shop and @turns[i].from == @turns[i - 1].to()
   }
   claim if @turns.last() is some(turn) { @mover != turn.shop and @needle == turn.to() }
+  // A game stays where distances are proved right.
+  claim @needle.steps_out() <= 8 * @turns.size
+  claim is_in_range(@signs.noodles) and is_in_range(@signs.tea)
   claim every pub method { @signs == old @signs }
 
 // These patches are relit before the first turn, so that it's sure of a word as later turns are.
@@ -80,6 +87,17 @@ pub fn Game.new(seed: u32, opener: Shop) -> Game {
 }
 
 pub fn Game.steps_from_home(self, shop: Shop) -> Int { distance(@needle, @signs.of(shop)) }
+
+// Nobody is robbed at closing time: every path to the loser's sign is longer than the winner's.
+pub proof fn the_loser_had_further_to_go(game: Game, winner: Shop, path: [Patch]) {
+  require game.ending == Ending.nearer_at_closing(winner)
+  require leads(game.needle, path, game.signs.of(winner.rival()))
+
+  spec way_home = route(game.needle, game.signs.of(winner))
+  claim leads(game.needle, way_home, game.signs.of(winner)) and way_home.size < path.size
+
+  no_path_is_shorter_than_the_distance(game.needle, path, game.signs.of(winner.rival()))
+}
 
 pub spec fn Game.accepts(self, move: Move) -> Bool {
   @ending is none and @quilt.allows(@needle, move)
@@ -123,6 +141,11 @@ pub fn Game.play(edit self, move: Move) {
 
   if @ending is not none { fail Refusal.game_over }
   if not @quilt.allows(@needle, move) { fail Refusal.not_playable }
+
+  proof {
+    no_word_has_over_eight_letters(move.word)
+    a_path_goes_no_further_than_its_steps(@needle, move.path, move.landing())
+  }
 
   spent = way_back(@needle, move.path)
   @turns.push(Turn { shop: @mover, from: @needle, move })

@@ -17,6 +17,10 @@ pub spec fn leads(from: Patch, path: [Patch], to: Patch) -> Bool {
   }
 }
 
+// `distance`, for claims. It's the size of a `route`, and routes_laws shows that no path is
+// shorter.
+pub spec fn steps_between(from: Patch, to: Patch) -> Int { sighted(from, to).steps_out() }
+
 // Where side 0 of `patch` would be, if the quilt slid until `viewer` was at the origin.
 pub fn seen_from(viewer: Patch, patch: Patch) -> Edge {
   claim result == sighted(viewer, patch)
@@ -40,7 +44,7 @@ pub fn seen_from(viewer: Patch, patch: Patch) -> Edge {
 
 // The fewest steps that lead from one patch to the other.
 pub fn distance(from: Patch, to: Patch) -> Int {
-  claim result == sighted(from, to).steps_out()
+  claim result == steps_between(from, to)
 
   seen_from(from, to).patch.depth()
 }
@@ -48,7 +52,7 @@ pub fn distance(from: Patch, to: Patch) -> Int {
 // The patches on a shortest route, which begins beside `from` and ends on `to`.
 pub fn route(from: Patch, to: Patch) -> List<Patch> {
   claim if is_in_range(from) and is_in_range(to) { leads(from, result, to) }
-  claim result.size == distance(from, to)
+  claim result.size == steps_between(from, to)
 
   sides = seen_from(from, to).patch.way()
   proof if is_in_range(from) and is_in_range(to) { sliding_back_finds_the_patch(from, to) }
@@ -73,7 +77,15 @@ pub fn route(from: Patch, to: Patch) -> List<Patch> {
 // Walks out from the origin. The first number is the side to leave by, and after that, 1 turns
 // left, 2 goes straight on, 3 turns right and 0 goes back.
 pub fn walk(turns: [Side]) -> Patch {
-  var edge = Edge { patch: origin, side: 0 }
-  for turn in turns { edge = edge.turned(turn).crossed() }
+  claim if turns.size <= 1_000_000 { is_in_range(result) }
+
+  var edge = first_edge
+  for at, turn in turns {
+    invariant edge == first_edge.walked(turns[..at])
+
+    edge = edge.turned(turn).crossed()
+  }
+
+  proof if turns.size <= 1_000_000 { a_walk_goes_no_further_than_its_steps(first_edge, turns) }
   edge.patch
 }

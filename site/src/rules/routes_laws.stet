@@ -3,7 +3,7 @@ part of routes
 
 pub proof fn no_path_is_shorter_than_the_distance(from: Patch, path: [Patch], to: Patch) {
   require is_in_range(from), is_in_range(to), leads(from, path, to)
-  claim distance(from, to) <= path.size
+  claim steps_between(from, to) <= path.size
 
   sliding_back_finds_the_patch(from, to)
   if path.size <= 2_000_000 { a_path_goes_no_further_than_its_steps(from, path, to) }
@@ -56,7 +56,7 @@ proof fn a_neighbor_is_a_step_further_at_most(from: Patch, patch: Patch, side: S
   crossing_laws(edge.slid(base))
 }
 
-proof fn a_path_goes_no_further_than_its_steps(from: Patch, path: [Patch], to: Patch) {
+pub proof fn a_path_goes_no_further_than_its_steps(from: Patch, path: [Patch], to: Patch) {
   require is_in_range(from), path.size <= 2_000_000, leads(from, path, to)
   decreases path.size
   claim to.steps_out() <= from.steps_out() + path.size

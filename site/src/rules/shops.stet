@@ -1,7 +1,7 @@
 // The two rivals, and where their signs hang.
 import random { Rng }
 import ./quilt { Quilt }
-import ./routes { walk }
+import ./routes { is_in_range, walk }
 import ./tiling { Patch, Side, origin }
 
 pub table Shop | title: Str {
@@ -37,6 +37,8 @@ const last_turns: [[Side; 3]; 8] = [
 
 // Hangs the signs exactly opposite each other, and where it can, out of reach of the first word.
 pub fn hang_signs(quilt: Quilt, edit rng: Rng) -> Signs {
+  claim is_in_range(result.noodles) and is_in_range(result.tea)
+
   var choices = last_turns.map(turns => Signs {
     noodles: walk([2, 2, turns[0], turns[1], turns[2]]),
     tea: walk([0, 2, turns[0], turns[1], turns[2]]),

@@ -5,9 +5,18 @@ part of vocabulary
 const words_are_sorted: Bool = words.sorted() == words
 const words_are_long_enough: Bool = words.all(word => word.size >= shortest)
 
+const words_are_short_enough: Bool = words.filter(word => word.size > 8).is_empty()
 const words_are_capitals: Bool = words.filter(word => not is_in_capitals(word)).is_empty()
 
 fn is_in_capitals(word: Str) -> Bool { word.bytes.all(letter => 'A' <= letter <= 'Z') }
+
+pub proof fn no_word_has_over_eight_letters(word: Str) {
+  require is_word(word)
+  claim word.size <= 8
+
+  prove words_are_short_enough
+  prove every known in words { known.size <= 8 }
+}
 
 pub proof fn every_letter_has_a_key(word: Str) {
   require is_word(word)
