@@ -29,6 +29,31 @@ test "just the letters that can continue a word glimmer" {
   expect letters_drawn(tab, ".traced .tube") == "AN" and text_of(tab, ".word") == "AN"
 }
 
+test "on a relit quilt, the glimmer is drawn and read out for each letter of a word" {
+  tab = open_game()
+  var game = Game(7, :noodles)
+  for _ in 0..4 {
+    moves = game.moves()
+    move = moves.min_by(move => move.landing().depth()) else panic("there's always a move")
+    for traced in 0..=move.path.size {
+      next = Set.of(
+        moves
+          .filter(other => other.path.size > traced and other.path[..traced] == move.path[..traced])
+          .map(other => other.path[traced])
+      ).keys()
+      expect tab.count(css(".glimmer")) == next.size
+      expect next.all(patch => tab.count(css("[data-glimmer={patch.name()}]")) == 1)
+      letters = next.map(patch => "{Char(game.quilt.letter(patch))}").sorted().join(", ")
+      expect text_of(tab, ".tray .sr-only")
+        == if next.is_empty() { "" } else { "Glimmering: {letters}" }
+      if move.path.get(traced) is some(patch) { click_patch(tab, patch.name()) }
+    }
+
+    sew(tab, "")
+    game.play(move)
+  }
+}
+
 test "a wrong patch is refused with the reason, and the word is kept" {
   tab = open_game()
   click_patch(tab, "o03")

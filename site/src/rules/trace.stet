@@ -7,7 +7,7 @@ import ./vocabulary { Letter, every_letter_has_a_key }
 
 part trace_laws
 
-pub type Trace { moves: List<Move>, pub readonly path: List<Patch> }
+pub type Trace { pub readonly moves: List<Move>, pub readonly path: List<Patch> }
   // A trace never runs into a dead end.
   claim @path.is_empty() or @moves.any(move => begins_with(move, @path))
   // Each patch of a move has one capital, and has the same one in every move.

@@ -22,6 +22,9 @@ pub var game = Game(new_seed(), @opener)
 pub var trace = Trace(@game)
 pub var slip: Slip? = none
 
+// What's proved of the glimmer and of sewing needs a trace that was made for the present turn.
+tested claim Set.of(@trace.moves) == Set.of(@game.moves())
+
 // This goes on counting from one game to the next, so that tasks can start afresh on any new turn.
 pub var turns_begun = 0
 
