@@ -78,7 +78,6 @@ fn Quilt.search(
   neighbors = trail[trail.size - 1].neighbors()
   for side, patch in neighbors {
     invariant trail == begun
-    invariant every move in old found { found.has(move) }
     invariant every move in found { (old found).has(move) or @allows(begun[0], move) }
     invariant every move: Move {
       if @goes_on_from(begun, move) and neighbors[..side].has(move.path[letters.size]) {
@@ -86,6 +85,7 @@ fn Quilt.search(
       }
     }
 
+    // No allowed move is lost at either `continue`.
     prove every move: Move {
       if @goes_on_from(begun, move) { @takes_a_step(begun, letters, move) }
     } by {
@@ -104,6 +104,7 @@ fn Quilt.search(
       found.push(move)
     }
 
+    // A move through this patch either ends here, or is left to the deeper search.
     prove every move: Move {
       if @goes_on_from(begun, move) and move.path[letters.size] == patch {
         found.has(move) or @goes_on_from(trail, move)
@@ -114,6 +115,7 @@ fn Quilt.search(
     _ = trail.pop()
   }
 
+  // Each move goes on through one of the four neighbors, so none is left.
   prove every move: Move {
     if @goes_on_from(begun, move) { @takes_a_step(begun, letters, move) }
   } by {

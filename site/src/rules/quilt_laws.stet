@@ -50,14 +50,6 @@ proof fn tracing_goes_on(
 proof fn traced_word_is_allowed(quilt: Quilt, trail: [Patch], move: Move) {
   require quilt.is_traced(trail, move.word.bytes), is_word(move.word), move.path == trail[1..]
   claim quilt.allows(trail[0], move)
-
-  prove move.path.size >= 3
-  prove trail[0].adjoins(trail[1])
-  prove not move.path.has(trail[0])
-  prove every i in 1..move.path.size { move.path[i - 1].adjoins(move.path[i]) }
-  prove are_distinct(move.path)
-  prove is_trail(trail[0], move.path)
-  prove every i in 0..move.path.size { quilt.letter(move.path[i]) == move.word[i] }
 }
 
 pub proof fn a_word_that_begins_a_move_is_allowed(

@@ -5,6 +5,7 @@ pub proof fn no_path_is_shorter_than_the_distance(from: Patch, path: [Patch], to
   require is_in_range(from), is_in_range(to), leads(from, path, to)
   claim steps_between(from, to) <= path.size
 
+  // No two patches in range are over two million steps apart, so a longer path needs no argument.
   sliding_back_finds_the_patch(from, to)
   if path.size <= 2_000_000 { a_path_goes_no_further_than_its_steps(from, path, to) }
 }
@@ -38,7 +39,6 @@ proof fn walking_undoes_retracing(sides: [Side], steps: Int) {
     walking_undoes_retracing(sides, steps - 1)
     retracing_goes_no_further_than_its_steps(sides[steps..])
     crossing_laws(retraced(sides[steps..]))
-    prove retraced(sides[steps - 1..]).turned(sides[steps - 1]) == retraced(sides[steps..]).across()
   }
 }
 
@@ -85,8 +85,6 @@ proof fn a_walk_slides_as_one(start: Edge, sides: [Side], base: Edge) {
     a_walk_slides_as_one(start, shorter, base)
     a_walk_goes_no_further_than_its_steps(start, shorter)
     neighbors_stay_neighbors(start.walked(shorter).turned(side), base)
-    prove start.walked(shorter).turned(side).slid(base)
-      == start.walked(shorter).slid(base).turned(side)
   }
 }
 
@@ -104,10 +102,8 @@ proof fn a_retracing_slides_onto_its_walk(sides: [Side], steps: Int) {
     a_retracing_slides_onto_its_walk(sides, steps + 1)
     retracing_goes_no_further_than_its_steps(sides[steps + 1..])
     a_walk_goes_no_further_than_its_steps(first_edge, sides)
-    a_walk_goes_no_further_than_its_steps(first_edge, sides[..steps])
     neighbors_stay_neighbors(further, end)
     crossing_laws(leaving)
-    prove further.slid(end) == leaving.across()
     prove further.across().slid(end) == leaving
   }
 }
@@ -119,6 +115,7 @@ proof fn sliding_back_finds_the_patch(from: Patch, to: Patch) {
   claim sighted(from, to).slid(base).patch == to
   claim sighted(from, to).steps_out() <= from.steps_out() + to.steps_out()
 
+  // Sliding out to `from` undoes the retracing of its way, and leaves the way to `to`.
   the_way_arrives(from)
   the_way_arrives(to)
   retracing_goes_no_further_than_its_steps(from.entrances())
@@ -136,5 +133,4 @@ proof fn a_crossing_leads_on(from: Patch, path: [Patch], edge: Edge) {
   a_crossing_is_one_step(Edge { ..edge, side: 1 })
   a_crossing_is_one_step(Edge { ..edge, side: 2 })
   a_crossing_is_one_step(Edge { ..edge, side: 3 })
-  prove edge.patch.adjoins(edge.across().patch)
 }

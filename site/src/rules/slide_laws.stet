@@ -29,6 +29,7 @@ pub proof fn a_walk_goes_no_further_than_its_steps(start: Edge, sides: [Side]) {
   }
 }
 
+// `round_corner`, in terms of `across`.
 spec fn Edge.next(self) -> Edge { @across().turned(1) }
 
 proof fn next_goes_round_the_corner(edge: Edge) {
@@ -72,10 +73,7 @@ proof fn an_entrance_holds(patch: Patch, base: Edge) {
   require patch.steps_out() + base.steps_out() < far, patch.spoke is not none
   claim patch.entrance().holds(base) and Edge { patch, side: 0 }.holds(base)
 
-  parent_is_a_step_nearer(patch)
   crossing_laws(Edge { patch, side: 0 })
-  prove Edge { patch, side: 0 }.across() == patch.entrance()
-  prove patch.entrances() == patch.parent().entrances() + [patch.entrance().side]
   an_edge_holds_from_both_sides(patch.entrance(), base)
 }
 
@@ -83,10 +81,12 @@ proof fn the_tree_holds(edge: Edge, base: Edge) {
   require edge.steps_out() + base.steps_out() + 1 < far, edge.is_in_tree()
   claim edge.holds(base)
 
+  // It's the entrance either to this patch or to the one beyond.
   crossing_laws(edge)
   if edge.side == 0 and edge.patch.spoke is not none {
     an_entrance_holds(edge.patch, base)
   } else {
+    // The patch beyond is this one's child.
     prove edge.across().patch.spoke is not none and edge.across().patch.entrance() == edge
     an_entrance_holds(edge.across().patch, base)
   }
@@ -115,7 +115,6 @@ proof fn the_last_edge_at_a_corner_holds(edge: Edge, base: Edge) {
   prove fifth.slid(base).next() == edge.slid(base)
   prove fifth.slid(base).across() == edge.slid(base).turned(3)
   prove fifth.across() == edge.turned(3)
-  prove fifth.across().slid(base) == edge.slid(base).turned(3)
 }
 
 spec fn Edge.comes_before(self, seam: Edge) -> Bool {
@@ -149,7 +148,8 @@ proof fn a_seam_holds(edge: Edge, base: Edge) {
   crossing_laws(second)
   crossing_laws(third)
   crossing_laws(fourth)
-  crossing_laws(fourth.next())
+
+  // The other four edges at its inner corner hold, and it's the fifth.
   a_seam_leads_inward(edge)
   the_tree_holds(first, base)
   if second.is_in_tree() { the_tree_holds(second, base) } else { a_seam_holds(second, base) }
@@ -157,7 +157,6 @@ proof fn a_seam_holds(edge: Edge, base: Edge) {
   if fourth.is_in_tree() { the_tree_holds(fourth, base) } else { a_seam_holds(fourth, base) }
   the_last_edge_at_a_corner_holds(first, base)
   the_fifth_edge_is_the_first(first)
-  prove fourth.next().across() == edge
   an_edge_holds_from_both_sides(fourth.next(), base)
 }
 
@@ -171,6 +170,8 @@ pub proof fn neighbors_stay_neighbors(edge: Edge, base: Edge) {
     a_seam_holds(edge, base)
   } else {
     crossing_laws(edge)
+
+    // This is a seam's left bank, so start from the right one.
     prove edge.across().is_right_seam()
     a_seam_holds(edge.across(), base)
     an_edge_holds_from_both_sides(edge.across(), base)

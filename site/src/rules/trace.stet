@@ -1,6 +1,6 @@
 // A word that's being traced.
 import ./game { Game }
-import ./quilt { Move, Quilt, a_word_that_begins_a_move_is_allowed, are_distinct }
+import ./quilt { Move, a_word_that_begins_a_move_is_allowed, are_distinct }
 import ./routes { distance }
 import ./tiling { Patch }
 import ./vocabulary { Letter, every_letter_has_a_key }
@@ -17,6 +17,7 @@ pub type Trace { pub readonly moves: List<Move>, pub readonly path: List<Patch> 
   }
   claim every pub method { @moves == old @moves }
 
+// Whether this trace offers just the moves that the game now accepts.
 pub spec fn Trace.is_for(self, game: Game) -> Bool {
   (every move in @moves { game.accepts(move) })
     and (every move: Move {
@@ -45,8 +46,6 @@ pub fn Trace.new(game: Game) -> Trace {
     every b: Move {
       if game.accepts(a) and game.accepts(b) { agree_on_letters(a, b) }
     }
-  } by {
-    moves_on_one_quilt_agree(game.quilt, a, b)
   }
 
   home = game.signs.of(game.mover)

@@ -33,11 +33,6 @@ spec fn agree_on_letters(a: Move, b: Move) -> Bool {
   }
 }
 
-proof fn moves_on_one_quilt_agree(quilt: Quilt, a: Move, b: Move) {
-  require quilt.spells(a), quilt.spells(b)
-  claim agree_on_letters(a, b)
-}
-
 // A claim can't call a method that edits, so this acts the turn out. The page never calls it.
 pub fn every_playable_word_can_be_typed(game: Game, move: Move) -> Move? {
   proved require game.accepts(move)
@@ -57,8 +52,6 @@ pub fn every_playable_word_can_be_typed(game: Game, move: Move) -> Move? {
   } by {
     a_word_that_begins_a_move_is_allowed(game.quilt, game.needle, typed, longer)
   }
-
-  prove trace.moves.has(typed)
 
   trace.finished_move()
 }

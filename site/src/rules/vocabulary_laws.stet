@@ -24,7 +24,6 @@ pub proof fn every_letter_has_a_key(word: Str) {
 
   prove words_are_capitals
   prove every known in words { is_in_capitals(known) }
-  prove is_in_capitals(word)
 }
 
 proof fn words_are_in_order(earlier: Int, later: Int) {

@@ -77,7 +77,6 @@ pub proof fn the_way_arrives(patch: Patch) {
   decreases patch.steps_out()
   claim first_edge.walked(patch.entrances()) == Edge { patch, side: 0 }
 
-  parent_is_a_step_nearer(patch)
   if patch.spoke is not none {
     the_way_arrives(patch.parent())
     a_crossing_is_one_step(patch.entrance())
