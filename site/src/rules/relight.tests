@@ -50,3 +50,15 @@ test "the new words vary, and none leads all the way back from an eight-letter w
 
   expect laid.size > 30 and sizes == Set.of([3, 4, 5])
 }
+
+test "spent patches get new letters even beyond the end of the new word" {
+  spent = route(origin, walk([0, 2, 2, 2, 2, 2, 2, 2]))
+  var quilt = Quilt { seed: 0 }, rng = random.new(1), letters = Set<Letter>()
+  patch = spent[each(5..8)]
+  for _ in 0..40 {
+    _ = relight(edit quilt, origin, spent, spent, edit rng)
+    letters.add(quilt.letter(patch))
+  }
+
+  expect letters.size > 10 and letters.keys().all(letter => letter is 'A'..='Z')
+}
