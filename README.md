@@ -23,22 +23,50 @@ An address that ends in `?quilt=7`, or any other number, always gives the same q
 
 ## The rules that it keeps
 
-These are **proved**, for every call that returns:
+### Proved
+
+The quilt:
 
 - Neighbors stay neighbors. A patch's neighbors follow from its name alone, and however far out it lies, it has four different ones, each of which has it as a neighbor too.
 - Five different patches meet at every corner.
+- A distance is the fewest steps between two patches, and a route goes from neighbor to neighbor and arrives in just that many. This covers a million steps round the origin. The signs are proved to be in that range, and the needle to stay within 192 steps.
+
+A turn:
+
 - Every turn offers a playable word, including the first. Relighting proposes a word and checks it, and has a spare one that's proved to fit.
+- The search finds every move that the game would accept, and no other, on any quilt. So it finds at least one until the game is over.
+- Just the patches that can continue a playable word are picked to glimmer. Until the game is over, either one is picked or the word is whole.
+- What's been traced counts as a whole word just when the game would accept it.
+- Every playable move can be traced, and every playable word can be typed with the letters A to Z. If a word lies along two paths, typing gives one of them, and no claim says which.
+- The computer always has a move to choose from, and the game accepts the one that it chooses.
+
+A game:
+
 - A move is accepted just when the game isn't over, and it spells a known word from beside the needle, through adjoining patches, using none twice and never the needle's own. A refused move changes nothing.
-- A move leaves the needle on its last letter and hands over the turn. Only the patches that the needle has left get new letters, and the signs never move.
+- A move leaves the needle on its last letter and hands over the turn. Only the patches that the needle has left get new letters, and the signs never move. A lost turn leaves the needle and the letters as they were.
+- Each turn adds one entry to the record, with who played, from where, and which move if any. Earlier entries never change.
 - A shop wins by landing just when its own word ends on its own sign.
-- A game is over by its 24th turn.
+- Otherwise the game ends on its 24th turn, and no sooner. The shop whose sign is nearer wins, and it's a draw just when they're equally far.
 
-These are **only tested**:
+### Where the proofs stop
 
-- The search that finds the playable words, which the glimmer and the computer go by. It's compared with trying every walk of up to five steps.
-- Distances and shortest routes, which are compared with a breadth-first search, and so who wins at closing time.
-- The picture: neighbors still share their corners after a slide of over 150 patches, and a tap finds the patch that's drawn there.
-- The computer's play, the clock, pausing, the pointer and the keys, and the figures that the page shows.
+- They're about calls that return. They don't rule out a panic, such as a bad index, or a call that never ends.
+- They're about the functions in rules/. None says that the page calls the right one, or draws its answer.
+- They go by `Quilt.allows` for what's playable, and by `Quilt.letter` for what's on a patch, so read those as part of the claims.
+
+### Only tested
+
+- That `Quilt.allows` and the search say what was meant. They're compared with trying every trail of up to eight letters, through whole games and on quilts that are crowded with words.
+- That the page's trace was made for the present turn, which the proofs about the glimmer and whole words need. It's checked after every event of the page's tests.
+- That the signs start five steps away, both out of reach of the first word. If all eight pairs of places for them were in reach, one would be used anyway. No quilt that's been tried does that.
+- Which letters and which word relighting chooses, and which path typing takes.
+- The picture: the glimmer is drawn on the patches that were picked, neighbors still share their corners after a slide of over 150 patches, and a tap finds the patch that's drawn there.
+- How well the computer plays, the clock, pausing, the pointer and the keys, and the figures that the page shows.
+
+### Checked as it runs
+
+- The computer is only asked for a move while the game is on.
+- Any index or sum that the compiler couldn't prove safe.
 
 The tests run the code for sound, but nobody has listened to it. A reload keeps your choices, but not the game.
 
@@ -48,7 +76,7 @@ The quilt is the hyperbolic plane, tiled by squares and drawn in the Poincaré d
 
 | In site/src | What it has |
 |-|-|
-| rules/ | The tiling, the words, relighting, the game and the computer, with all the claims |
+| rules/ | The tiling, the words, relighting, the game and the computer, with all the proved claims. The longer proofs are in the files named _laws |
 | geometry/ | The disk, and the camera that places patches in it |
 | state/ | The game in progress, its clock and its controls |
 | views/ | The drawings, each with its style sheet |
