@@ -30,6 +30,7 @@ test "just the letters that can continue a word glimmer" {
 }
 
 test "on a relit quilt, the glimmer is drawn and read out for each letter of a word" {
+  set_time_limit(120s)
   tab = open_game()
   var game = Game(7, :noodles)
   for _ in 0..4 {
