@@ -84,6 +84,19 @@ test "a word can be cut back, begun again or cleared" {
   expect text_of(tab, ".word") == "" and tab.is_disabled("Unpick a letter")
 }
 
+// TAKE has an N on two of its sides.
+test "the right arrow moves a typed word to its other path, and then back" {
+  tab = open_game()
+  type_letters(tab, "taken")
+  for steps in ["5 → 1", "5 → 3", "5 → 1"] {
+    expect text_of(tab, ".word") == "TAKEN" and text_of(tab, ".shopfront.noodles strong") == steps
+    tab.press("right")
+  }
+
+  sew(tab, "")
+  expect text_of(tab, ".shopfront.noodles strong") == "3"
+}
+
 test "a drag traces, ignores stray patches, and unpicks when it backs up" {
   tab = open_game()
   point_at_patch(tab, "o")
