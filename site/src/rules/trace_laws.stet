@@ -34,9 +34,9 @@ spec fn agree_on_letters(a: Move, b: Move) -> Bool {
 }
 
 // A claim can't call a method that edits, so this acts the turn out. The page never calls it.
-pub fn every_playable_word_can_be_typed(game: Game, move: Move) -> Move? {
+pub fn every_playable_move_can_be_typed(game: Game, move: Move) -> Move? {
   proved require game.accepts(move)
-  claim result is some(typed) and typed.word == move.word and game.accepts(typed)
+  claim result == move
 
   var trace = Trace(game)
   for i, letter in move.word.bytes {
