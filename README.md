@@ -11,7 +11,7 @@ It's a page of HTML and SVG, written in Stet. Stet's pages are experimental, and
 
 ## How to play
 
-- **Trace a word** of three letters or more. Start beside the needle, and go through patches that share a side. Tap, drag or type. The game knows about 3,200 words, with hardly any plurals, so the letters that lead to one glimmer.
+- **Trace a word** of three letters or more. Start beside the needle, and go through patches that share a side. Tap, drag or type. If your letters lie along several paths, the right arrow key moves them to the next. The game knows about 3,200 words, with hardly any plurals, so the letters that lead to one glimmer.
 - **Sew it** with the button, with Enter, or by tapping its last letter again. Before you do, each shop shows how far away that would leave it. Backspace unpicks a letter, and Escape clears the word or pauses.
 - **End a word on your own sign** to win. Arrows in your color show a shortest way. Running over your sign does nothing, and nor does landing on your rival's.
 - **Mind the clock.** When it runs out, a whole word is sewn as it stands, and anything less loses the turn.
@@ -37,7 +37,7 @@ A turn:
 - The search finds every move that the game would accept, and no other, on any quilt. So it finds at least one until the game is over.
 - Just the patches that can continue a playable word are picked to glimmer. Until the game is over, either one is picked or the word is whole.
 - What's been traced counts as a whole word just when the game would accept it.
-- Every playable move can be traced, and every playable word can be typed with the letters A to Z. If a word lies along two paths, typing gives one of them, and no claim says which.
+- Every playable move can be traced, and can also be made by typing its letters, A to Z, and then switching paths.
 - The computer always has a move to choose from, and the game accepts the one that it chooses.
 
 A game:
@@ -59,7 +59,7 @@ A game:
 - That `Quilt.allows` and the search say what was meant. They're compared with trying every trail of up to eight letters, through whole games and on quilts that are crowded with words.
 - That the page's trace was made for the present turn, which the proofs about the glimmer and whole words need. It's checked after every event of the page's tests.
 - That the signs start five steps away, both out of reach of the first word. If all eight pairs of places for them were in reach, one would be used anyway. No quilt that's been tried does that.
-- Which letters and which word relighting chooses, and which path typing takes.
+- Which letters and which word relighting chooses, and which path typing takes first.
 - The picture: the glimmer is drawn on the patches that were picked, neighbors still share their corners after a slide of over 150 patches, and a tap finds the patch that's drawn there.
 - How well the computer plays, the clock, pausing, the pointer and the keys, and the figures that the page shows.
 

@@ -51,16 +51,3 @@ proof fn traced_word_is_allowed(quilt: Quilt, trail: [Patch], move: Move) {
   require quilt.is_traced(trail, move.word.bytes), is_word(move.word), move.path == trail[1..]
   claim quilt.allows(trail[0], move)
 }
-
-pub proof fn a_word_that_begins_a_move_is_allowed(
-  quilt: Quilt,
-  needle: Patch,
-  move: Move,
-  longer: Move,
-) {
-  require quilt.allows(needle, longer), is_word(move.word), move.word.size == move.path.size
-  require move.path.is_prefix_of(longer.path), move.word.bytes.is_prefix_of(longer.word.bytes)
-  claim quilt.allows(needle, move)
-
-  prove is_trail(needle, move.path)
-}

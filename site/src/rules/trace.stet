@@ -1,6 +1,6 @@
 // A word that's being traced.
 import ./game { Game }
-import ./quilt { Move, a_word_that_begins_a_move_is_allowed, are_distinct }
+import ./quilt { Move, are_distinct }
 import ./routes { distance }
 import ./tiling { Patch }
 import ./vocabulary { Letter, every_letter_has_a_key }
@@ -123,4 +123,45 @@ pub fn Trace.type_letter(edit self, letter: Letter) -> Bool {
   move =
     fitting.first_where(move => begins_with(move, @path)) else fitting.first() else return false
   @follow(move.path[..typed.size])
+}
+
+// Moves the letters to the next path that bears them, and from the last path back to the first.
+pub fn Trace.switch_path(edit self) {
+  spec was = old self
+  spec choices = paths_bearing(was.moves, was.letters())
+  claim @letters().bytes == was.letters().bytes
+  claim every i, path in choices {
+    if path == was.path { @path == (choices.get(i + 1) else choices[0]) }
+  }
+
+  paths = paths_bearing(@moves, @letters())
+  index = paths.find(@path) else return
+  _ = @follow(paths.get(index + 1) else paths[0])
+}
+
+// Each path on which a move begins with these letters.
+fn paths_bearing(moves: [Move], letters: [Letter]) -> List<List<Patch>> {
+  proved require every move in moves { move.word.size == move.path.size }
+  claim every move in moves {
+    if letters.is_prefix_of(move.word.bytes) { result.has(move.path[..letters.size]) }
+  }
+
+  claim every path in result {
+    any move in moves {
+      letters.is_prefix_of(move.word.bytes) and path == move.path[..letters.size]
+    }
+  }
+
+  claim every later in 0..result.size {
+    every earlier in 0..later { result[earlier] != result[later] }
+  }
+
+  var paths = List<List<Patch>>()
+  for move in moves {
+    if not move.word.bytes.starts_with(letters) { continue }
+    path: List<Patch> = move.path[..letters.size]
+    if not paths.has(path) { paths.push(path) }
+  }
+
+  paths
 }

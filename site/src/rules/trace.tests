@@ -57,3 +57,17 @@ test "every word on offer can be typed, on every turn of a game" {
     game.play(start.moves[0])
   }
 }
+
+test "switching goes round the paths that bear the letters, even in the middle of a word" {
+  var trace = sample()
+  trace.switch_path()
+  expect trace.path.is_empty() and trace.type_letter('C')
+  for patch in [walk([1]), walk([0])] {
+    trace.switch_path()
+    expect trace.path == [patch]
+  }
+
+  expect trace.type_letter('O')
+  trace.switch_path()
+  expect trace.path == [walk([1]), walk([1, 2])]
+}

@@ -45,12 +45,15 @@ pub fn every_playable_move_can_be_typed(game: Game, move: Move) -> Move? {
     _ = trace.type_letter(letter)
   }
 
-  // The letters may have gone along a longer word's patches, but they spell this word there too.
-  spec typed = Move { word: move.word, path: trace.path }
-  prove every longer in trace.moves {
-    if begins_with(longer, trace.path) { game.accepts(typed) }
-  } by {
-    a_word_that_begins_a_move_is_allowed(game.quilt, game.needle, typed, longer)
+  paths = paths_bearing(trace.moves, move.word)
+  from = try paths.find(trace.path)
+  to = try paths.find(move.path)
+  for at in from..(if from <= to { to } else { to + paths.size }) {
+    invariant trace.is_for(game) and trace.letters().bytes == move.word.bytes
+    invariant paths == paths_bearing(trace.moves, move.word)
+    invariant trace.path == paths[if at < paths.size { at } else { at - paths.size }]
+
+    trace.switch_path()
   }
 
   trace.finished_move()

@@ -62,6 +62,7 @@ pub fn press_key(event: KeyEvent) {
   key = event.key.upper_ascii()
   match key {
     "ENTER" if not play.trace.path.is_empty() => play.sew()
+    "ARROWRIGHT" => play.switch_path()
     "BACKSPACE" => play.unpick_one()
     "ESCAPE" if play.trace.path.is_empty() => timer.pause()
     "ESCAPE" => play.unpick_to(0)

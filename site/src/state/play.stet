@@ -97,6 +97,11 @@ pub fn add_letter(letter: Letter) {
   @slip = if @trace.type_letter(letter) { none } else { :no_such_word(typed) }
 }
 
+pub fn switch_path() {
+  @trace.switch_path()
+  @slip = none
+}
+
 pub fn unpick_to(size: Size) {
   @trace.cut_to(size)
   @slip = none

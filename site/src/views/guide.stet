@@ -23,7 +23,9 @@ pub view Guide() {
     <kbd>"Enter"</kbd>
     " sews, "
     <kbd>"⌫"</kbd>
-    " unpicks, and "
+    " unpicks, "
+    <kbd>"→"</kbd>
+    " tries the word’s next path, and "
     <kbd>"Esc"</kbd>
     " clears or pauses."
   </p>
