@@ -20,6 +20,13 @@ test "the signs start five steps off on opposite sides, out of reach of the firs
   expect not in_reach.has(game.signs.noodles) and not in_reach.has(game.signs.tea)
 }
 
+test "the first word can't win, even on a quilt whose words reach every pair of places" {
+  game = Game(each(102_244_178, 160_657_364, 191_984_245), :noodles)
+  in_reach = game.moves().map(move => move.landing())
+  expect not in_reach.has(game.signs.noodles) and not in_reach.has(game.signs.tea)
+  expect game.steps_from_home(:noodles) == 5 and game.steps_from_home(:tea) == 5
+}
+
 test "landing on your own sign wins, and nothing more can be played" {
   (start, move) = one_word_from(:noodles)
   var game = start
