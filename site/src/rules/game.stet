@@ -79,6 +79,11 @@ pub fn Game.new(seed: u32, opener: Shop) -> Game {
   claim result.needle == origin and result.mover == opener
   claim result.turns.is_empty() and result.ending is none
 
+  // Nobody loses before they've had a turn.
+  claim every move: Move {
+    if result.accepts(move) { result.signs.are_missed_by(move) }
+  }
+
   var quilt = Quilt { seed }, rng = random.new(seed)
   prove opening_is_a_trail
   promised = relight(edit quilt, origin, opening_trail, [], edit rng)

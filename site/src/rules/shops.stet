@@ -1,6 +1,6 @@
 // The two rivals, and where their signs hang.
 import random { Rng }
-import ./quilt { Quilt }
+import ./quilt { Move, Quilt }
 import ./routes { is_in_range, walk }
 import ./tiling { Patch, Side, origin }
 
@@ -21,6 +21,10 @@ pub fn Signs.of(self, shop: Shop) -> read Patch {
     :noodles => @noodles
     :tea => @tea
   }
+}
+
+pub spec fn Signs.are_missed_by(self, move: Move) -> Bool {
+  move.path.last() != @noodles and move.path.last() != @tea
 }
 
 // After two straight steps, each of these leads to a patch that's five steps from the origin.
