@@ -42,6 +42,7 @@ A turn:
 
 A game:
 
+- The first word can't land on either sign. A quilt that leaves no room for that gives way to the next one, as about one in 50 million does.
 - A move is accepted just when the game isn't over, and it spells a known word from beside the needle, through adjoining patches, using none twice and never the needle's own. A refused move changes nothing.
 - A move leaves the needle on its last letter and hands over the turn. Only the patches that the needle has left get new letters, and the signs never move. A lost turn leaves the needle and the letters as they were.
 - Each turn adds one entry to the record, with who played, from where, and which move if any. Earlier entries never change.
@@ -58,7 +59,7 @@ A game:
 
 - That `Quilt.allows` and the search say what was meant. They're compared with trying every trail of up to eight letters, through whole games and on quilts that are crowded with words.
 - That the page's trace was made for the present turn, which the proofs about the glimmer and whole words need. It's checked after every event of the page's tests.
-- That the signs start five steps away, both out of reach of the first word. If all eight pairs of places for them were in reach, one would be used anyway. No quilt that's been tried does that.
+- That the signs start five steps away, on opposite sides.
 - Which letters and which word relighting chooses, and which path typing takes first.
 - The picture: the glimmer is drawn on the patches that were picked, neighbors still share their corners after a slide of over 150 patches, and a tap finds the patch that's drawn there.
 - How well the computer plays, the clock, pausing, the pointer and the keys, and the figures that the page shows.

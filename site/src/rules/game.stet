@@ -87,7 +87,7 @@ pub fn Game.new(seed: u32, opener: Shop) -> Game {
   var quilt = Quilt { seed }, rng = random.new(seed)
   prove opening_is_a_trail
   promised = relight(edit quilt, origin, opening_trail, [], edit rng)
-  signs = hang_signs(quilt, edit rng)
+  signs = hang_signs(quilt, edit rng) else return Game(seed +% 1, opener)
   Game { quilt, signs, needle: origin, mover: opener, turns: [], ending: none, promised, rng }
 }
 

@@ -39,9 +39,13 @@ const last_turns: [[Side; 3]; 8] = [
   [3, 2, 1],
 ]
 
-// Hangs the signs exactly opposite each other, and where it can, out of reach of the first word.
-pub fn hang_signs(quilt: Quilt, edit rng: Rng) -> Signs {
-  claim is_in_range(result.noodles) and is_in_range(result.tea)
+// Hangs the signs exactly opposite each other, and out of reach of the first word. A very few
+// quilts leave no room for that.
+pub fn hang_signs(quilt: Quilt, edit rng: Rng) -> Signs? {
+  claim if result is some(signs) { is_in_range(signs.noodles) and is_in_range(signs.tea) }
+  claim every move: Move {
+    if result is some(signs) and quilt.allows(origin, move) { signs.are_missed_by(move) }
+  }
 
   var choices = last_turns.map(turns => Signs {
     noodles: walk([2, 2, turns[0], turns[1], turns[2]]),
@@ -51,5 +55,4 @@ pub fn hang_signs(quilt: Quilt, edit rng: Rng) -> Signs {
   rng.shuffle(edit choices)
   in_reach = quilt.moves(origin).map(move => move.landing())
   choices.first_where(signs => not in_reach.has(signs.noodles) and not in_reach.has(signs.tea))
-    else choices[0]
 }
