@@ -4,6 +4,7 @@ import ./game { Game }
 import ./quilt { Move }
 import ./relight { longest_laid }
 import ./routes { distance }
+import ./shops { Shop }
 import ./vocabulary { shortest }
 
 // A weaker opponent notices fewer of the moves on offer, and doesn't guard against the reply.
@@ -13,9 +14,22 @@ pub table Skill | notices: Int | is_wary: Bool {
   master        | 1000         | true
 }
 
+// Whether this move ends the game, with this shop as the winner.
+spec fn wins(game: Game, move: Move, shop: Shop) -> Bool {
+  game.ending_after(move) is some(ending) and ending.winner() == shop
+}
+
 pub fn choose_move(game: Game, skill: Skill, edit rng: Rng) -> Move {
   require game.ending is none
   claim game.accepts(result)
+
+  // The master never passes up a win, and only makes a losing move if it has no other.
+  claim every move: Move {
+    if skill == :master and game.accepts(move) {
+      (wins(game, result, game.mover) or not wins(game, move, game.mover))
+        and (wins(game, move, game.mover.rival()) or not wins(game, result, game.mover.rival()))
+    }
+  }
 
   var moves = game.moves()
   rng.shuffle(edit moves)

@@ -121,11 +121,18 @@ pub fn Game.moves(self) -> List<Move> {
   if @ending is none { @quilt.moves(@needle) } else { [] }
 }
 
+// How the game would end if this move were played, or none if it would go on.
+pub fn Game.ending_after(self, move: Move) -> Ending? {
+  if move.landing() == @signs.of(@mover) { return :landed(@mover) }
+  closing(@turns.size + 1, move.landing(), @signs)
+}
+
 pub fn Game.play(edit self, move: Move) {
   spec was = old self
   claim succeeds == was.accepts(move)
   claim if fails { identical(self, was) }
   claim if succeeds { @needle == move.path.last() and @mover != was.mover }
+  claim if succeeds { @ending == was.ending_after(move) }
   claim if succeeds {
     @turns == was.turns + [Turn { shop: was.mover, from: was.needle, move }]
   }
@@ -153,14 +160,9 @@ pub fn Game.play(edit self, move: Move) {
   }
 
   spent = way_back(@needle, move.path)
+  @ending = @ending_after(move)
   @turns.push(Turn { shop: @mover, from: @needle, move })
   @needle = move.landing()
-  @ending = if @needle == @signs.of(@mover) {
-    :landed(@mover)
-  } else {
-    closing(@turns.size, @needle, @signs)
-  }
-
   @mover = @mover.rival()
   @promised = relight(edit @quilt, @needle, spent, route(@needle, @signs.of(@mover)), edit @rng)
 }
