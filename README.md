@@ -39,6 +39,7 @@ A turn:
 - What's been traced counts as a whole word just when the game would accept it.
 - Every playable move can be traced, and can also be made by typing its letters, A to Z, and then switching paths.
 - The computer always has a move to choose from, and the game accepts the one that it chooses.
+- If a move would win there and then, by landing or at closing time, the master plays such a move. It plays one that loses there and then only if they all do.
 
 A game:
 

@@ -8,10 +8,10 @@ import ./shops { Shop }
 import ./vocabulary { shortest }
 
 // A weaker opponent notices fewer of the moves on offer, and doesn't guard against the reply.
-pub table Skill | notices: Int | is_wary: Bool {
-  apprentice    | 4            | false
-  tailor        | 10           | false
-  master        | 1000         | true
+pub table Skill | notices: Int    | is_wary: Bool {
+  apprentice    | 4               | false
+  tailor        | 10              | false
+  master        | Int.max_value() | true
 }
 
 // Whether this move ends the game, with this shop as the winner.
@@ -34,16 +34,21 @@ pub fn choose_move(game: Game, skill: Skill, edit rng: Rng) -> Move {
   var moves = game.moves()
   rng.shuffle(edit moves)
   moves.truncate(min(skill.notices, moves.size))
-  best: read Move? = moves.max_by(move => worth(game, move, skill))
+  best: read Move? = moves.max_by(move => (outcome(game, move), worth(game, move, skill)))
 
   // So the panic below is never reached.
   prove best is not none
   best else panic("every turn offers a word")
 }
 
+// 1 if this move wins the game, -1 if it loses it, and otherwise 0.
+fn outcome(game: Game, move: Move) -> Int {
+  winner = game.ending_after(move)?.winner() else return 0
+  if winner == game.mover { 1 } else { -1 }
+}
+
 fn worth(game: Game, move: Move, skill: Skill) -> Int {
   from_home = distance(move.landing(), game.signs.of(game.mover))
-  if from_home == 0 { return Int.max_value() }
 
   // From these distances, relighting may hand the rival a winning word.
   from_rival = distance(move.landing(), game.signs.of(game.mover.rival()))
