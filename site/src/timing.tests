@@ -48,6 +48,17 @@ test "a pause keeps the time and the word, whether it's asked for or the tab is 
   expect text_of(tab, "[role=timer]") == "19" and text_of(tab, ".word") == "HER"
 }
 
+test "pausing again and again doesn't hold the clock back" {
+  tab = open_game()
+  for _ in 0..12 {
+    wait(90ms)
+    tab.press("escape")
+    tab.press("escape")
+  }
+
+  expect text_of(tab, "[role=timer]") == "24"
+}
+
 test "Escape clears the word, then pauses, and then resumes" {
   tab = open_game()
   tab.press("h")
