@@ -1,3 +1,4 @@
+import random
 import test_tabs { css, wait }
 import ./helpers { open_game, point_at_patch, sew, text_of, type_letters }
 
@@ -57,6 +58,26 @@ test "pausing again and again doesn't hold the clock back" {
   }
 
   expect text_of(tab, "[role=timer]") == "24"
+}
+
+test "the hem burns for just the time that the quilt is in view, however that's broken up" {
+  var rng = random.new(each(0..3)), left = 25_000
+  tab = open_game()
+  for _ in 0..8 {
+    glimpse = rng.between(1, 700)
+    wait(1ms * glimpse)
+    left -= glimpse
+    match rng.below(3) {
+      0 => tab.press("escape")
+      1 => tab.click("Pause and rules")
+      else => tab.hide()
+    }
+
+    wait(1ms * rng.below(2000))
+    tab.show()
+    expect tab.attribute(css(".fuse"), "stroke-dasharray") == "{F64(left) / 25_000.0} 1"
+    tab.click("Resume")
+  }
 }
 
 test "Escape clears the word, then pauses, and then resumes" {
