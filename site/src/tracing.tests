@@ -204,6 +204,14 @@ test "the keys still work after the button that had the focus is disabled" {
   expect text_of(tab, ".word") == "TELL"
 }
 
+test "Enter on the Unpick button unpicks a letter" {
+  tab = open_game()
+  type_letters(tab, "hero")
+  tab.press_in("Unpick a letter", "enter")
+  wait(3s)
+  expect text_of(tab, ".words li") == "" and text_of(tab, ".word") == "HER"
+}
+
 test "a double click on the last letter sews the word" {
   tab = open_game()
   type_letters(tab, "he")
