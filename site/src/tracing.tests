@@ -212,6 +212,47 @@ test "Enter on the Unpick button unpicks a letter" {
   expect text_of(tab, ".words li") == "" and text_of(tab, ".word") == "HER"
 }
 
+test "Enter does what a click does, on every button that Tab reaches" {
+  (letters, presses) = (each("", "he", "hero"), each(1..=4))
+  var screens = List<Text>()
+  for clicks in [true, false] {
+    tab = open_game()
+    type_letters(tab, letters)
+    if presses > tab.count(css("button:enabled")) { return }
+    for _ in 0..presses { tab.press("tab") }
+    if clicks { tab.click(css("button:focus")) } else { tab.press("enter") }
+    screens.push(
+      text_of(tab, ".word, .advice, dialog h2") + (tab.attribute("Mute", "aria-pressed") else "")
+    )
+    tab.close()
+  }
+
+  expect screens[0] == screens[1]
+}
+
+test "Enter sews a word that was typed or tapped after a button had the focus" {
+  tab = open_game()
+  type_letters(tab, "he")
+  tab.focus("Pause and rules")
+  if each(true, false) { tab.press("r") } else { click_patch(tab, "o031") }
+  sew(tab, "")
+  expect text_of(tab, ".words li") == "HER"
+}
+
+test "Enter sews after a button has been clicked with the mouse" {
+  tab = open_game()
+  type_letters(tab, "hero")
+  tab.click("Unpick a letter")
+  if each(true, false) {
+    tab.click("Pause and rules")
+    tab.click("Resume")
+  }
+
+  tab.press("enter")
+  wait(3s)
+  expect text_of(tab, ".words li") == "HER"
+}
+
 test "a double click on the last letter sews the word" {
   tab = open_game()
   type_letters(tab, "he")
