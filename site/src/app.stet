@@ -13,6 +13,8 @@ import ./views/verdict { Verdict }
 
 view Page() {
   <main
+    id={controls.street_id}
+    tabindex="-1"
     class="dark street {play.spotlight?.name else "nobody"}"
     class.demo={play.is_demo}
     on.keydown={controls.press_key(event)}

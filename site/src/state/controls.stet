@@ -4,6 +4,8 @@ import ./play
 import ./timer
 import ./viewpoint
 
+pub const street_id = "street"
+
 // The pointer that's tracing. Any other finger is ignored until it lifts.
 var held: Int? = none
 
@@ -27,9 +29,15 @@ task lean {
   await viewpoint.glide(play.trail[steps_out])
 }
 
+// Enter belongs to a button while that has the focus. So tracing takes the focus back to the
+// street, where Enter sews, and a click on one of the game's buttons leaves it there.
+fn take_focus() { Window.focus(street_id) }
+pub fn keep_focus(event: PointerEvent) { event.prevent_default() }
+
 pub fn press(pointer: Int, patch: Patch) {
   if not play.takes_input or (@held is some(other) and other != pointer) { return }
   @held = pointer
+  take_focus()
   if patch == play.game.needle {
     play.unpick_to(0)
   } else if play.trace.finished_move()?.landing() == patch {
@@ -61,7 +69,7 @@ pub fn press_key(event: KeyEvent) {
   if not play.takes_input or event.ctrl or event.meta or event.alt { return }
   key = event.key.upper_ascii()
   match key {
-    "ENTER" if not play.trace.path.is_empty() => play.sew()
+    "ENTER" if event.target_is_self and not play.trace.path.is_empty() => play.sew()
     "ARROWRIGHT" => play.switch_path()
     "BACKSPACE" => play.unpick_one()
     "ESCAPE" if play.trace.path.is_empty() => timer.pause()
@@ -71,4 +79,5 @@ pub fn press_key(event: KeyEvent) {
   }
 
   event.prevent_default()
+  take_focus()
 }

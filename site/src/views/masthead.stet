@@ -2,6 +2,7 @@
 import icons { Icon }
 import widgets/tooltips { Tooltips }
 import ../rules/game { turn_limit }
+import ../state/controls
 import ../state/play
 import ../state/timer
 import ./sound { Sound }
@@ -18,7 +19,7 @@ pub view Masthead() {
       <h1>"Needle on the Endless Quilt"</h1>
       <p class="turns">{turn_caption()}</p>
     </hgroup>
-    <div class="row">
+    <div class="row" role="presentation" on.mousedown={controls.keep_focus(event)}>
       <Sound/>
       <button
         class="icon"

@@ -1,5 +1,6 @@
 // The strip under the quilt, with the word so far and what to do next.
 import icons { Icon }
+import ../state/controls
 import ../state/play
 import ../state/timer
 
@@ -36,7 +37,7 @@ pub view DemoTray() {
 }
 
 pub view Tray() {
-  <div class="tray">
+  <div class="tray" role="presentation" on.mousedown={controls.keep_focus(event)}>
     <button
       class="unpick"
       aria-label="Unpick a letter"
