@@ -89,6 +89,13 @@ test "Escape clears the word, then pauses, and then resumes" {
   }
 }
 
+test "Escape pauses while the computer is choosing its word" {
+  tab = open_game(rival: "Master")
+  sew(tab, "tan")
+  tab.press("escape")
+  expect tab.is_visible("Resume")
+}
+
 test "a drag that outlasts its turn doesn't trace for the rival" {
   tab = open_game()
   point_at_patch(tab, "o0")
