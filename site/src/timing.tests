@@ -1,5 +1,5 @@
 import random
-import test_tabs { css, wait }
+import test_tabs { becomes_true, css, wait }
 import ./helpers { open_game, point_at_patch, sew, text_of, type_letters }
 
 with test_tabs
@@ -94,6 +94,26 @@ test "Escape pauses while the computer is choosing its word" {
   sew(tab, "tan")
   tab.press("escape")
   expect tab.is_visible("Resume")
+}
+
+// These moments span the player's stitches or lost turn, the computer's word and its stitches.
+test "once a turn is over, Escape pauses at any moment, and costs no time on the next turn" {
+  set_time_limit(120s)
+  tab = open_game(rival: "Master")
+  if each(true, false) {
+    type_letters(tab, "tan")
+    tab.press("enter")
+  } else {
+    tab.press("t")
+    wait(25100ms)
+  }
+
+  wait(1s * each(0..5))
+  tab.press("escape")
+  wait(1m)
+  tab.click("Resume")
+  expect becomes_true(9s, () => text_of(tab, ".advice").starts_with("Noodle Bar"))
+  expect tab.count(css(".words li")) == 2 and text_of(tab, "[role=timer]") == "25"
 }
 
 test "a drag that outlasts its turn doesn't trace for the rival" {
