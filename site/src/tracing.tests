@@ -163,6 +163,7 @@ test "tapping the last letter again sews the word, and nothing disturbs the need
   tab.press("o")
   tab.press("enter")
   tab.press("escape")
+  tab.click("Resume")
   click_patch(tab, "o2")
   wait(3s)
   expect is_in_the_middle(position_of_patch(tab, "o031"))

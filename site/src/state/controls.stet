@@ -66,13 +66,14 @@ pub fn release(pointer: Int) {
 }
 
 pub fn press_key(event: KeyEvent) {
-  if not play.takes_input or event.ctrl or event.meta or event.alt { return }
+  if not play.is_under_way or event.ctrl or event.meta or event.alt { return }
   key = event.key.upper_ascii()
   match key {
+    "ESCAPE" if not play.takes_input or play.trace.path.is_empty() => timer.pause()
+    _ if not play.takes_input => return
     "ENTER" if event.target_is_self and not play.trace.path.is_empty() => play.sew()
     "ARROWRIGHT" => play.switch_path()
     "BACKSPACE" => play.unpick_one()
-    "ESCAPE" if play.trace.path.is_empty() => timer.pause()
     "ESCAPE" => play.unpick_to(0)
     _ if key.size == 1 and key[0] is 'A'..='Z' => play.add_letter(key[0])
     else => return

@@ -35,6 +35,7 @@ pub var stitches_sewn = 0.0
 pub live trail: List<Patch> = [@game.needle] + @trace.path
 pub live is_sewing = sew.running
 pub live is_demo = @opponent is none
+pub live is_under_way = not @is_demo and @game.ending is none
 live is_tracing = @game.ending is none and not @is_sewing and not timer.is_paused
 pub live is_computers_turn = skill_of(@game.mover) is not none
 pub live takes_input = @is_tracing and not @is_computers_turn and not timer.has_run_out
@@ -178,6 +179,6 @@ task repeat_demo {
 task pause_when_hidden {
   loop {
     await Window.wait_for(["visibilitychange"])
-    if not Window.is_visible() and not @is_demo and @game.ending is none { timer.pause() }
+    if not Window.is_visible() and @is_under_way { timer.pause() }
   }
 }
