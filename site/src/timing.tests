@@ -116,6 +116,17 @@ test "once a turn is over, Escape pauses at any moment, and costs no time on the
   expect tab.count(css(".words li")) == 2 and text_of(tab, "[role=timer]") == "25"
 }
 
+test "with reduced motion, a letter that just misses the clock doesn't begin the rival's word" {
+  set_time_limit(120s)
+  tab = open_game()
+  tab.set_reduced_motion(true)
+  type_letters(tab, "taken")
+  wait(25400ms)
+  tab.press("t")
+  wait(3s)
+  expect text_of(tab, ".words li") == "TAKEN" and text_of(tab, ".word") == ""
+}
+
 test "a drag that outlasts its turn doesn't trace for the rival" {
   tab = open_game()
   point_at_patch(tab, "o0")
