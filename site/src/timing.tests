@@ -1,6 +1,6 @@
 import random
 import test_tabs { becomes_true, css, wait }
-import ./helpers { open_game, point_at_patch, sew, text_of, type_letters }
+import ./helpers { click_patch, open_game, point_at_patch, sew, text_of, type_letters }
 
 with test_tabs
 
@@ -125,6 +125,24 @@ test "with reduced motion, a letter that just misses the clock doesn't begin the
   tab.press("t")
   wait(3s)
   expect text_of(tab, ".words li") == "TAKEN" and text_of(tab, ".word") == ""
+}
+
+test "however a turn ends, the next second's keys and taps don't trace for the rival" {
+  set_time_limit(120s)
+  tab = open_game()
+  tab.set_reduced_motion(each(false, true))
+  (letters, presses_enter) = each(("her", true), ("her", false), ("he", false))
+  type_letters(tab, letters)
+  if presses_enter { tab.press("enter") } else { wait(25s) }
+  wait(1s)
+
+  // One of these letters glimmers for the rival, as the last lines show.
+  type_letters(tab, "et")
+  click_patch(tab, if letters == "her" { "o03" } else { "o2" })
+  wait(2s)
+  expect text_of(tab, ".advice").starts_with("Tea House") and text_of(tab, ".word") == ""
+  type_letters(tab, "et")
+  expect text_of(tab, ".word") != ""
 }
 
 test "a drag that outlasts its turn doesn't trace for the rival" {
