@@ -3,7 +3,12 @@ pub fn prefers_stillness() -> Bool { Window.matches_media("(prefers-reduced-moti
 // Calls `step` on each frame, with how far the animation had got and has now got, from 0 to 1.
 pub fn animate(time: Duration, step: fn(F64, F64)) {
   var done = 0.0, last_frame = await Window.next_frame()
-  if prefers_stillness() { return step(0.0, 1.0) }
+
+  // A jump takes just as long, since the needle's run keeps late keys out of the next turn.
+  if prefers_stillness() {
+    step(0.0, 1.0)
+    return await sleep(time)
+  }
 
   while done < 1.0 {
     now = await Window.next_frame()
