@@ -263,6 +263,18 @@ test "a double click on the last letter sews the word" {
   expect text_of(tab, ".words li") == "HER"
 }
 
+test "an unhurried double tap sews the word on a phone" {
+  set_time_limit(120s)
+  tab = open_game()
+  tab.resize(390, 800)
+  tab.set_frame_rate(30)
+  type_letters(tab, "he")
+  click_patch(tab, "o031")
+  wait(400ms)
+  tab.pointer_down()
+  expect text_of(tab, ".word") == "HER" and text_of(tab, ".advice") == "Sewing…"
+}
+
 test "with reduced motion, the quilt goes straight to the last letter" {
   tab = open_game()
   tab.set_reduced_motion(true)
