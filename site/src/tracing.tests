@@ -275,6 +275,20 @@ test "an unhurried double tap sews the word on a phone" {
   expect text_of(tab, ".word") == "HER" and text_of(tab, ".advice") == "Sewing…"
 }
 
+test "after a whole word of any length, the quilt keeps still for half a second" {
+  set_time_limit(120s)
+  tab = open_game()
+  tab.resize(each(390, 1280), 800)
+  tab.set_frame_rate(20)
+  size = each(3..=5)
+  move =
+    Game(7, :noodles).moves().first_where(move => move.path.size == size) else panic("it's there")
+  type_letters(tab, move.word)
+  wait(500ms)
+  expect text_of(tab, ".word") == move.word
+  expect is_in_the_middle(position_of_patch(tab, "o"))
+}
+
 test "with reduced motion, the quilt goes straight to the last letter" {
   tab = open_game()
   tab.set_reduced_motion(true)
