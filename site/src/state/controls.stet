@@ -17,12 +17,12 @@ task let_go {
 }
 
 // The far end of a long word is too small to aim at, so the quilt leans toward it. But it keeps
-// still under a finger, and for long enough afterward to allow a double tap.
+// still under a finger, and after a whole word, for long enough to allow a double tap.
 task lean {
   run while @held is none and not play.is_sewing
   restart on play.trail
 
-  await sleep(250ms)
+  await sleep(if play.trace.finished_move() is none { 250ms } else { 500ms })
   (width, height) = Window.size()
   steps_in_view = if min(width, height) < 600 { 2 } else { 3 }
   steps_out = if play.is_computers_turn { 0 } else { max(0, play.trail.size - steps_in_view) }
