@@ -64,6 +64,12 @@ test "a game fits the window, with nothing over the quilt" {
   expect not tab.overflows_horizontally(css(".signboard"))
 }
 
+test "in a small square window, the quilt doesn't cover the Play button" {
+  tab = open_tab("/")
+  tab.resize(700, 680)
+  expect not tab.bounding_box("Play").overlaps(tab.bounding_box(css(".board")))
+}
+
 test "muting is remembered" {
   tab = open_game(is_muted: false)
   expect tab.attribute("Mute", "aria-pressed") == "false"
