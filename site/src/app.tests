@@ -70,6 +70,24 @@ test "in a small square window, the quilt doesn't cover the Play button" {
   expect not tab.bounding_box("Play").overlaps(tab.bounding_box(css(".board")))
 }
 
+test "in windows of every shape, text stays in its box and the controls stay off the quilt" {
+  set_time_limit(120s)
+  tab = open_tab("/")
+  if each(false, true) { tab.click("Play") }
+  var cramped = List<Text>()
+  for width in [360, 568, 667, 800, 960, 1130, 1440] {
+    for height in [360, 520, 680, 900] {
+      tab.resize(width, height)
+      board = tab.bounding_box(css(".board"))
+      parts = tab.bounding_boxes(css("button, .rules, .signboard"))
+      spills = tab.overflows_horizontally(css("html, .choices, .guide li, .signboard"))
+      if spills or parts.any(part => part.overlaps(board)) { cramped.push("{width}x{height}") }
+    }
+  }
+
+  expect cramped.join(" ") == ""
+}
+
 test "muting is remembered" {
   tab = open_game(is_muted: false)
   expect tab.attribute("Mute", "aria-pressed") == "false"
