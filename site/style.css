@@ -73,6 +73,16 @@ main.street {
   main.street.demo { --tray: 2.6rem; }
 }
 
+/* In a narrow window, the menu takes the rules' column too, and they go underneath. */
+@media (orientation: landscape) and (max-width: 70rem) {
+  main.street.demo {
+    grid-template:
+      "left board" auto
+      "left tray" 3rem
+      "right right" auto / minmax(0, 24rem) var(--board);
+  }
+}
+
 /* On a phone that's on its side, the quilt takes the whole height. */
 @media (orientation: landscape) and (max-height: 32rem) {
   main.street:not(.demo) {

@@ -18,6 +18,10 @@ p { margin: 0; color: var(--mist); }
 
 .start { height: 3.1rem; border-radius: 0.8rem; font-size: 1.25rem; }
 
+@media (orientation: landscape) and (max-width: 70rem) {
+  .rules { width: min(40rem, 100% - 2.6rem); }
+}
+
 @media (orientation: portrait) {
   section { width: min(26rem, 100% - 2rem); }
   .menu { display: contents; }

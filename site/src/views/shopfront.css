@@ -68,3 +68,9 @@ li.missed { color: var(--mist); font-style: italic; }
   .words { height: 1.7rem; margin-top: 0.5rem; }
   li:not(:last-child) { display: none; }
 }
+
+@media (orientation: landscape) and (max-width: 52rem) {
+  .signboard { padding-inline: 0.3rem; }
+  svg { max-width: 5vw; }
+  h2 { font-size: 1.7vw; }
+}
