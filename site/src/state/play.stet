@@ -159,7 +159,8 @@ task play_for_computer {
 
   // With this seed it comes back to the same word after a pause.
   var rng = random.stream(@game.quilt.seed, @game.turns.size)
-  move = choose_move(@game, skill_of(@game.mover) else return, edit rng)
+  skill = skill_of(@game.mover) else panic("it's the computer's turn")
+  move = choose_move(@game, skill, edit rng)
   await sleep(1100ms)
   for patch in move.path[@trace.path.size..] {
     add_patch(patch)

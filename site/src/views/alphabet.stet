@@ -28,5 +28,5 @@ pub table tube_for(letter: Letter) -> Str {
   'X'  => "M-3.4-5 3.4 5M3.4-5-3.4 5"
   'Y'  => "M-3.6-5 0 .4 3.6-5M0 .4V5"
   'Z'  => "M-3.2-5h6.4L-3.2 5h6.4"
-  else => ""
+  else => panic("every patch bears a capital")
 }

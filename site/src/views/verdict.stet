@@ -9,8 +9,10 @@ fn headline(ending: Ending) -> Text {
 fn reason(ending: Ending) -> Text {
   game = play.game
   match ending {
-    :landed(_) =>
-      "{game.turns.last()?.move?.word else ""} brought the needle home on turn {game.turns.size}."
+    :landed(_) => {
+      word = game.turns.last()?.move?.word else panic("only a word can land")
+      "{word} brought the needle home on turn {game.turns.size}."
+    }
     :nearer_at_closing(shop) => "At closing time its sign was nearer, by {game.steps_from_home(shop)} to {game.steps_from_home(shop.rival())}."
     :level_at_closing => "At closing time both signs were {game.steps_from_home(:tea)} steps away."
   }
