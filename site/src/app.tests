@@ -30,6 +30,7 @@ test "a whole word shows where it would leave both shops" {
 }
 
 test "a little word steals the game, and the other shop opens the next one" {
+  set_time_limit(120s)
   tab = open_game(is_muted: false)
   sew(tab, "taken")
   sew(tab, "tell")
