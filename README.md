@@ -9,6 +9,14 @@ It's a page of HTML and SVG, written in Stet. Stet's pages are experimental, and
     stet prove          # proves the claims
     stet release        # writes the site to site/dist
 
+## Questions for the owner
+
+The spec doesn't settle these.
+
+- **Should a game outlast a reload?** Today a reload, or Leave this game, ends it without asking, and only your choices are kept. It could be saved, or the page could ask first.
+- **Should you win if your rival's word ends on your sign?** Today you don't, and your next word has to leave it.
+- **Should a typed word always take its path that ends nearest home?** Today it keeps to the path that it began on, so that the letters don't jump about, and the right arrow gives the others. On about one turn in 65, some word's first path isn't its nearest.
+
 ## How to play
 
 - **Trace a word** of three letters or more. Start beside the needle, and go through patches that share a side. Tap, drag or type. If your letters lie along several paths, the right arrow key moves them to the next. The game knows about 3,200 words, with hardly any plurals, so the letters that lead to one glimmer.
@@ -19,7 +27,7 @@ It's a page of HTML and SVG, written in Stet. Stet's pages are experimental, and
 
 The patches that the needle leaves behind relight with a word of three to five letters, which heads for the next player's sign if it can. So think twice before you leave the needle three to five steps from your rival's door.
 
-An address that ends in `?quilt=7`, or any other number, always gives the same quilt.
+An address that ends in `?quilt=7`, or any other whole number of up to 18 digits, always gives the same quilt.
 
 ## The rules that it keeps
 
@@ -62,15 +70,16 @@ A game:
 - That the page's trace was made for the present turn, which the proofs about the glimmer and whole words need. It's checked after every event of the page's tests.
 - That the signs start five steps away, on opposite sides.
 - Which letters and which word relighting chooses, and which path typing takes first.
-- The picture: the glimmer is drawn on the patches that were picked, neighbors still share their corners after a slide of over 150 patches, and a tap finds the patch that's drawn there.
-- How well the computer plays, the clock, pausing, the pointer and the keys, and the figures that the page shows.
+- The picture: the glimmer is drawn on the patches that were picked, neighbors still share their corners after a slide of over 150 patches, a tap finds the patch that's drawn there, and the controls stay off the quilt in windows of many shapes.
+- How well the computer plays otherwise, the clock, pausing, the pointer and the keys, and the figures that the page shows.
 
 ### Checked as it runs
 
-- The computer is only asked for a move while the game is on.
+- The computer is only asked for a move on its own turn, while the game is on.
+- Every letter that's drawn is a capital from A to Z.
 - Any index or sum that the compiler couldn't prove safe.
 
-The tests run the code for sound, but nobody has listened to it. A reload keeps your choices, but not the game.
+The tests run the code for sound, but nobody has listened to it.
 
 ## How it's made
 

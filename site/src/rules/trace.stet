@@ -32,7 +32,7 @@ fn begins_with(move: Move, path: [Patch]) -> Bool {
   path.size <= move.path.size and every i in 0..path.size { move.path[i] == path[i] }
 }
 
-// Where a typed word can be spelled two ways, the one that ends nearer home comes first.
+// The moves that end nearest home come first, so a typed letter goes their way if it has a choice.
 pub fn Trace.new(game: Game) -> Trace {
   claim result.is_for(game) and result.path.is_empty()
 

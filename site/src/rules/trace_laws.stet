@@ -45,6 +45,7 @@ pub fn every_playable_move_can_be_typed(game: Game, move: Move) -> Move? {
     _ = trace.type_letter(letter)
   }
 
+  // The letters may have gone along another path, so switch until they come round to this one.
   paths = paths_bearing(trace.moves, move.word)
   from = try paths.find(trace.path)
   to = try paths.find(move.path)
