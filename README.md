@@ -9,25 +9,29 @@ It's a page of HTML and SVG, written in Stet. Stet's pages are experimental, and
     stet prove          # proves the claims
     stet release        # writes the site to site/dist
 
-## Questions for the owner
-
-The spec doesn't settle these.
-
-- **Should a game outlast a reload?** Today a reload, or Leave this game, ends it without asking, and only your choices are kept. It could be saved, or the page could ask first.
-- **Should you win if your rival's word ends on your sign?** Today you don't, and your next word has to leave it.
-- **Should a typed word always take its path that ends nearest home?** Today it keeps to the path that it began on, so that the letters don't jump about, and the right arrow gives the others. On about one turn in 65, some word's first path isn't its nearest.
-
 ## How to play
 
-- **Trace a word** of three letters or more. Start beside the needle, and go through patches that share a side. Tap, drag or type. If your letters lie along several paths, the right arrow key moves them to the next. The game knows about 3,200 words, with hardly any plurals, so the letters that lead to one glimmer.
+- **Trace a word** of three letters or more. Start beside the needle, and go through patches that share a side. Tap, drag or type. The game knows about 3,200 words, with hardly any plurals, so the letters that lead to one glimmer.
+- **Try its other paths.** A typed word keeps to the path that it began on, and the right arrow key moves it to the next. While a whole word has several, a control by the word says how many, and tapping that does the same.
 - **Sew it** with the button, with Enter, or by tapping its last letter again. Before you do, each shop shows how far away that would leave it. Backspace unpicks a letter, and Escape clears the word or pauses.
-- **End a word on your own sign** to win. Arrows in your color show a shortest way. Running over your sign does nothing, and nor does landing on your rival's.
+- **End a word on your own sign** to win. Arrows in your color show a shortest way. Running over your sign does nothing, and nor does landing on your rival's: each shop has to land its own word.
 - **Mind the clock.** When it runs out, a whole word is sewn as it stands, and anything less loses the turn.
 - **The shops close after 24 turns.** Then the nearer sign wins, or it's a draw. Going first helps, so Play again lets the other shop open.
 
 The patches that the needle leaves behind relight with a word of three to five letters, which heads for the next player's sign if it can. So think twice before you leave the needle three to five steps from your rival's door.
 
 An address that ends in `?quilt=7`, or any other whole number of up to 18 digits, always gives the same quilt.
+
+## Coming back to a game
+
+A game under way is kept in this browser. Reloading, or opening the page later, brings it back paused, and it goes on just as it would have.
+
+- **A reload never changes a game.** It takes back no word, gives back no turn and adds no time, though the turn may lose up to a second. A word counts from the moment it's sewn, and a turn is lost from the moment its time runs out. A word that was only being traced is unpicked.
+- **A game is forgotten** once its last word is sewn or its last turn lost, and by Leave this game. The first screen's game is never kept.
+- **An address that asks for a different quilt** shows the first screen, and the kept game stays until Play is pressed. One that asks for no quilt brings back whichever game is kept.
+- **Tabs never disturb each other's play,** and the game that was played in last is the one that's kept. Playing is starting, resuming, tracing or sewing. It isn't opening, pausing or closing a tab, or what the clock and the computer do there. Leaving a game doesn't forget what has been played since in another tab.
+- **Whatever the browser has kept, the page opens,** and a game that comes back offers a playable word. If it's damaged or couldn't have been played, the first screen shows, with your choices intact. That includes a game with more time than a turn allows, or with a turn that its computer wouldn't have played.
+- **If the browser won't keep the game,** it plays on all the same. What was kept before is dropped, since bringing that back would undo the turns since.
 
 ## The rules that it keeps
 
