@@ -1,11 +1,9 @@
-import test_tabs { BrowserTab, css, open_tab }
+import test_tabs { css, open_tab }
 import ./helpers {
-  letters_drawn, open_game, position_of, position_of_patch, sew, text_of, type_letters,
+  distances, letters_drawn, open_game, position_of, position_of_patch, sew, text_of, type_letters,
 }
 
 with test_tabs
-
-fn distances(tab: BrowserTab) -> Text { text_of(tab, ".steps strong") }
 
 test "the signs begin as specks by the hem, each on its shop's side, with arrows leading there" {
   tab = open_game()

@@ -3,8 +3,8 @@ import test_tabs { BrowserTab, becomes_true, css, open_tab }
 import ./views/alphabet { tube_for }
 
 // Sound needs Chromium, which is slower than the simulated browser.
-pub fn open_game(rival: Str = "A friend", is_muted: Bool = true) -> BrowserTab {
-  tab = open_tab("/?quilt=7")
+pub fn open_game(rival: Str = "A friend", is_muted: Bool = true, seed: Int = 7) -> BrowserTab {
+  tab = open_tab("/?quilt={seed}")
   tab.set_frame_rate(4)
   if is_muted { tab.store(:local, "preferences", `{"is_muted":true}`) }
   tab.click(css("button", showing: rival))
@@ -48,6 +48,8 @@ pub fn sew(tab: BrowserTab, word: Str) {
 }
 
 pub fn text_of(tab: BrowserTab, selector: Str) -> Text { tab.texts(css(selector)).join("|") }
+
+pub fn distances(tab: BrowserTab) -> Text { text_of(tab, ".steps strong") }
 
 // The letters that these paths draw, in the order of the alphabet.
 pub fn letters_drawn(tab: BrowserTab, selector: Str) -> Text {

@@ -3,7 +3,7 @@ import ./game { Game }
 import ./quilt { Move, are_distinct }
 import ./routes { distance }
 import ./tiling { Patch }
-import ./vocabulary { Letter, every_letter_has_a_key }
+import ./vocabulary { Letter, every_letter_has_a_key, is_word }
 
 part trace_laws
 
@@ -137,6 +137,12 @@ pub fn Trace.switch_path(edit self) {
   paths = paths_bearing(@moves, @letters())
   index = paths.find(@path) else return
   _ = @follow(paths.get(index + 1) else paths[0])
+}
+
+// The paths that the traced word lies along. There are none until it's whole.
+pub fn Trace.paths_of_word(self) -> List<List<Patch>> {
+  move = @finished_move() else return []
+  paths_bearing(@moves, move.word)
 }
 
 // Each path on which a move begins with these letters.

@@ -71,3 +71,10 @@ test "switching goes round the paths that bear the letters, even in the middle o
   trace.switch_path()
   expect trace.path == [walk([1]), walk([1, 2])]
 }
+
+test "a word's paths are counted once it's whole, and a longer word adds none" {
+  var trace = sample()
+  for (letter, paths) in [('C', 0), ('A', 0), ('T', 2), ('C', 0), ('H', 1)] {
+    expect trace.type_letter(u8(letter)) and trace.paths_of_word().size == paths
+  }
+}

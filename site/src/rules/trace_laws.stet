@@ -23,6 +23,42 @@ pub proof fn nobody_is_left_stuck(game: Game, trace: Trace) {
   claim trace.finished_move() is not none or not trace.continuations().is_empty()
 }
 
+pub proof fn each_path_of_a_whole_word_is_counted_once(
+  game: Game,
+  trace: Trace,
+  path: List<Patch>,
+) {
+  require trace.is_for(game)
+
+  spec paths = trace.paths_of_word()
+  claim match trace.finished_move() {
+    some(move) => paths.has(path) == game.accepts(Move { word: move.word, path })
+    none => paths.is_empty()
+  }
+
+  claim every later in 0..paths.size {
+    every earlier in 0..later { paths[earlier] != paths[later] }
+  }
+
+  move = trace.finished_move() else return
+  prove every longer in trace.moves {
+    if move.word.bytes.is_prefix_of(longer.word.bytes) and path == longer.path[..move.word.size] {
+      game.accepts(Move { word: move.word, path })
+    }
+  } by {
+    a_word_that_begins_a_move_is_one_too(game, Move { word: move.word, path }, longer)
+  }
+}
+
+proof fn a_word_that_begins_a_move_is_one_too(game: Game, move: Move, longer: Move) {
+  require game.accepts(longer), is_word(move.word), move.word.bytes.is_prefix_of(longer.word.bytes)
+  require move.path == longer.path[..move.word.size]
+  claim game.accepts(move)
+
+  prove are_distinct(move.path)
+  prove game.quilt.spells(move)
+}
+
 spec fn has_a_key_for_each_patch(move: Move) -> Bool {
   move.word.size == move.path.size and every i in 0..move.word.size { 'A' <= move.word[i] <= 'Z' }
 }

@@ -65,6 +65,11 @@ pub fn release(pointer: Int) {
   if is_holding(pointer) { @held = none }
 }
 
+pub fn switch_path() {
+  play.switch_path()
+  take_focus()
+}
+
 pub fn press_key(event: KeyEvent) {
   if not play.is_under_way or event.ctrl or event.meta or event.alt { return }
   key = event.key.upper_ascii()

@@ -36,6 +36,16 @@ pub view DemoTray() {
   <div class="tray" aria-hidden="true"><p class="word neon">{play.trace.letters()}</p></div>
 }
 
+view OtherPaths() {
+  live count = play.trace.paths_of_word().size
+
+  if @count > 1 {
+    <button class="paths" aria-keyshortcuts="ArrowRight" on.click={controls.switch_path()}>
+      "{@count} paths" <kbd aria-hidden="true">"→"</kbd>
+    </button>
+  }
+}
+
 pub view Tray() {
   <div class="tray" role="presentation" on.mousedown={controls.keep_focus(event)}>
     <button
@@ -47,7 +57,10 @@ pub view Tray() {
       <Icon name={icons.delete}/>
     </button>
     <div class="label">
-      <span class="word neon">{play.trace.letters()}</span>
+      <span class="word neon" style.--letters={max(1, play.trace.path.size)}>
+        {play.trace.letters()}
+      </span>
+      if not play.is_computers_turn and not play.is_sewing { <OtherPaths/> }
       <span
         role="timer"
         hidden={play.is_computers_turn}
