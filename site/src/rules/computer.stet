@@ -41,6 +41,13 @@ pub fn choose_move(game: Game, skill: Skill, edit rng: Rng) -> Move {
   best else panic("every turn offers a word")
 }
 
+// The move that the computer makes. With this seed it comes back to the same word after a pause or a
+// reload.
+pub fn reply(game: Game, skill: Skill) -> Move {
+  var rng = random.stream(game.quilt.seed, game.turns.size)
+  choose_move(game, skill, edit rng)
+}
+
 // 1 if this move wins the game, -1 if it loses it, and otherwise 0.
 fn outcome(game: Game, move: Move) -> Int {
   winner = game.ending_after(move)?.winner() else return 0

@@ -1,4 +1,5 @@
 // The two rivals, and where their signs hang.
+import json { Json }
 import random { Rng }
 import ./quilt { Move, Quilt }
 import ./routes { is_in_range, walk }
@@ -8,6 +9,8 @@ pub table Shop | title: Str {
   noodles      | "Noodle Bar"
   tea          | "Tea House"
 }
+
+Shop is Json
 
 pub table Shop.rival(self) -> Shop {
   :noodles => :tea

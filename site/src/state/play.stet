@@ -1,7 +1,6 @@
 // The game that's being played, and the word that's being traced in it.
-import random
 import router
-import ../rules/computer { Skill, choose_move }
+import ../rules/computer { Skill, reply }
 import ../rules/game { Game }
 import ../rules/shops { Shop }
 import ../rules/tiling { Patch }
@@ -157,10 +156,8 @@ task play_for_computer {
 
   if @is_demo and prefers_stillness() { return }
 
-  // With this seed it comes back to the same word after a pause.
-  var rng = random.stream(@game.quilt.seed, @game.turns.size)
   skill = skill_of(@game.mover) else panic("it's the computer's turn")
-  move = choose_move(@game, skill, edit rng)
+  move = reply(@game, skill)
   await sleep(1100ms)
   for patch in move.path[@trace.path.size..] {
     add_patch(patch)

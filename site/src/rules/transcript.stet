@@ -1,0 +1,73 @@
+// A game written down, so that it can be played back. It has no letters or signs, since those
+// follow from the seed and the turns. So however it's been tampered with, only the rules can make a
+// game of it.
+import json { Json }
+import ./computer { Skill, reply }
+import ./game { Game, Turn }
+import ./quilt { Move }
+import ./shops { Shop }
+import ./tiling { Patch }
+
+// A word, and the side through which the needle left each patch on its way.
+pub data Sewn is Json { word: Text, sides: List<Int> }
+
+// A turn is none if it was lost.
+pub data Transcript is Json { seed: u32, opener: Shop, turns: List<Sewn?> }
+
+fn Sewn.new(from: Patch, move: Move) -> Sewn {
+  sides = List.filled_by(move.path.size, i => {
+    left = if i == 0 { from } else { move.path[i - 1] }
+    left.neighbors().find(move.path[i]) else panic("a move goes through adjoining patches")
+  })
+
+  Sewn { word: move.word, sides }
+}
+
+fn written(turn: Turn) -> Sewn? { Sewn(turn.from, try turn.move) }
+
+pub fn Transcript.new(game: Game) -> Transcript {
+  Transcript {
+    seed: game.quilt.seed,
+    opener: game.turns.first()?.shop else game.mover,
+    turns: game.turns.map(written),
+  }
+}
+
+// The game that these turns lead to, unless it's over or they couldn't have been played. `rival` is
+// the skill of the computer that plays the Tea House, if one does.
+pub fn Transcript.replay(self, rival: Skill?) -> Game? {
+  // No turn is dropped, added or changed.
+  claim if result is some(game) {
+    if Transcript(game) returns transcript { transcript == self }
+  }
+
+  // It's under way, so by Game's own claims it offers a playable word.
+  claim if result is some(game) { game.ending is none }
+
+  var game = Game(@seed, @opener)
+  for at, turn in @turns {
+    invariant game.ending is none and game.turns.map(written) == @turns[..at]
+    invariant (game.turns.first()?.shop else game.mover) == @opener
+
+    computer = if game.mover == :tea { rival } else { none }
+    if turn is some(sewn) {
+      choices: List<Move> = if computer is some(skill) {
+        [reply(game, skill)]
+      } else {
+        game.moves()
+      }
+
+      move = try choices.first_where(move => Sewn(game.needle, move) == sewn)
+      game.play(move) catch _ { panic("the game accepts the moves that it offers") }
+    } else {
+      // The computer never runs out of time.
+      if computer is not none { return none }
+      game.pass()
+    }
+
+    if game.ending is not none { return none }
+  }
+
+  // Nobody plays on a quilt that gives way to the next one.
+  if game.quilt.seed == @seed { game } else { none }
+}

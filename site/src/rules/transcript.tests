@@ -1,0 +1,80 @@
+fn is_same(replayed: Game?, game: Game) -> Bool {
+  other = replayed else return false
+  (other.quilt, other.signs, other.needle, other.mover, other.turns, other.ending)
+    == (game.quilt, game.signs, game.needle, game.mover, game.turns, game.ending)
+}
+
+fn after_her() -> Game {
+  var game = Game(7, :noodles)
+  game.play(game.moves().first_where(move => move.word == "HER") else panic("it's on the quilt"))
+  game
+}
+
+// A choice picks one of a person's moves, or is none to lose the turn.
+fn take_turn(edit game: Game, rival: Skill?, choice: u8?) {
+  if game.mover == :tea and rival is some(skill) { return game.play(reply(game, skill)) }
+  moves = game.moves()
+  if choice is some(index) { game.play(moves[index % moves.size]) } else { game.pass() }
+}
+
+test "after every turn of any game, its transcript plays back to the very same game" (
+  seed: u32,
+  opener: Shop,
+  rival: Skill?,
+  choices: [u8?; 24],
+) {
+  set_time_limit(120s)
+  var game = Game(seed, opener)
+  while game.ending is none {
+    transcript = json.decode<Transcript>(json.encode(Transcript(game)))
+    var replayed = transcript.replay(rival) else panic("it plays back")
+    expect is_same(replayed, game)
+
+    // They go on alike too, with the same relit letters.
+    choice = choices[game.turns.size]
+    take_turn(edit game, rival, choice)
+    take_turn(edit replayed, rival, choice)
+    expect is_same(replayed, game)
+  }
+
+  expect Transcript(game).replay(rival) is none
+}
+
+test "a word is refused unless it's known, and lies along its path" {
+  her = Sewn { word: "HER", sides: [0, 3, 1] }
+  sound = Transcript { seed: 7, opener: :noodles, turns: [her] }
+  expect is_same(sound.replay(none), after_her())
+
+  sewn = each(
+    Sewn { ..her, word: "ZOO" },
+    Sewn { ..her, word: "her" },
+    Sewn { ..her, sides: [0, 3, 2] },
+    Sewn { ..her, sides: [0, 3, 5] },
+    Sewn { word: "HE", sides: [0, 3] },
+    Sewn { word: "", sides: [] },
+  )
+  expect Transcript { ..sound, turns: [sewn] }.replay(none) is none
+}
+
+test "a game doesn't come back after closing time" {
+  lost = each(23, 24, 25, 100_000)
+  game = Transcript { seed: 7, opener: :tea, turns: List.filled(lost, none) }.replay(none)
+  expect (game is none) == (lost > 23)
+}
+
+test "a friend could have sewn another word than the master, or lost the turn" {
+  var game = after_her()
+  if each(true, false) {
+    game.play(game.moves().first_where(move => move.word != "OWE") else panic("there's another"))
+  } else {
+    game.pass()
+  }
+
+  expect is_same(Transcript(game).replay(none), game) and Transcript(game).replay(:master) is none
+}
+
+test "a game whose quilt gave way to the next is written down as the next" {
+  game = Game(102_244_178, each(Shop.noodles, Shop.tea))
+  expect Transcript(game).seed == 102_244_179 and is_same(Transcript(game).replay(none), game)
+  expect Transcript { ..Transcript(game), seed: 102_244_178 }.replay(none) is none
+}
