@@ -92,7 +92,7 @@ test "muting is remembered" {
   expect tab.attribute("Mute", "aria-pressed") == "false"
   tab.click("Mute")
   tab.reload()
-  tab.click("Play")
+  tab.click("Resume")
   expect tab.attribute("Mute", "aria-pressed") == "true"
 }
 

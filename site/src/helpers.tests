@@ -7,6 +7,7 @@ pub fn open_game(rival: Str = "A friend", is_muted: Bool = true, seed: Int = 7) 
   tab = open_tab("/?quilt={seed}")
   tab.set_frame_rate(4)
   if is_muted { tab.store(:local, "preferences", `{"is_muted":true}`) }
+  if tab.is_visible("Resume") { tab.click("Leave this game") }
   tab.click(css("button", showing: rival))
   tab.click("Play")
   tab

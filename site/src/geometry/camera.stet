@@ -54,7 +54,9 @@ fn explore(entered: Edge, twin: Patch, frame: Motion, edit found: List<Placed>) 
 
 pub type Camera { pub readonly anchor: Patch, pub readonly frame: Motion }
 
-pub fn Camera.new() -> Camera { Camera { anchor: origin, frame: Motion.rotation(0.0) } }
+pub fn Camera.new(anchor: Patch = origin) -> Camera {
+  Camera { anchor, frame: Motion.rotation(0.0) }
+}
 
 pub fn Camera.frame_of(self, patch: Patch) -> Motion { @frame.after(frame_from(@anchor, patch)) }
 pub fn Camera.center_of(self, patch: Patch) -> Point { @frame_of(patch).center() }

@@ -41,8 +41,8 @@ pub fn choose_move(game: Game, skill: Skill, edit rng: Rng) -> Move {
   best else panic("every turn offers a word")
 }
 
-// The move that the computer makes. With this seed it comes back to the same word after a pause or a
-// reload.
+// The move that the computer makes. With this seed it comes back to the same word after a pause or
+// a reload.
 pub fn reply(game: Game, skill: Skill) -> Move {
   var rng = random.stream(game.quilt.seed, game.turns.size)
   choose_move(game, skill, edit rng)

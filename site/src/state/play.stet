@@ -5,9 +5,11 @@ import ../rules/game { Game }
 import ../rules/shops { Shop }
 import ../rules/tiling { Patch }
 import ../rules/trace { Trace }
+import ../rules/transcript { Transcript }
 import ../rules/vocabulary { Letter }
 import ./animation { animate, eased_share, prefers_stillness }
-import ./preferences { Opponent, Preferences }
+import ./keeping { Snapshot }
+import ./preferences { Opponent, Pace, Preferences }
 import ./timer
 import ./viewpoint
 
@@ -16,6 +18,7 @@ pub type Slip = not_adjoining | dead_end | no_such_word(Text) | unfinished
 
 // This is none on the first screen, where the computer plays itself.
 pub var opponent: Opponent? = none
+var pace = Pace.steady
 var opener = Shop.noodles
 pub var game = Game(new_seed(), @opener)
 pub var trace = Trace(@game)
@@ -47,10 +50,32 @@ live passed = @stitches_sewn.ceil().to_int_clamped(0, @trace.path.size)
 pub live spent: List<Patch> = @trail[..@passed]
 pub live relit = @game.turns.last()?.spent() else []
 
-// An address such as ?quilt=7 always gives the same quilt.
-fn new_seed() -> u32 {
-  u32.wrap(router.query("quilt")?.to_int() else Random.below(1_000_000_000))
+// What a reload would bring back. The clock moves far more often than the transcript changes.
+live transcript = settled_transcript()
+live snapshot = take_snapshot()
+
+// A turn is settled as soon as its word is sewn or its time is up, though it takes a while to pass.
+fn settled_transcript() -> Transcript? {
+  var settled = copy @game
+  match @trace.finished_move() {
+    some(move) if @is_sewing or timer.has_run_out => settled.play(move) catch _ {
+      panic("the game accepts a whole word")
+    }
+    none if timer.has_run_out => settled.pass()
+    else => {}
+  }
+
+  if settled.ending is none { Transcript(settled) } else { none }
 }
+
+fn take_snapshot() -> Snapshot? {
+  left = if @is_sewing or timer.has_run_out { timer.allowed } else { timer.surely_left }
+  Snapshot { opponent: try @opponent, transcript: try @transcript, pace: @pace, ms_left: left.ms() }
+}
+
+// An address such as ?quilt=7 always gives the same quilt.
+fn asked_for() -> Int? { router.query("quilt")?.to_int() }
+fn new_seed() -> u32 { u32.wrap(asked_for() else Random.below(1_000_000_000)) }
 
 // How well the computer plays this shop, or none if a person does.
 fn skill_of(shop: Shop) -> Skill? {
@@ -58,9 +83,14 @@ fn skill_of(shop: Shop) -> Skill? {
   if shop == :tea { rival.skill } else { none }
 }
 
+fn set_terms(rival: Opponent, chosen: Pace) {
+  @opponent = rival
+  @pace = chosen
+  timer.allow(1s * chosen.seconds)
+}
+
 pub fn start(preferences: Preferences) {
-  @opponent = preferences.opponent
-  timer.allow(1s * preferences.pace.seconds)
+  set_terms(preferences.opponent, preferences.pace)
   begin_game(:noodles)
 }
 
@@ -68,6 +98,7 @@ pub fn start(preferences: Preferences) {
 pub fn play_again() { begin_game(@opener.rival()) }
 
 pub fn leave() {
+  keeping.forget()
   @opponent = none
   begin_game(:noodles)
 }
@@ -134,6 +165,26 @@ fn begin_turn() {
   @stitches_sewn = 0.0
   @slip = none
   timer.wind()
+}
+
+task bring_back {
+  kept = keeping.find() else return
+
+  // Several numbers can give the same quilt, so this goes by the one that the address has given.
+  if asked_for() is not none and kept.transcript.seed != @game.quilt.seed { return }
+  @game = kept.game() else return
+  @opener = kept.transcript.opener
+  set_terms(kept.opponent, kept.pace)
+  if @game.turns.any(turn => turn.move is not none) { viewpoint.jump(@game.needle, @game.signs) }
+  begin_turn()
+  timer.pause_at(1ms * kept.ms_left)
+}
+
+task keep_game {
+  run while not @is_demo
+  restart on @snapshot
+
+  if @snapshot is some(snapshot) { keeping.keep(snapshot) } else { keeping.forget() }
 }
 
 // When time runs out, a whole word is sewn as it stands, and anything less loses the turn.

@@ -1,6 +1,6 @@
 // The clock that each turn is played against, and pausing it.
 
-var allowed: Duration = 25s
+pub var allowed: Duration = 25s
 pub var left: Duration = 25s
 pub var is_paused = false
 
@@ -11,6 +11,10 @@ pub live seconds_left = @left.ms().ceil_div(1000)
 pub live share_left = F64(@left.ms()) / F64(@allowed.ms())
 pub live is_urgent = @seconds_left <= 5
 pub live has_run_out = @left == 0s
+
+// While the clock runs, `left` is a little out of date. This allows for that, even if a tick is
+// late.
+pub live surely_left = if @deadline is none { @left } else { max(0s, @left - 500ms) }
 
 pub fn allow(time: Duration) { @allowed = time }
 
@@ -23,6 +27,11 @@ pub fn pause() {
   catch_up()
   @deadline = none
   @is_paused = true
+}
+
+pub fn pause_at(time_left: Duration) {
+  pause()
+  @left = time_left
 }
 
 pub fn resume() { @is_paused = false }

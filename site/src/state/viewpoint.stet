@@ -18,6 +18,12 @@ pub fn swing(to: Patch, signs: Signs, share: F64) {
   @camera.level(signs.noodles, signs.tea, share)
 }
 
+// Goes straight to where a swing would end, however far off that is.
+pub fn jump(to: Patch, signs: Signs) {
+  @camera = Camera(anchor: to)
+  @camera.level(signs.noodles, signs.tea, 1.0)
+}
+
 pub fn glide(to: Patch) {
   if @camera.center_of(to).length() < 1e-6 { return }
   await animate(400ms, (from, done) => @camera.approach(to, eased_share(from, done)))

@@ -52,7 +52,8 @@ pub view Sound() {
     run while timer.is_urgent
     restart on timer.seconds_left
 
-    pluck(24, lasting: 0.05)
+    // A kept game may come back paused in its last seconds.
+    if not timer.is_paused { pluck(24, lasting: 0.05) }
   }
 
   task celebrate {

@@ -1,0 +1,174 @@
+// A game that's brought back after a reload.
+import test_tabs { BrowserTab, becomes_true, css, open_tab, wait }
+import ./helpers { distances, letters_drawn, open_game, position_of, sew, text_of, type_letters }
+
+with test_tabs
+
+fn reload_and_resume(tab: BrowserTab) {
+  tab.reload()
+  tab.click("Resume")
+}
+
+test "a game comes back paused, as it stood, and is forgotten once it's won" {
+  set_time_limit(120s)
+  tab = open_game()
+  sew(tab, "taken")
+  sew(tab, "tell")
+  expect becomes_true(11s, () => text_of(tab, "[role=timer]") == "15")
+  type_letters(tab, "gu")
+  tab.reload()
+  expect tab.is_focused("Resume")
+  wait(1m)
+  tab.click("Resume")
+  expect text_of(tab, ".turns") == "Closing in 22 turns" and distances(tab) == "3|13"
+  expect text_of(tab, ".words li") == "TAKEN|TELL" and text_of(tab, ".word") == ""
+  expect text_of(tab, "[role=timer]") is "15" | "14"
+  expect text_of(tab, ".advice").starts_with("Noodle Bar")
+  expect letters_drawn(tab, ".glimmer .tube") == "AGP"
+  sew(tab, "gum")
+  expect tab.is_visible("GUM brought the needle home on turn 3.")
+  tab.reload()
+  expect tab.is_visible("Play")
+}
+
+test "the letters, the signs and the needle come back where they were" {
+  tab = open_game()
+  for word in ["taken", "tell"][..each(0..=2)] { sew(tab, word) }
+  var pictures = List<(Text, List<(F64, F64)>)>()
+  for _ in 0..2 {
+    marks = [".needle", ".sign.noodles .halo", ".tag.noodles", ".tag.tea"]
+    pictures.push((letters_drawn(tab, ".letter"), marks.map(mark => position_of(tab, mark))))
+    reload_and_resume(tab)
+  }
+
+  expect pictures[0] == pictures[1]
+}
+
+test "a word counts, on the path that was chosen, though the needle was still running" {
+  tab = open_game()
+  type_letters(tab, "taken")
+  tab.click("2 paths")
+  tab.press("enter")
+  expect text_of(tab, ".advice") == "Sewing…"
+  reload_and_resume(tab)
+  expect text_of(tab, ".advice").starts_with("Tea House") and distances(tab) == "3|10"
+  expect text_of(tab, ".shopfront.noodles li") == "TAKEN"
+  expect text_of(tab, ".turns") == "Closing in 23 turns"
+}
+
+test "a whole word counts once the time is up, and the next turn has all of its own" {
+  tab = open_game()
+  type_letters(tab, "her")
+  (waited, words, seconds) = each((24s, "", "1"), (25010ms, "HER", "25"))
+  wait(waited)
+  reload_and_resume(tab)
+  expect text_of(tab, ".words li") == words and text_of(tab, "[role=timer]") == seconds
+}
+
+test "a winning word ends the game, though the needle was still running" {
+  tab = open_game()
+  sew(tab, "taken")
+  sew(tab, "tell")
+  type_letters(tab, "gum")
+  tab.press("enter")
+  tab.reload()
+  expect tab.is_visible("Play")
+}
+
+// These moments are while it thinks, while it traces and while it sews.
+test "the computer waits for Resume, and sews the word that it would have" {
+  tab = open_game(rival: "Master")
+  sew(tab, "taken")
+  (waited, words) = each((500ms, "TAKEN"), (1500ms, "TAKEN"), (2500ms, "TAKEN|URN"))
+  wait(waited)
+  tab.reload()
+  wait(1m)
+  expect text_of(tab, ".words li") == words and text_of(tab, ".word") == ""
+  tab.click("Resume")
+  wait(5s)
+  expect text_of(tab, ".words li") == "TAKEN|URN" and distances(tab) == "4|6"
+}
+
+test "a lost turn stays lost, and the rival, the pace and the opener are the game's own" {
+  set_time_limit(120s)
+  tab = open_tab("/?quilt=7")
+  tab.set_frame_rate(4)
+  tab.store(:local, "preferences", `{"opponent":"friend","pace":"brisk","is_muted":true}`)
+  tab.click("Play")
+  for word in ["taken", "tell", "gum"] { sew(tab, word) }
+  tab.click("Play again")
+  tab.store(:local, "preferences", `{"opponent":"master","pace":"gentle","is_muted":true}`)
+  wait(12100ms)
+  expect text_of(tab, ".advice").starts_with("Out of time")
+  reload_and_resume(tab)
+  expect text_of(tab, ".shopfront.tea li") == "too slow" and distances(tab) == "5|5"
+  expect text_of(tab, ".advice").starts_with("Noodle Bar") and text_of(tab, "[role=timer]") == "12"
+  expect text_of(tab, ".turns") == "Closing in 23 turns"
+  wait(13200ms * 23 + 1s)
+  expect tab.is_visible("A draw")
+  tab.click("Play again")
+  expect text_of(tab, ".advice").starts_with("Noodle Bar")
+}
+
+// The hem shows the time more exactly than the clock does.
+fn ms_left(tab: BrowserTab) -> Int {
+  share = tab.attribute(css(".fuse"), "stroke-dasharray")?.cut(' ').0.to_float()
+  ((share else panic("it's a number")) * 25_000.0).round().to_int() else panic("it's small")
+}
+
+test "a reload adds no time, loses a second at most, and loses none during a pause" {
+  set_time_limit(120s)
+  tab = open_game()
+  var left = 25_000
+  for glimpse in [0, 1, 99, 100, 101, 499, 950, 1000, 1050, 7777] {
+    wait(1ms * glimpse)
+    tab.reload()
+    expect left - glimpse - 1000 <= ms_left(tab) <= left - glimpse
+    left = ms_left(tab)
+    wait(3s)
+    tab.reload()
+    expect ms_left(tab) == left
+    tab.click("Resume")
+  }
+}
+
+test "reloads in a turn's last moments lose that turn, and no other" {
+  tab = open_game()
+  wait(24950ms)
+  for _ in 0..each(1, 3) { tab.reload() }
+  tab.click("Resume")
+  wait(1500ms)
+  expect text_of(tab, ".words li") == "too slow"
+    and text_of(tab, ".advice").starts_with("Tea House")
+}
+
+test "another quilt's address leaves the game kept, and Leave this game forgets it" {
+  set_time_limit(120s)
+  tab = open_game()
+  sew(tab, "taken")
+  tab.visit("/?quilt=82")
+  wait(30s)
+  expect tab.is_visible("Play")
+  tab.visit("/")
+  expect tab.is_visible("Resume") and distances(tab) == "1|9"
+  tab.click("Leave this game")
+  tab.reload()
+  expect tab.is_visible("Play")
+}
+
+test "Play on another quilt replaces the kept game" {
+  tab = open_game()
+  sew(tab, "taken")
+  tab.visit("/?quilt=82")
+  tab.click("Play")
+  tab.visit("/?quilt=7")
+  expect tab.is_visible("Play")
+  tab.visit("/")
+  expect tab.is_visible("Resume") and distances(tab) == "5|5"
+}
+
+test "a game comes back at its own address, even if that isn't its quilt's own number" {
+  tab = open_game(seed: each(102_244_178, 999_999_999_999_999_999, -1))
+  tab.reload()
+  expect tab.is_visible("Resume")
+}
