@@ -108,34 +108,50 @@ fn begin_game(first: Shop) {
   @opener = first
   @game = Game(new_seed(), first)
   viewpoint.reset()
-  timer.resume()
   begin_turn()
+  resume()
+}
+
+pub fn resume() {
+  timer.resume()
+  keep_game()
+}
+
+// Only what a person does makes this the kept game, and not what the clock or the computer does.
+fn keep_game() {
+  if @snapshot is some(snapshot) { keeping.keep(snapshot) }
+}
+
+// Each try at tracing or sewing ends here, with the reason if it was refused.
+fn answer(refusal: Slip?) {
+  @slip = refusal
+  if not @is_computers_turn and not timer.has_run_out { keep_game() }
 }
 
 pub fn add_patch(patch: Patch) {
   // A patch beside the needle starts the word again.
   if @trace.follow(@trace.path + [patch]) or @trace.follow([patch]) {
-    @slip = none
+    answer(none)
   } else if patch.adjoins(@trace.path.last() else @game.needle) {
-    @slip = :dead_end
+    answer(:dead_end)
   } else {
-    @slip = :not_adjoining
+    answer(:not_adjoining)
   }
 }
 
 pub fn add_letter(letter: Letter) {
   typed = "{@trace.letters()}{Char(letter)}"
-  @slip = if @trace.type_letter(letter) { none } else { :no_such_word(typed) }
+  answer(if @trace.type_letter(letter) { none } else { :no_such_word(typed) })
 }
 
 pub fn switch_path() {
   @trace.switch_path()
-  @slip = none
+  answer(none)
 }
 
 pub fn unpick_to(size: Size) {
   @trace.cut_to(size)
-  @slip = none
+  answer(none)
 }
 
 pub fn unpick_one() { unpick_to(max(0, @trace.path.size - 1)) }
@@ -145,11 +161,11 @@ pub action sew() {
   skip if running
 
   move = @trace.finished_move() else {
-    @slip = :unfinished
+    answer(:unfinished)
     return
   }
 
-  @slip = none
+  answer(none)
   await animate(700ms + 220ms * move.path.size, (from, to) => {
     @stitches_sewn = min(1.0, to * 1.3) * F64(move.path.size)
     viewpoint.swing(move.landing(), @game.signs, eased_share(from, to))
@@ -173,6 +189,7 @@ task bring_back {
   // Several numbers can give the same quilt, so this goes by the one that the address has given.
   if asked_for() is not none and kept.transcript.seed != @game.quilt.seed { return }
   @game = kept.game() else return
+  keeping.adopt()
   @opener = kept.transcript.opener
   set_terms(kept.opponent, kept.pace)
   if @game.turns.any(turn => turn.move is not none) { viewpoint.jump(@game.needle, @game.signs) }
@@ -180,11 +197,11 @@ task bring_back {
   timer.pause_at(1ms * kept.ms_left)
 }
 
-task keep_game {
+task update_kept_game {
   run while not @is_demo
   restart on @snapshot
 
-  if @snapshot is some(snapshot) { keeping.keep(snapshot) } else { keeping.forget() }
+  keeping.update(@snapshot)
 }
 
 // When time runs out, a whole word is sewn as it stands, and anything less loses the turn.

@@ -1,15 +1,14 @@
 import widgets/dialog { Dialog }
 import ../state/play
-import ../state/timer
 import ./guide { Guide }
 
 pub view PauseDialog() {
-  <Dialog class="panel" aria-label="Paused" on.close={timer.resume()}>
+  <Dialog class="panel" aria-label="Paused" on.close={play.resume()}>
     <h2 class="neon">"Paused"</h2>
     <Guide/>
     <footer>
       <button on.click={play.leave()}>"Leave this game"</button>
-      <button class="bright" autofocus on.click={timer.resume()}>"Resume"</button>
+      <button class="bright" autofocus on.click={play.resume()}>"Resume"</button>
     </footer>
   </Dialog>
 }

@@ -1,0 +1,91 @@
+// Two tabs at once. Both are in view, so both their clocks run.
+import test_tabs { open_tab, wait }
+import ./helpers { distances, open_game, sew, text_of, type_letters }
+
+with test_tabs
+
+// The words of the game that a new tab brings back, or none if it shows the first screen.
+fn kept_words() -> Text? {
+  tab = open_tab("/")
+  words = if tab.is_visible("Resume") { some(text_of(tab, ".words li")) } else { none }
+  tab.close()
+  words
+}
+
+test "each tab has its own game, and the one that was played in last is kept" {
+  first = open_game()
+  sew(first, "taken")
+  second = open_game(seed: 82)
+  type_letters(second, "par")
+  expect second.is_visible("3 paths") and distances(first) == "1|9" and kept_words() == ""
+  first.press("t")
+  expect kept_words() == "TAKEN" and text_of(second, ".word") == "PAR"
+  second.press("enter")
+  expect kept_words() == "PAR" and text_of(first, ".word") == "T"
+  first.click("Pause and rules")
+  expect kept_words() == "PAR"
+  first.click("Resume")
+  wait(3s)
+  expect kept_words() == "TAKEN"
+}
+
+test "neither the clock nor the computer in another tab displaces the kept game" {
+  set_time_limit(120s)
+  first = open_game(rival: "Master")
+  (letters, turn) = each(("he", "too slow"), ("her", "HER"))
+  type_letters(first, letters)
+  second = open_game(seed: 82)
+  sew(second, "par")
+  second.close()
+  wait(30s)
+  expect text_of(first, ".words li").starts_with("{turn}|") and kept_words() == "PAR"
+}
+
+test "nor does hiding, closing or reloading another tab, or leaving its game" {
+  first = open_game()
+  second = open_game(seed: 82)
+  sew(second, "par")
+  second.close()
+  match each(0..4) {
+    0 => first.hide()
+    1 => first.close()
+    2 => first.reload()
+    else => {
+      first.press("escape")
+      first.click("Leave this game")
+    }
+  }
+
+  expect kept_words() == "PAR"
+}
+
+test "a tab whose game is over leaves the kept game alone" {
+  set_time_limit(120s)
+  first = open_game()
+  for word in ["taken", "tell", "gum"] { sew(first, word) }
+  sew(open_game(seed: 82), "par")
+  for button in ["Pause and rules", "Resume", "Change rival"] { first.click(button) }
+  expect kept_words() == "PAR"
+}
+
+test "a game goes on being kept after a second tab has brought it back" {
+  first = open_game()
+  type_letters(first, "her")
+  wait(24800ms)
+  second = open_tab("/")
+  wait(3s)
+  second.hide()
+  expect kept_words() == "HER" and text_of(second, ".words li") == ""
+}
+
+test "leaving a game in a second tab forgets it, unless the first has played on" {
+  first = open_game()
+  sew(first, "taken")
+  second = open_tab("/")
+  plays_on = each(false, true)
+  if plays_on { sew(first, "tell") } else { wait(2s) }
+  second.click("Leave this game")
+  wait(1s)
+  expect kept_words() == if plays_on { some("TAKEN|TELL") } else { none }
+  expect distances(first) == if plays_on { "3|13" } else { "1|9" }
+}
