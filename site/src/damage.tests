@@ -1,0 +1,93 @@
+// A browser that has kept something wrong, or won't keep anything.
+import test_tabs { BrowserTab, open_blank_tab, open_tab }
+import ./helpers { distances, open_game, sew, text_of }
+
+with test_tabs
+
+// What the page keeps after TAKEN on quilt 7.
+const sound = `{"snapshot":{"transcript":{"seed":7,"opener":"noodles","turns":[{"word":"TAKEN","sides":[2,2,2,3,3]}]},"opponent":"friend","pace":"steady","ms_left":20000},"stamp":1}`
+
+fn open_with(kept: Str) -> BrowserTab {
+  tab = open_blank_tab()
+  tab.store(:local, "preferences", `{"opponent":"friend","pace":"steady","is_muted":true}`)
+  tab.store(:local, "game", kept)
+  tab.visit("/")
+  tab
+}
+
+fn expect_a_fresh_start(tab: BrowserTab) {
+  expect not tab.is_visible("Resume")
+  tab.click("Play")
+  expect text_of(tab, ".keeper") == "Player one|Player two" and text_of(tab, ".words li") == ""
+  tab.reload()
+  expect tab.is_visible("Resume")
+}
+
+test "the sound game that these tests damage comes back" {
+  tab = open_with(sound)
+  tab.click("Resume")
+  expect distances(tab) == "1|9" and text_of(tab, "[role=timer]") == "20"
+}
+
+test "a game that's been cut off, or given a word that isn't there, is passed over" {
+  tab = open_game()
+  sew(tab, "taken")
+  kept = tab.stored(:local, "game") else panic("the game is kept")
+  tab.close()
+  expect_a_fresh_start(
+    open_with(each(kept.first_bytes(kept.size / 2), kept.replace("TAKEN", "QUILT")))
+  )
+}
+
+test "so is a game that couldn't have been played" {
+  (right, wrong) = each(
+    ("20000", "25001"),
+    ("20000", "-1"),
+    ("20000", "9223372036854775807"),
+    ("20000", "1e999"),
+    ("steady", "brisk"),
+    ("friend", "master"),
+    ("noodles", "bakery"),
+    (`"seed":7`, `"seed":8`),
+    (`"seed":7`, `"seed":4294967303`),
+    ("[2,2,", "[2,9223372036854775807,"),
+    (`"turns"`, `"words"`),
+  )
+  expect_a_fresh_start(open_with(sound.replace(right, wrong)))
+}
+
+test "so is what isn't a game at all, however large" {
+  set_time_limit(120s)
+  kept = each(
+    "",
+    "null",
+    `{}`,
+    `{"other":` + "[".repeat(100_000),
+    sound.replace("}]", "}{",null".repeat(100_000)}]"),
+    sound.replace("[2,", "[{"2,".repeat(100_000)}"),
+  )
+  expect_a_fresh_start(open_with(kept))
+}
+
+test "with the storage full, a game plays to its end" {
+  tab = open_tab("/?quilt=7")
+  tab.set_frame_rate(4)
+  tab.store(:local, "preferences", `{"opponent":"friend","is_muted":true}`)
+  tab.set_storage_full(true)
+  tab.click("Play")
+  for word in ["taken", "tell", "gum"] { sew(tab, word) }
+  expect text_of(tab, "[role=alert] p") == "GUM brought the needle home on turn 3."
+}
+
+test "if the storage fills up, a reload takes back no word, and the game is kept once there's room" {
+  tab = open_game()
+  sew(tab, "taken")
+  tab.set_storage_full(true)
+  sew(tab, "tell")
+  has_room = each(false, true)
+  tab.set_storage_full(not has_room)
+  tab.press("g")
+  tab.reload()
+  expect tab.is_visible("Resume") == has_room
+  expect text_of(tab, ".words li") == if has_room { "TAKEN|TELL" } else { "" }
+}
