@@ -132,6 +132,20 @@ test "a reload adds no time, loses a second at most, and loses none during a pau
   }
 }
 
+// A second tab sees what would be left if the first died without a chance to save.
+test "what's kept never has more time than the clock, even between ticks" {
+  set_time_limit(120s)
+  _ = open_game()
+  var left = 25_000
+  for glimpse in [1, 98, 1, 950, 23_900] {
+    wait(1ms * glimpse)
+    left -= glimpse
+    second = open_tab("/")
+    expect left - 1000 <= ms_left(second) <= left
+    second.close()
+  }
+}
+
 test "reloads in a turn's last moments lose that turn, and no other" {
   tab = open_game()
   wait(24950ms)

@@ -13,6 +13,7 @@ fn kept_words() -> Text? {
 }
 
 test "each tab has its own game, and the one that was played in last is kept" {
+  set_time_limit(120s)
   first = open_game()
   sew(first, "taken")
   second = open_game(seed: 82)

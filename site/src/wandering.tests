@@ -1,6 +1,12 @@
 // Long and careless sessions.
-import test_tabs { css, open_tab }
-import ./helpers { letters_drawn, open_game, position_of, sew, text_of, type_letters }
+import json
+import test_tabs { css, open_blank_tab, open_tab }
+import ./helpers {
+  distances, position_of_patch, letters_drawn, open_game, position_of, sew, text_of, type_letters,
+}
+import ./rules/game { Game }
+import ./rules/transcript { Transcript }
+import ./state/keeping { Snapshot }
 
 with test_tabs
 
@@ -23,6 +29,33 @@ test "following the glimmer blindly makes a word on every turn, however far from
   // Both signs are one speck by now, but their tags don't cover each other.
   (noodles, tea) = (position_of(tab, ".tag.noodles"), position_of(tab, ".tag.tea"))
   expect 104.0 < (noodles.0 - tea.0).hypot(noodles.1 - tea.1) < 120.0
+}
+
+test "a game comes back on its last turn, however far it has wandered, and can be finished" {
+  set_time_limit(120s)
+  var game = Game(7, :noodles)
+  for _ in 0..23 {
+    game.play(game.moves().max_by(move => move.landing().depth()) else panic("there's a move"))
+  }
+
+  expect game.needle.depth() > 100
+  snapshot = Snapshot {
+    transcript: Transcript(game),
+    opponent: :friend,
+    pace: :brisk,
+    ms_left: 3000,
+  }
+
+  tab = open_blank_tab()
+  tab.store(:local, "game", `{"stamp":1,"snapshot":` + json.encode(snapshot) + `}`)
+  tab.visit("/")
+  tab.set_frame_rate(4)
+  tab.click("Resume")
+  expect position_of_patch(tab, game.needle.name()) == (0.0, 0.0)
+  expect tab.count(css("[d*=NaN], [transform*=NaN]")) == 0
+  expect distances(tab) == "{game.steps_from_home(:noodles)}|{game.steps_from_home(:tea)}"
+  sew(tab, game.moves()[0].word)
+  expect tab.is_visible("Play again") and tab.stored(:local, "game") is none
 }
 
 test "random clicks and keys break nothing" {
