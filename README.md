@@ -50,6 +50,7 @@ A turn:
 - Just the patches that can continue a playable word are picked to glimmer. Until the game is over, either one is picked or the word is whole.
 - What's been traced counts as a whole word just when the game would accept it.
 - Every playable move can be traced, and can also be made by typing its letters, A to Z, and then switching paths.
+- The paths that are counted for a whole word are just those along which the game would accept it, each once. Half a word has none.
 - The computer always has a move to choose from, and the game accepts the one that it chooses.
 - If a move would win there and then, by landing or at closing time, the master plays such a move. It plays one that loses there and then only if they all do.
 
@@ -62,19 +63,27 @@ A game:
 - A shop wins by landing just when its own word ends on its own sign.
 - Otherwise the game ends on its 24th turn, and no sooner. The shop whose sign is nearer wins, and it's a draw just when they're equally far.
 
+A kept game, if it comes back:
+
+- It has just the seed, the opener, the words, the paths and the lost turns that were kept.
+- It isn't over, so it offers a playable word, and its time is within what a turn allows.
+
 ### Where the proofs stop
 
 - They're about calls that return. They don't rule out a panic, such as a bad index, or a call that never ends.
-- They're about the functions in rules/. None says that the page calls the right one, or draws its answer.
+- They're about the functions in rules/, and the check of a kept game in state/keeping. None says that the page calls the right one, or draws its answer.
 - They go by `Quilt.allows` for what's playable, and by `Quilt.letter` for what's on a patch, so read those as part of the claims.
 
 ### Only tested
 
 - That `Quilt.allows` and the search say what was meant. They're compared with trying every trail of up to eight letters, through whole games and on quilts that are crowded with words.
 - That the page's trace was made for the present turn, which the proofs about the glimmer and whole words need. It's checked after every event of the page's tests.
+- That a game that was really played does come back, with the same letters, and goes on alike. It's tried after every turn of generated games against each rival.
+- What the page keeps and when, and so that a reload takes back no word, gives back no turn and adds no time. Also which address and which tab get the game, that a turn which the computer wouldn't have played is refused, and that the page opens with damaged or full storage.
 - That the signs start five steps away, on opposite sides.
 - Which letters and which word relighting chooses, and which path typing takes first.
 - The picture: the glimmer is drawn on the patches that were picked, neighbors still share their corners after a slide of over 150 patches, a tap finds the patch that's drawn there, and the controls stay off the quilt in windows of many shapes.
+- When the control for a word's paths shows, and that it shifts nothing.
 - How well the computer plays otherwise, the clock, pausing, the pointer and the keys, and the figures that the page shows.
 
 ### Checked as it runs
@@ -89,11 +98,13 @@ The tests run the code for sound, but nobody has listened to it.
 
 The quilt is the hyperbolic plane, tiled by squares and drawn in the Poincaré disk. A patch is named by a way to it from the origin, and its first letter follows from that name and a seed, so only relit patches are stored.
 
+A game is kept as its seed and its turns, and is brought back by playing them again. So after a change to the vocabulary, relighting or the computer, games that were kept before it may not come back as they were, or at all. A browser that's killed outright may lose its last minute of saves.
+
 | In site/src | What it has |
 |-|-|
-| rules/ | The tiling, the words, relighting, the game and the computer, with all the proved claims. The longer proofs are in the files named _laws |
+| rules/ | The tiling, the words, relighting, the game, its transcript and the computer, with nearly all the proved claims. The longer proofs are in the files named _laws |
 | geometry/ | The disk, and the camera that places patches in it |
-| state/ | The game in progress, its clock and its controls |
+| state/ | The game in progress, its clock and its controls, and what the browser keeps |
 | views/ | The drawings, each with its style sheet |
 
 It uses Stet's look, icons, dialog and tooltips. It leaves out three parts that might seem to fit:
