@@ -63,7 +63,7 @@ fn is_kept(own: Int) -> Bool {
   @saved.value?.stamp == own
 }
 
-fn save(kept: Kept) {
+fn save(take kept: Kept) {
   @saved.set(kept)
 
   // Bringing back an older snapshot would undo all that has happened since.
