@@ -22,15 +22,23 @@ The patches that the needle leaves behind relight with a word of three to five l
 
 An address that ends in `?quilt=7`, or any other whole number of up to 18 digits, always gives the same quilt.
 
+## Pins and pulls
+
+- **Each shop has a pin,** which starts on the needle's first patch. When the shop's own word ends nearer its sign than the pin is, the pin moves there. Nothing else moves it, and words go through its patch as through any other.
+- **A shop may pull the needle back to its pin** instead of sewing, twice in a game, when the needle is more than eight steps from both signs and it's turn 20 or earlier. That's its whole turn. The needle runs by a shortest way, in four seconds at most, and the patches that it leaves relight as they do after a word.
+- **Back to pin, or the left arrow key, aims the pull.** That unpicks the word, marks the way and shows where it would leave both shops. Enter or Pull makes it, and so does running out of time. Escape, unpicking or tracing a glimmering letter calls it off. A refused letter doesn't, and nor does a pause.
+- **The apprentice pulls whenever it may.** So do the tailor and the master, unless their own sign is the nearer one. Level isn't nearer. They aim first, so that you can see it coming.
+
 ## Coming back to a game
 
 A game under way is kept in this browser. Reloading, or opening the page later, brings it back paused, and it goes on just as it would have.
 
-- **A reload never changes a game.** It takes back no word, gives back no turn and adds no time, though the turn may lose up to a second. A word counts from the moment it's sewn, and a turn is lost from the moment its time runs out. A word that was only being traced is unpicked.
+- **A reload never changes a game.** It takes back no word, gives back no turn and adds no time, though the turn may lose up to a second. A word counts from the moment it's sewn, a pull from the moment it's made, and a turn is lost from the moment its time runs out. A word that was only being traced is unpicked, and a pull that was only aimed is called off.
 - **A game is forgotten** once its last word is sewn or its last turn lost, and by Leave this game. The first screen's game is never kept.
 - **An address that asks for a different quilt** shows the first screen, and the kept game stays until Play is pressed. One that asks for no quilt brings back whichever game is kept.
-- **Tabs never disturb each other's play,** and the game that was played in last is the one that's kept. Playing is starting, resuming, tracing or sewing. It isn't opening, pausing or closing a tab, or what the clock and the computer do there. Leaving a game doesn't forget what has been played since in another tab.
-- **Whatever the browser has kept, the page opens,** and a game that comes back offers a playable word. If it's damaged or couldn't have been played, the first screen shows, with your choices intact. That includes a game with more time than a turn allows, or with a turn that its computer wouldn't have played.
+- **Tabs never disturb each other's play,** and the game that was played in last is the one that's kept. Playing is starting, resuming, tracing, sewing, aiming or pulling. It isn't opening, pausing or closing a tab, or what the clock and the computer do there. Leaving a game doesn't forget what has been played since in another tab.
+- **Whatever the browser has kept, the page opens,** and a game that comes back offers a playable word. If it's damaged or couldn't have been played, the first screen shows, with your choices intact. That includes a game with more time than a turn allows, with a pull that wasn't allowed, or with a turn that its computer wouldn't have played.
+- **A game that was kept before there were pulls still comes back,** with both pulls and the pins that its words earned. The computer's words from that time stand, even where it would now pull. From then on it plays by today's rules.
 - **If the browser won't keep the game,** it plays on all the same. What was kept before is dropped, since bringing that back would undo the turns since.
 
 ## The rules that it keeps
