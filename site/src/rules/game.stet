@@ -6,7 +6,7 @@ import ./routes {
   a_path_goes_no_further_than_its_steps, distance, steps_between, is_in_range, leads,
   no_path_is_shorter_than_the_distance, route, walk,
 }
-import ./shops { Shop, Signs, hang_signs }
+import ./shops { Pins, Shop, Signs, hang_signs }
 import ./tiling { Patch, neighbors_are_mutual, origin }
 import ./vocabulary { no_word_has_over_eight_letters }
 
@@ -22,6 +22,20 @@ spec fn Turn.to(self) -> Patch { @move?.path.last() else @from }
 pub fn Turn.spent(self) -> List<Patch> {
   move = @move else return []
   [@from] + move.path[..move.path.size - 1]
+}
+
+// Where the needle began, and where each of this shop's words ended, earliest first.
+spec fn places_reached(shop: Shop, turns: [Turn]) -> [Patch] {
+  [origin] + turns.filter(turn => turn.shop == shop and turn.move is not none).map(turn => turn.to())
+}
+
+// Whether `pin` is the first of the places that are nearest to `sign`.
+spec fn is_first_nearest(pin: Patch, places: [Patch], sign: Patch) -> Bool {
+  any at in 0..places.size {
+    places[at] == pin
+      and (every i in 0..at { steps_between(pin, sign) < steps_between(places[i], sign) })
+      and every place in places { steps_between(pin, sign) <= steps_between(place, sign) }
+  }
 }
 
 pub type Ending = landed(Shop) | nearer_at_closing(Shop) | level_at_closing
@@ -41,6 +55,7 @@ pub fn Ending.winner(self) -> Shop? {
 pub type Game {
   pub readonly quilt: Quilt,
   pub readonly signs: Signs,
+  pub readonly pins: Pins,
   pub readonly needle: Patch,
   pub readonly mover: Shop,
   pub readonly turns: List<Turn>,
@@ -66,6 +81,10 @@ pub type Game {
     @turns[i].shop != @turns[i - 1].shop and @turns[i].from == @turns[i - 1].to()
   }
   claim if @turns.last() is some(turn) { @mover != turn.shop and @needle == turn.to() }
+  // A pin marks the nearest that its shop's own words have come, and a tie doesn't move it.
+  claim every shop: Shop {
+    is_first_nearest(@pins.of(shop), places_reached(shop, @turns), @signs.of(shop))
+  }
   // A game stays where distances are proved right.
   claim @needle.steps_out() <= 8 * @turns.size
   claim is_in_range(@signs.noodles) and is_in_range(@signs.tea)
@@ -88,7 +107,8 @@ pub fn Game.new(seed: u32, opener: Shop) -> Game {
   prove opening_is_a_trail
   promised = relight(edit quilt, origin, opening_trail, [], edit rng)
   signs = hang_signs(quilt, edit rng) else return Game(seed +% 1, opener)
-  Game { quilt, signs, needle: origin, mover: opener, turns: [], ending: none, promised, rng }
+  pins = Pins { noodles: origin, tea: origin }
+  Game { quilt, signs, pins, needle: origin, mover: opener, turns: [], ending: none, promised, rng }
 }
 
 pub fn Game.steps_from_home(self, shop: Shop) -> Int { distance(@needle, @signs.of(shop)) }
@@ -163,6 +183,7 @@ pub fn Game.play(edit self, move: Move) {
   @ending = @ending_after(move)
   @turns.push(Turn { shop: @mover, from: @needle, move })
   @needle = move.landing()
+  @pins.advance(@mover, @needle, @signs)
   @mover = @mover.rival()
   @promised = relight(edit @quilt, @needle, spent, route(@needle, @signs.of(@mover)), edit @rng)
 }

@@ -1,8 +1,8 @@
-// The two rivals, and where their signs hang.
+// The two rivals, and where their signs and pins are.
 import json { Json }
 import random { Rng }
 import ./quilt { Move, Quilt }
-import ./routes { is_in_range, walk }
+import ./routes { distance, is_in_range, walk }
 import ./tiling { Patch, Side, origin }
 
 pub table Shop | title: Str {
@@ -28,6 +28,21 @@ pub fn Signs.of(self, shop: Shop) -> read Patch {
 
 pub spec fn Signs.are_missed_by(self, move: Move) -> Bool {
   move.path.last() != @noodles and move.path.last() != @tea
+}
+
+pub data Pins { noodles: Patch, tea: Patch }
+
+pub fn Pins.of(self, shop: Shop) -> edit Patch {
+  match shop {
+    :noodles => @noodles
+    :tea => @tea
+  }
+}
+
+// This shop's word has ended on `landing`.
+pub fn Pins.advance(edit self, shop: Shop, landing: Patch, signs: Signs) {
+  edit pin = @of(shop)
+  if distance(landing, signs.of(shop)) < distance(pin, signs.of(shop)) { pin = landing }
 }
 
 // After two straight steps, each of these leads to a patch that's five steps from the origin.
