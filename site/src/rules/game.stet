@@ -13,20 +13,41 @@ import ./vocabulary { no_word_has_over_eight_letters }
 // The shops close after this many turns, which settles a stalemate.
 pub const turn_limit = 24
 
-// `move` is none if the clock ran out.
-pub data Turn { shop: Shop, from: Patch, move: Move? }
+// A shop may pull this many times, until this turn, once both signs are over this many steps away.
+const pulls_a_game = 2
+pub const last_turn_to_pull = 20
+pub const lost_beyond = 8
+
+pub type Deed = sewed(Move) | pulled(pin: Patch) | ran_out_of_time
+pub data Turn { shop: Shop, from: Patch, deed: Deed }
 
 // Where this turn left the needle.
-spec fn Turn.to(self) -> Patch { @move?.path.last() else @from }
+spec fn Turn.to(self) -> Patch {
+  match @deed {
+    :sewed(move) => move.path.last() else @from
+    :pulled(pin) => pin
+    :ran_out_of_time => @from
+  }
+}
 
 pub fn Turn.spent(self) -> List<Patch> {
-  move = @move else return []
-  [@from] + move.path[..move.path.size - 1]
+  path = match @deed {
+    :sewed(move) => move.path
+    :pulled(pin) => route(@from, pin)
+    :ran_out_of_time => return []
+  }
+
+  [@from] + path[..path.size - 1]
+}
+
+fn pulls_made(shop: Shop, turns: [Turn]) -> Int {
+  turns.count(turn => turn.shop == shop and turn.deed is :pulled(_))
 }
 
 // Where the needle began, and where each of this shop's words ended, earliest first.
 spec fn places_reached(shop: Shop, turns: [Turn]) -> [Patch] {
-  [origin] + turns.filter(turn => turn.shop == shop and turn.move is not none).map(turn => turn.to())
+  [origin]
+    + turns.filter(turn => turn.shop == shop and turn.deed is :sewed(_)).map(turn => turn.to())
 }
 
 // Whether `pin` is the first of the places that are nearest to `sign`.
@@ -39,7 +60,7 @@ spec fn is_first_nearest(pin: Patch, places: [Patch], sign: Patch) -> Bool {
 }
 
 pub type Ending = landed(Shop) | nearer_at_closing(Shop) | level_at_closing
-pub type Refusal = game_over | not_playable
+pub type Refusal = game_over | not_playable | may_not_pull
 
 pub fn Ending.winner(self) -> Shop? {
   claim every shop: Shop {
@@ -85,6 +106,8 @@ pub type Game {
   claim every shop: Shop {
     is_first_nearest(@pins.of(shop), places_reached(shop, @turns), @signs.of(shop))
   }
+  // Nobody pulls more than twice.
+  claim every shop: Shop { pulls_made(shop, @turns) <= 2 }
   // A game stays where distances are proved right.
   claim @needle.steps_out() <= 8 * @turns.size
   claim is_in_range(@signs.noodles) and is_in_range(@signs.tea)
@@ -154,7 +177,7 @@ pub fn Game.play(edit self, move: Move) {
   claim if succeeds { @needle == move.path.last() and @mover != was.mover }
   claim if succeeds { @ending == was.ending_after(move) }
   claim if succeeds {
-    @turns == was.turns + [Turn { shop: was.mover, from: was.needle, move }]
+    @turns == was.turns + [Turn { shop: was.mover, from: was.needle, deed: :sewed(move) }]
   }
 
   // A shop wins by landing just when its own word ends on its own sign.
@@ -181,9 +204,61 @@ pub fn Game.play(edit self, move: Move) {
 
   spent = way_back(@needle, move.path)
   @ending = @ending_after(move)
-  @turns.push(Turn { shop: @mover, from: @needle, move })
+  @turns.push(Turn { shop: @mover, from: @needle, deed: :sewed(move) })
   @needle = move.landing()
   @pins.advance(@mover, @needle, @signs)
+  @mover = @mover.rival()
+  @promised = relight(edit @quilt, @needle, spent, route(@needle, @signs.of(@mover)), edit @rng)
+}
+
+pub fn Game.pulls_left(self, shop: Shop) -> Int { pulls_a_game - pulls_made(shop, @turns) }
+
+pub fn Game.may_pull(self) -> Bool {
+  claim result
+    == (pulls_made(@mover, @turns) < 2
+      and @turns.size + 1 <= 20
+      and every shop: Shop { steps_between(@needle, @signs.of(shop)) > 8 })
+
+  @pulls_left(@mover) > 0
+    and @turns.size < last_turn_to_pull
+    and min(@steps_from_home(:noodles), @steps_from_home(:tea)) > lost_beyond
+}
+
+// The patches that a pull would take the needle through, ending on the mover's pin.
+pub fn Game.way_to_pin(self) -> List<Patch> {
+  claim leads(@needle, result, @pins.of(@mover))
+  claim result.size == steps_between(@needle, @pins.of(@mover))
+
+  route(@needle, @pins.of(@mover))
+}
+
+// The mover pulls the needle back to its pin, instead of sewing.
+pub fn Game.pull(edit self) {
+  spec was = old self
+  spec pin = was.pins.of(was.mover)
+  claim succeeds == was.may_pull()
+  claim if fails { identical(self, was) }
+  claim if succeeds { @needle == pin and @mover != was.mover and @pins == was.pins }
+  claim if succeeds {
+    @turns == was.turns + [Turn { shop: was.mover, from: was.needle, deed: :pulled(pin) }]
+  }
+
+  // A pull neither ends a game nor reopens one, and it always brings the puller nearer home.
+  claim if succeeds { was.ending is none and @ending is none }
+  claim if succeeds { @steps_from_home(was.mover) < was.steps_from_home(was.mover) }
+
+  // Only the patches that the needle has left behind get new letters.
+  claim every patch: Patch {
+    if patch == @needle or (patch != was.needle and not was.way_to_pin().has(patch)) {
+      @quilt.letter(patch) == was.quilt.letter(patch)
+    }
+  }
+
+  if not @may_pull() { fail Refusal.may_not_pull }
+
+  spent = way_back(@needle, @way_to_pin())
+  @turns.push(Turn { shop: @mover, from: @needle, deed: :pulled(@pins.of(@mover)) })
+  @needle = @pins.of(@mover)
   @mover = @mover.rival()
   @promised = relight(edit @quilt, @needle, spent, route(@needle, @signs.of(@mover)), edit @rng)
 }
@@ -193,14 +268,14 @@ pub fn Game.pass(edit self) {
   claim identical(@quilt, old @quilt) and @needle == old @needle
   claim if old @ending is none {
     @mover != old @mover
-      and @turns == old @turns + [Turn { shop: old @mover, from: @needle, move: none }]
+      and @turns == old @turns + [Turn { shop: old @mover, from: @needle, deed: :ran_out_of_time }]
       and @ending is not some(:landed(_))
   } else {
     identical(self, old self)
   }
 
   if @ending is not none { return }
-  @turns.push(Turn { shop: @mover, from: @needle, move: none })
+  @turns.push(Turn { shop: @mover, from: @needle, deed: :ran_out_of_time })
   @ending = closing(@turns.size, @needle, @signs)
   @mover = @mover.rival()
 }

@@ -23,7 +23,9 @@ fn Sewn.new(from: Patch, move: Move) -> Sewn {
   Sewn { word: move.word, sides }
 }
 
-fn written(turn: Turn) -> Sewn? { Sewn(turn.from, try turn.move) }
+fn written(turn: Turn) -> Sewn? {
+  if turn.deed is :sewed(move) { Sewn(turn.from, move) } else { none }
+}
 
 pub fn Transcript.new(game: Game) -> Transcript {
   Transcript {

@@ -192,7 +192,7 @@ task bring_back {
   keeping.adopt()
   @opener = kept.transcript.opener
   set_terms(kept.opponent, kept.pace)
-  if @game.turns.any(turn => turn.move is not none) { viewpoint.jump(@game.needle, @game.signs) }
+  if @game.turns.any(turn => turn.deed is :sewed(_)) { viewpoint.jump(@game.needle, @game.signs) }
   begin_turn()
   timer.pause_at(1ms * kept.ms_left)
 }

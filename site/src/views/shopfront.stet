@@ -1,4 +1,5 @@
 // A shop beside the quilt: its sign, how far it is from the needle, and the words that it has sewn.
+import ../rules/game { Deed }
 import ../rules/routes { distance }
 import ../rules/shops { Shop }
 import ../state/play
@@ -10,6 +11,14 @@ fn keeper(shop: Shop) -> Str {
     (:friend, :tea) => "Player two"
     (_, :noodles) => "You"
     (computer, :tea) => computer.title
+  }
+}
+
+fn entry(deed: Deed) -> Text {
+  match deed {
+    :sewed(move) => move.word
+    :pulled(_) => "pulled back"
+    :ran_out_of_time => "too slow"
   }
 }
 
@@ -33,7 +42,7 @@ pub view Shopfront(shop: Shop) {
     </div>
     <ol class="words" aria-label="Words sewn">
       for i, turn in play.game.turns if turn.shop == shop key i {
-        <li class.missed={turn.move is none}>{turn.move?.word else "too slow"}</li>
+        <li class.missed={turn.deed == :ran_out_of_time}>{entry(turn.deed)}</li>
       }
     </ol>
   </section>

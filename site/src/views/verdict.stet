@@ -10,8 +10,8 @@ fn reason(ending: Ending) -> Text {
   game = play.game
   match ending {
     :landed(_) => {
-      word = game.turns.last()?.move?.word else panic("only a word can land")
-      "{word} brought the needle home on turn {game.turns.size}."
+      some(:sewed(move)) = game.turns.last()?.deed else panic("only a word can land")
+      "{move.word} brought the needle home on turn {game.turns.size}."
     }
     :nearer_at_closing(shop) => "At closing time its sign was nearer, by {game.steps_from_home(shop)} to {game.steps_from_home(shop.rival())}."
     :level_at_closing => "At closing time both signs were {game.steps_from_home(:tea)} steps away."
