@@ -4,8 +4,11 @@ import ./helpers { distances, open_game, sew, text_of }
 
 with test_tabs
 
-// What the page keeps after TAKEN on quilt 7.
+// What the page kept after TAKEN on quilt 7, before there were pulls.
 const sound = `{"snapshot":{"transcript":{"seed":7,"opener":"noodles","turns":[{"word":"TAKEN","sides":[2,2,2,3,3]}]},"opponent":"friend","pace":"steady","ms_left":20000},"stamp":1}`
+
+// What it keeps after BEAST and a pull.
+const pulled = `{"snapshot":{"transcript":{"stet_version":2,"seed":7,"opener":"noodles","turns":[{"sewed":{"word":"BEAST","sides":[1,3,2,2,3]}},"pulled"],"turns_before_pulls":0},"opponent":"friend","pace":"steady","ms_left":20000},"stamp":1}`
 
 fn open_with(kept: Str) -> BrowserTab {
   tab = open_blank_tab()
@@ -54,6 +57,23 @@ test "so is a game that couldn't have been played" {
     (`"turns"`, `"words"`),
   )
   expect_a_fresh_start(open_with(sound.replace(right, wrong)))
+}
+
+test "a game with a pull comes back" {
+  tab = open_with(pulled)
+  tab.click("Resume")
+  expect distances(tab) == "5|5" and text_of(tab, ".words li") == "BEAST|pulled back"
+}
+
+test "a game with a pull that wasn't allowed is passed over" {
+  (right, wrong) = each(
+    (`{"sewed":{"word":"BEAST","sides":[1,3,2,2,3]}},`, ""),
+    (`"pulled"`, `"pulled","pulled"`),
+    (`"pulled"`, `"lost",`.repeat(19) + `"pulled"`),
+    (`"turns_before_pulls":0`, `"turns_before_pulls":2`),
+    (`"turns_before_pulls":0`, `"turns_before_pulls":-1`),
+  )
+  expect_a_fresh_start(open_with(pulled.replace(right, wrong)))
 }
 
 test "so is what isn't a game at all, however large" {

@@ -47,7 +47,8 @@ test "a game comes back on its last turn, however far it has wandered, and can b
   }
 
   tab = open_blank_tab()
-  tab.store(:local, "game", `{"stamp":1,"snapshot":` + json.encode(snapshot) + `}`)
+  versioned = json.encode(snapshot).replace(`"seed"`, `"stet_version":2,"seed"`)
+  tab.store(:local, "game", `{"stamp":1,"snapshot":` + versioned + `}`)
   tab.visit("/")
   tab.set_frame_rate(4)
   tab.click("Resume")

@@ -11,8 +11,23 @@ import ./tiling { Patch }
 // A word, and the side through which the needle left each patch on its way.
 pub data Sewn is Json { word: Text, sides: List<Int> }
 
-// A turn is none if it was lost.
-pub data Transcript is Json { seed: u32, opener: Shop, turns: List<Sewn?> }
+pub type Entry = sewed(Sewn) | pulled | lost
+pub Entry is Json
+
+// A game that was begun before there were pulls played its first turns without them.
+pub data Transcript { seed: u32, opener: Shop, turns: List<Entry>, turns_before_pulls: Size }
+
+pub Transcript is Json {
+  version = 2
+  fn upgrade(take old: TranscriptV1) -> Transcript {
+    turns = old.turns.map(turn => if turn is some(sewn) { Entry.sewed(sewn) } else { Entry.lost })
+    Transcript { seed: old.seed, opener: old.opener, turns, turns_before_pulls: old.turns.size }
+  }
+}
+
+// This is how a game was kept before there were pulls. A turn is none if it was lost.
+data TranscriptV1 { seed: u32, opener: Shop, turns: List<Sewn?> }
+pub TranscriptV1 is Json
 
 fn Sewn.new(from: Patch, move: Move) -> Sewn {
   sides = List.filled_by(move.path.size, i => {
@@ -23,15 +38,20 @@ fn Sewn.new(from: Patch, move: Move) -> Sewn {
   Sewn { word: move.word, sides }
 }
 
-fn written(turn: Turn) -> Sewn? {
-  if turn.deed is :sewed(move) { Sewn(turn.from, move) } else { none }
+fn written(turn: Turn) -> Entry {
+  match turn.deed {
+    :sewed(move) => :sewed(Sewn(turn.from, move))
+    :pulled(_) => :pulled
+    :ran_out_of_time => :lost
+  }
 }
 
-pub fn Transcript.new(game: Game) -> Transcript {
+pub fn Transcript.new(game: Game, turns_before_pulls: Size = 0) -> Transcript {
   Transcript {
     seed: game.quilt.seed,
     opener: game.turns.first()?.shop else game.mover,
     turns: game.turns.map(written),
+    turns_before_pulls,
   }
 }
 
@@ -40,31 +60,39 @@ pub fn Transcript.new(game: Game) -> Transcript {
 pub fn Transcript.replay(self, rival: Skill?) -> Game? {
   // No turn is dropped, added or changed.
   claim if result is some(game) {
-    if Transcript(game) returns transcript { transcript == self }
+    if Transcript(game, turns_before_pulls: @turns_before_pulls) returns transcript {
+      transcript == self
+    }
   }
 
   // It's under way, so by Game's own claims it offers a playable word.
   claim if result is some(game) { game.ending is none }
 
+  if @turns_before_pulls > @turns.size { return none }
   var game = Game(@seed, @opener)
   for at, turn in @turns {
     invariant game.ending is none and game.turns.map(written) == @turns[..at]
     invariant (game.turns.first()?.shop else game.mover) == @opener
 
     computer = if game.mover == :tea { rival } else { none }
-    if turn is some(sewn) {
-      choices: List<Move> = if computer is some(skill) {
-        [reply(game, skill)]
-      } else {
-        game.moves()
+    match turn {
+      :sewed(sewn) => {
+        choices: List<Move> = if computer is some(skill) {
+          [reply(game, skill)]
+        } else {
+          game.moves()
+        }
+
+        move = try choices.first_where(move => Sewn(game.needle, move) == sewn)
+        game.play(move) catch _ { panic("the game accepts the moves that it offers") }
+      }
+      :pulled if at >= @turns_before_pulls and computer is none => game.pull() catch _ {
+        return none
       }
 
-      move = try choices.first_where(move => Sewn(game.needle, move) == sewn)
-      game.play(move) catch _ { panic("the game accepts the moves that it offers") }
-    } else {
       // The computer never runs out of time.
-      if computer is not none { return none }
-      game.pass()
+      :lost if computer is none => game.pass()
+      else => return none
     }
 
     if game.ending is not none { return none }

@@ -1,7 +1,7 @@
 fn is_same(replayed: Game?, game: Game) -> Bool {
   other = replayed else return false
-  (other.quilt, other.signs, other.needle, other.mover, other.turns, other.ending)
-    == (game.quilt, game.signs, game.needle, game.mover, game.turns, game.ending)
+  (other.quilt, other.signs, other.pins, other.needle, other.mover, other.turns, other.ending)
+    == (game.quilt, game.signs, game.pins, game.needle, game.mover, game.turns, game.ending)
 }
 
 fn after_her() -> Game {
@@ -10,9 +10,11 @@ fn after_her() -> Game {
   game
 }
 
-// A choice picks one of a person's moves, or is none to lose the turn.
+// A choice picks one of a person's moves, or is none to lose the turn. One in three is a
+// pull, if that's allowed.
 fn take_turn(edit game: Game, rival: Skill?, choice: u8?) {
   if game.mover == :tea and rival is some(skill) { return game.play(reply(game, skill)) }
+  if game.may_pull() and choice is some(index) and index % 3 == 0 { return game.pull() }
   moves = game.moves()
   if choice is some(index) { game.play(moves[index % moves.size]) } else { game.pass() }
 }
@@ -42,7 +44,7 @@ test "after every turn of any game, its transcript plays back to the very same g
 
 test "a word is refused unless it's known, and lies along its path" {
   her = Sewn { word: "HER", sides: [0, 3, 1] }
-  sound = Transcript { seed: 7, opener: :noodles, turns: [her] }
+  sound = Transcript { seed: 7, opener: :noodles, turns: [:sewed(her)], turns_before_pulls: 0 }
   expect is_same(sound.replay(none), after_her())
 
   sewn = each(
@@ -53,12 +55,13 @@ test "a word is refused unless it's known, and lies along its path" {
     Sewn { word: "HE", sides: [0, 3] },
     Sewn { word: "", sides: [] },
   )
-  expect Transcript { ..sound, turns: [sewn] }.replay(none) is none
+  expect Transcript { ..sound, turns: [:sewed(sewn)] }.replay(none) is none
 }
 
 test "a game doesn't come back after closing time" {
   lost = each(23, 24, 25, 100_000)
-  game = Transcript { seed: 7, opener: :tea, turns: List.filled(lost, none) }.replay(none)
+  game =
+    Transcript { ..Transcript(Game(7, :tea)), turns: List.filled(lost, Entry.lost) }.replay(none)
   expect (game is none) == (lost > 23)
 }
 
@@ -77,4 +80,25 @@ test "a game whose quilt gave way to the next is written down as the next" {
   game = Game(102_244_178, each(Shop.noodles, Shop.tea))
   expect Transcript(game).seed == 102_244_179 and is_same(Transcript(game).replay(none), game)
   expect Transcript { ..Transcript(game), seed: 102_244_178 }.replay(none) is none
+}
+
+const beast = Entry.sewed(Sewn { word: "BEAST", sides: [1, 3, 2, 2, 3] })
+
+fn on_quilt_7(turns: List<Entry>, turns_before_pulls: Size = 0) -> Transcript {
+  Transcript { seed: 7, opener: :noodles, turns, turns_before_pulls }
+}
+
+test "a pull plays back just if it was allowed" {
+  expect on_quilt_7([beast, :pulled]).replay(none)?.pulls_left(:tea) == 1
+  expect on_quilt_7([:pulled]).replay(none) is none
+  expect on_quilt_7([beast, :pulled, :pulled]).replay(none) is none
+  lost = each(18, 19)
+  late = on_quilt_7([beast] + List.filled(lost, Entry.lost) + [Entry.pulled])
+  expect (late.replay(none) is none) == (lost == 19)
+}
+
+test "nobody pulled before there were pulls, and no turn that's still to come was played then" {
+  expect on_quilt_7([beast, :pulled], turns_before_pulls: 1).replay(none) is not none
+  expect on_quilt_7([beast, :pulled], turns_before_pulls: 2).replay(none) is none
+  expect on_quilt_7([beast], turns_before_pulls: 2).replay(none) is none
 }

@@ -23,7 +23,8 @@ pub fn Snapshot.game(self) -> Game? {
 
 // Each time that a person plays, their tab draws a new stamp. So a tab can tell whether anyone has
 // played elsewhere since.
-data Kept is Json { snapshot: Snapshot, stamp: Int }
+data Kept { snapshot: Snapshot, stamp: Int }
+Kept is Json { is_saved = true }
 
 const key = "game"
 

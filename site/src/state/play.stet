@@ -20,6 +20,7 @@ pub type Slip = not_adjoining | dead_end | no_such_word(Text) | unfinished
 pub var opponent: Opponent? = none
 var pace = Pace.steady
 var opener = Shop.noodles
+var turns_before_pulls: Size = 0
 pub var game = Game(new_seed(), @opener)
 pub var trace = Trace(@game)
 pub var slip: Slip? = none
@@ -65,7 +66,11 @@ fn settled_transcript() -> Transcript? {
     else => {}
   }
 
-  if settled.ending is none { Transcript(settled) } else { none }
+  if settled.ending is none {
+    Transcript(settled, turns_before_pulls: @turns_before_pulls)
+  } else {
+    none
+  }
 }
 
 fn take_snapshot() -> Snapshot? {
@@ -106,6 +111,7 @@ pub fn leave() {
 fn begin_game(first: Shop) {
   sew.stop()
   @opener = first
+  @turns_before_pulls = 0
   @game = Game(new_seed(), first)
   viewpoint.reset()
   begin_turn()
@@ -191,6 +197,7 @@ task bring_back {
   @game = kept.game() else return
   keeping.adopt()
   @opener = kept.transcript.opener
+  @turns_before_pulls = kept.transcript.turns_before_pulls
   set_terms(kept.opponent, kept.pace)
   if @game.turns.any(turn => turn.deed is :sewed(_)) { viewpoint.jump(@game.needle, @game.signs) }
   begin_turn()
