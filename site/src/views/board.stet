@@ -11,6 +11,7 @@ import ./cloth { Cloth }
 import ./marks { Glimmers, TracedWord }
 import ./needle { Needle, Thread }
 import ./outlines { extent, radius }
+import ./pins { Pin }
 import ./signs { HemTag, Sign, Triumph, WayHome }
 
 fn patch_under(event: PointerEvent) -> Patch? {
@@ -66,6 +67,7 @@ pub view Board() {
       }
       <Thread/>
       if play.game.ending is some(:landed(shop)) { <Triumph shop={shop}/> } else { <Needle/> }
+      for shop in Shop.all { <Pin shop={shop}/> }
     </Layer>
   </div>
 }

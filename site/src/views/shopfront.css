@@ -25,6 +25,7 @@ h2 { margin: 0; font-size: 1.25rem; letter-spacing: 0.12em; text-transform: uppe
 
 p { margin: 0; color: var(--mist); text-align: center; }
 .steps strong { display: block; color: var(--shop); font-size: 2.6rem; line-height: 1.1; }
+.pulls { color: var(--shop); font-size: 0.85rem; }
 .after { color: var(--gold); }
 
 .words {
@@ -56,12 +57,12 @@ li.missed { color: var(--mist); font-style: italic; }
   .shopfront { width: calc(100% - 1.2rem); }
   .signboard { grid-template-columns: auto 1fr; align-items: center; gap: 0 0.3rem; padding: 0.5rem; border-radius: 0.9rem; }
   svg { grid-row: span 2; width: 2.4rem; }
-  .steps { grid-column: 1 / -1; }
+  .steps, .pulls { grid-column: 1 / -1; }
 }
 
 @media (orientation: portrait), (max-height: 36rem), (max-width: 60rem) {
   h2 { font-size: min(0.9rem, 3.3vw); letter-spacing: 0.03em; }
-  p { font-size: 0.8rem; }
+  p, .pulls { font-size: 0.8rem; line-height: 1.15; }
   .steps strong { display: inline; font-size: 1.25rem; }
 
   /* There's room for only the latest word. */

@@ -39,6 +39,7 @@ pub view Shopfront(shop: Shop) {
         </strong>
         if (@steps_after else @steps) == 1 { " step away" } else { " steps away" }
       </p>
+      <p class="pulls">"{play.game.pulls_left(shop).with_noun("pull", "pulls")} left"</p>
     </div>
     <ol class="words" aria-label="Words sewn">
       for i, turn in play.game.turns if turn.shop == shop key i {
