@@ -79,6 +79,18 @@ pub fn Camera.approach(edit self, patch: Patch, fraction: F64) {
   self = Camera { frame: @frame_of(middle), anchor: middle }
 }
 
+// Slides the quilt along `way`, from one number of steps to another. A patch that's far enough off
+// is rounded onto the hem, and can't be approached, so this heads for one that's a few steps on.
+pub fn Camera.travel(edit self, way: [Patch], from: F64, to: F64) {
+  var steps = from
+  while steps < to {
+    ahead = (steps + 8.0).to_int_clamped(1, way.size)
+    next = min(to, steps + 4.0)
+    @approach(way[ahead - 1], (next - steps) / (F64(ahead) - steps))
+    steps = next
+  }
+}
+
 // Turns the quilt, this fraction of the way to where `left` is level with `right`.
 pub fn Camera.level(edit self, left: Patch, right: Patch, fraction: F64) {
   across = @center_of(right) - @center_of(left)

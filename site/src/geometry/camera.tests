@@ -52,3 +52,20 @@ test "leveling puts one patch due left of the other" {
 }
 
 expect Camera().patch_at(Point { x: 0.8, y: 0.8 }) is none
+
+test "traveling a way of any length, in any number of frames, ends with the quilt undistorted" {
+  set_time_limit(120s)
+  far = walk(List.filled_by(each(4, 9, 160), i => Side(1 + i * i % 7 % 3)))
+  (way, frames) = (route(far, origin), each(1, 7, 180))
+  var camera = Camera(anchor: far)
+  for frame in 0..frames {
+    camera.travel(
+      way,
+      F64(way.size * frame) / F64(frames),
+      F64(way.size * (frame + 1)) / F64(frames),
+    )
+  }
+
+  expect camera.anchor == origin and coincide(camera.center_of(origin), Point {})
+  expect origin.neighbors().all(patch => (camera.center_of(patch).length() - 0.4859).abs() < 0.0001)
+}
