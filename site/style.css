@@ -59,7 +59,7 @@ main.street {
 }
 
 @media (orientation: portrait) {
-  :root { --board: min(100vw, max(100dvh - 19rem, 18rem)); }
+  :root { --board: min(100vw, max(100dvh - 19rem, 17.5rem)); }
 
   main.street {
     grid-template:

@@ -1,5 +1,5 @@
 // Steps and questions for the page's tests. They go by what's drawn, as a person would.
-import test_tabs { BrowserTab, becomes_true, css, open_tab }
+import test_tabs { BrowserTab, becomes_true, css, open_tab, wait }
 import ./views/alphabet { tube_for }
 
 // Sound needs Chromium, which is slower than the simulated browser.
@@ -47,6 +47,33 @@ pub fn sew(tab: BrowserTab, word: Str) {
   tab.press("enter")
   expect becomes_true(4s, () => text_of(tab, ".word") == "")
 }
+
+// Aims a pull, makes it, and waits for as long as the needle may take.
+pub fn pull(tab: BrowserTab) {
+  tab.press("left")
+  tab.press("enter")
+  expect text_of(tab, ".advice") == "Pulling back…"
+  expect becomes_true(4s, () => text_of(tab, ".advice") != "Pulling back…")
+}
+
+// Takes each turn. A dash loses one, < pulls, and a word with > takes its next path.
+pub fn play_turns(tab: BrowserTab, turns: Str) {
+  for turn in turns.words() {
+    if turn == "-" {
+      wait(26300ms)
+    } else if turn == "<" {
+      pull(tab)
+    } else if turn.strip_suffix(">") is some(word) {
+      type_letters(tab, word)
+      tab.press("right")
+      sew(tab, "")
+    } else {
+      sew(tab, turn)
+    }
+  }
+}
+
+pub fn pulls(tab: BrowserTab) -> Text { text_of(tab, ".pulls").replace(" left", "") }
 
 pub fn text_of(tab: BrowserTab, selector: Str) -> Text { tab.texts(css(selector)).join("|") }
 

@@ -1,7 +1,7 @@
 pub fn prefers_stillness() -> Bool { Window.matches_media("(prefers-reduced-motion: reduce)") }
 
 // Calls `step` on each frame, with how far the animation had got and has now got, from 0 to 1.
-pub fn animate(time: Duration, step: fn(F64, F64)) {
+pub fn animate(time: Duration, step: fn(F64, F64), longest_gap: Duration = 250ms) {
   var done = 0.0, last_frame = await Window.next_frame()
 
   // A jump takes just as long, since the needle's run keeps late keys out of the next turn.
@@ -14,7 +14,7 @@ pub fn animate(time: Duration, step: fn(F64, F64)) {
     now = await Window.next_frame()
 
     // A hidden tab gets no frames, so a long gap counts as a short one.
-    next = min(1.0, done + min(now - last_frame, 250.0) / F64(time.ms()))
+    next = min(1.0, done + min(now - last_frame, F64(longest_gap.ms())) / F64(time.ms()))
     step(done, next)
     (done, last_frame) = (next, now)
   }
@@ -25,4 +25,4 @@ pub fn eased_share(from: F64, to: F64) -> F64 {
   if ease(to) >= 1.0 { 1.0 } else { (ease(to) - ease(from)) / (1.0 - ease(from)) }
 }
 
-fn ease(done: F64) -> F64 { done * done * (3.0 - 2.0 * done) }
+pub fn ease(done: F64) -> F64 { done * done * (3.0 - 2.0 * done) }

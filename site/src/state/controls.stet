@@ -19,7 +19,7 @@ task let_go {
 // The far end of a long word is too small to aim at, so the quilt leans toward it. But it keeps
 // still under a finger, and after a whole word, for long enough to allow a double tap.
 task lean {
-  run while @held is none and not play.is_sewing
+  run while @held is none and not play.is_running
   restart on play.trail
 
   await sleep(if play.trace.finished_move() is none { 250ms } else { 500ms })
@@ -70,13 +70,19 @@ pub fn switch_path() {
   take_focus()
 }
 
+pub fn aim() {
+  play.aim()
+  take_focus()
+}
+
 pub fn press_key(event: KeyEvent) {
   if not play.is_under_way or event.ctrl or event.meta or event.alt { return }
   key = event.key.upper_ascii()
   match key {
-    "ESCAPE" if not play.takes_input or play.trace.path.is_empty() => timer.pause()
+    "ESCAPE" if not play.takes_input or not play.has_begun => timer.pause()
     _ if not play.takes_input => return
-    "ENTER" if event.target_is_self and not play.trace.path.is_empty() => play.sew()
+    "ENTER" if event.target_is_self and play.has_begun => play.sew_or_pull()
+    "ARROWLEFT" if play.offers_pull => play.aim()
     "ARROWRIGHT" => play.switch_path()
     "BACKSPACE" => play.unpick_one()
     "ESCAPE" => play.unpick_to(0)

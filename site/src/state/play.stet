@@ -1,4 +1,4 @@
-// The game that's being played, and the word that's being traced in it.
+// The game that's being played, and the word that's being traced or the pull that's aimed in it.
 import router
 import ../rules/computer { Skill, reply }
 import ../rules/game { Game }
@@ -7,7 +7,7 @@ import ../rules/tiling { Patch }
 import ../rules/trace { Trace }
 import ../rules/transcript { Transcript }
 import ../rules/vocabulary { Letter }
-import ./animation { animate, eased_share, prefers_stillness }
+import ./animation { animate, ease, eased_share, prefers_stillness }
 import ./keeping { Snapshot }
 import ./preferences { Opponent, Pace, Preferences }
 import ./timer
@@ -23,44 +23,74 @@ var opener = Shop.noodles
 var turns_before_pulls: Size = 0
 pub var game = Game(new_seed(), @opener)
 pub var trace = Trace(@game)
+pub var is_aimed = false
 pub var slip: Slip? = none
 
 // What's proved of the glimmer and of sewing needs a trace that was made for the present turn.
 tested claim Set.of(@trace.moves) == Set.of(@game.moves())
 
+// A pull is aimed only while it's allowed, and never together with a word.
+tested claim if @is_aimed { @game.may_pull() and @trace.path.is_empty() }
+
 // This goes on counting from one game to the next, so that tasks can start afresh on any new turn.
 pub var turns_begun = 0
 
-// How far the needle has run along the word.
+// How far the needle has run along its course.
 pub var stitches_sewn = 0.0
 
 // The needle's patch, and then those that have been traced.
 pub live trail: List<Patch> = [@game.needle] + @trace.path
-pub live is_sewing = sew.running
+
+// What the needle would run along, from its own patch on.
+pub live course: List<Patch> = if @is_aimed { [@game.needle] + @game.way_to_pin() } else { @trail }
+
+// Whether there's anything to unpick.
+pub live has_begun = @is_aimed or not @trace.path.is_empty()
+
+// Whether the needle is on its way.
+pub live is_running = sew.running or @is_pulling
+pub live is_pulling = pull.running
+
 pub live is_demo = @opponent is none
 pub live is_under_way = not @is_demo and @game.ending is none
-live is_tracing = @game.ending is none and not @is_sewing and not timer.is_paused
+live is_tracing = @game.ending is none and not @is_running and not timer.is_paused
 pub live is_computers_turn = skill_of(@game.mover) is not none
 pub live takes_input = @is_tracing and not @is_computers_turn and not timer.has_run_out
+live may_pull = @game.may_pull()
+
+pub live offers_pull =
+  @may_pull and not @is_computers_turn and not @is_running and not timer.has_run_out
 
 // The shop whose color the page is lit in.
 pub live spotlight: Shop? = if @game.ending is some(ending) { ending.winner() } else { @game.mover }
 
+// Where the whole word or the aimed pull would leave the needle.
+pub live landing: Patch? = if @is_aimed {
+  @course.last()
+} else {
+  @trace.finished_move()?.landing()
+}
+
 // The patches that the needle has left behind on this turn, and on the one before.
-live passed = @stitches_sewn.ceil().to_int_clamped(0, @trace.path.size)
-pub live spent: List<Patch> = @trail[..@passed]
+live passed = @stitches_sewn.ceil().to_int_clamped(0, @course.size - 1)
+pub live spent: List<Patch> = @course[..@passed]
 pub live relit = @game.turns.last()?.spent() else []
+
+// A turn is settled as soon as it's made or its time is up, though it takes a while to pass.
+live is_settled = @is_running or timer.has_run_out
 
 // What a reload would bring back. The clock moves far more often than the transcript changes.
 live transcript = settled_transcript()
 live snapshot = take_snapshot()
 
-// A turn is settled as soon as its word is sewn or its time is up, though it takes a while to pass.
 fn settled_transcript() -> Transcript? {
   var settled = copy @game
   match @trace.finished_move() {
-    some(move) if @is_sewing or timer.has_run_out => settled.play(move) catch _ {
+    some(move) if @is_settled => settled.play(move) catch _ {
       panic("the game accepts a whole word")
+    }
+    none if @is_aimed and @is_settled => settled.pull() catch _ {
+      panic("an aimed pull is allowed")
     }
     none if timer.has_run_out => settled.pass()
     else => {}
@@ -74,7 +104,7 @@ fn settled_transcript() -> Transcript? {
 }
 
 fn take_snapshot() -> Snapshot? {
-  left = if @is_sewing or timer.has_run_out { timer.allowed } else { timer.surely_left }
+  left = if @is_settled { timer.allowed } else { timer.surely_left }
   Snapshot { opponent: try @opponent, transcript: try @transcript, pace: @pace, ms_left: left.ms() }
 }
 
@@ -110,6 +140,7 @@ pub fn leave() {
 
 fn begin_game(first: Shop) {
   sew.stop()
+  pull.stop()
   @opener = first
   @turns_before_pulls = 0
   @game = Game(new_seed(), first)
@@ -128,9 +159,10 @@ fn keep_game() {
   if @snapshot is some(snapshot) { keeping.keep(snapshot) }
 }
 
-// Each try at tracing or sewing ends here, with the reason if it was refused.
+// Each try at tracing, sewing, aiming or pulling ends here, with the reason if it was refused.
 fn answer(refusal: Slip?) {
   @slip = refusal
+  if not @trace.path.is_empty() { @is_aimed = false }
   if not @is_computers_turn and not timer.has_run_out { keep_game() }
 }
 
@@ -157,10 +189,23 @@ pub fn switch_path() {
 
 pub fn unpick_to(size: Size) {
   @trace.cut_to(size)
+  @is_aimed = false
   answer(none)
 }
 
 pub fn unpick_one() { unpick_to(max(0, @trace.path.size - 1)) }
+
+pub fn aim() {
+  @trace.cut_to(0)
+  @is_aimed = true
+  answer(none)
+}
+
+pub fn sew_or_pull() {
+  if @is_aimed { pull() } else { sew() }
+}
+
+fn running_time(steps: Int) -> Duration { 700ms + 220ms * steps }
 
 // The needle runs along the word while the quilt swings after it, and then the move is made.
 pub action sew() {
@@ -172,7 +217,7 @@ pub action sew() {
   }
 
   answer(none)
-  await animate(700ms + 220ms * move.path.size, (from, to) => {
+  await animate(running_time(move.path.size), (from, to) => {
     @stitches_sewn = min(1.0, to * 1.3) * F64(move.path.size)
     viewpoint.swing(move.landing(), @game.signs, eased_share(from, to))
   })
@@ -181,9 +226,28 @@ pub action sew() {
   begin_turn()
 }
 
+// However far it is to the pin, and however few frames there are, this is over within four seconds.
+action pull() {
+  skip if running
+
+  answer(none)
+  way = @game.way_to_pin()
+  time = min(running_time(way.size), 3s)
+  await animate(time, (from, to) => {
+    // The needle keeps a little ahead of the quilt, but stays in sight.
+    swung = ease(to) * F64(way.size)
+    @stitches_sewn = min(swung + min(0.3 * swung, 1.5), F64(way.size))
+    viewpoint.haul(way, @game.signs, from, to)
+  }, longest_gap: time)
+
+  @game.pull()
+  begin_turn()
+}
+
 fn begin_turn() {
   @turns_begun += 1
   @trace = Trace(@game)
+  @is_aimed = false
   @stitches_sewn = 0.0
   @slip = none
   timer.wind()
@@ -211,13 +275,14 @@ task update_kept_game {
   keeping.update(@snapshot)
 }
 
-// When time runs out, a whole word is sewn as it stands, and anything less loses the turn.
+// When time runs out, a whole word is sewn as it stands, an aimed pull is made, and anything less
+// loses the turn.
 task keep_time {
   run while @is_tracing and not @is_computers_turn
   restart on @turns_begun
 
   await timer.count_down()
-  if @trace.finished_move() is not none { return sew() }
+  if @is_aimed or @trace.finished_move() is not none { return sew_or_pull() }
 
   // This gap keeps one player's late keys and taps out of the other's word.
   await sleep(1200ms)

@@ -2,7 +2,7 @@
 import ../geometry/camera { Camera, surroundings }
 import ../rules/shops { Signs }
 import ../rules/tiling { Patch }
-import ./animation { animate, eased_share }
+import ./animation { animate, ease, eased_share }
 
 pub var camera = Camera()
 
@@ -16,6 +16,12 @@ pub fn reset() { @camera = Camera() }
 pub fn swing(to: Patch, signs: Signs, share: F64) {
   @camera.approach(to, share)
   @camera.level(signs.noodles, signs.tea, share)
+}
+
+// Swings along `way`, however long it is, for this part of an animation.
+pub fn haul(way: [Patch], signs: Signs, from: F64, to: F64) {
+  @camera.travel(way, ease(from) * F64(way.size), ease(to) * F64(way.size))
+  @camera.level(signs.noodles, signs.tea, eased_share(from, to))
 }
 
 // Goes straight to where a swing would end, however far off that is.

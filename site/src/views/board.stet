@@ -8,7 +8,7 @@ import ../state/play
 import ../state/timer
 import ../state/viewpoint
 import ./cloth { Cloth }
-import ./marks { Glimmers, TracedWord }
+import ./marks { Glimmers, TracedWord, WayToPin }
 import ./needle { Needle, Thread }
 import ./outlines { extent, radius }
 import ./pins { Pin }
@@ -60,9 +60,12 @@ pub view Board() {
       />
       for shop in Shop.all if play.game.ending != Ending.landed(shop) { <Sign shop={shop}/> }
       <TracedWord/>
-      if not play.is_sewing { <Glimmers/> }
+      if play.is_aimed and not play.is_pulling { <WayToPin/> }
+      if not play.is_running { <Glimmers/> }
       for shop in Shop.all {
-        if play.game.ending is not some(:landed(_)) { <WayHome shop={shop}/> }
+        if play.game.ending is not some(:landed(_)) and not play.is_pulling {
+          <WayHome shop={shop}/>
+        }
         <HemTag shop={shop}/>
       }
       <Thread/>

@@ -7,6 +7,8 @@ path { fill: none; stroke-linecap: round; stroke-linejoin: round; }
 .traced { --light: var(--shop); }
 .traced .edge { fill-opacity: 0.36; }
 
+.way { fill: var(--shop); fill-opacity: 0.22; stroke: var(--shop); stroke-dasharray: 1 1; }
+
 .glimmer { --light: var(--gold); cursor: pointer; }
 .glimmer .edge { animation: glimmer 1.1s ease-in-out infinite alternate; }
 .glimmer .tube { stroke: #fff0bd; }

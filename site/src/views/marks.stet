@@ -4,7 +4,7 @@ import ../rules/tiling { Patch }
 import ../state/play
 import ../state/viewpoint
 import ./alphabet { tube_for }
-import ./outlines { border, letter_at, outline, standing_at }
+import ./outlines { border, letter_at, outline, standing_at, steps_in_sight }
 
 const sparkle = "M0-30Q3-3 30 0 3 3 0 30-3 3-30 0-3-3 0-30"
 
@@ -23,6 +23,19 @@ pub view Glimmers() {
 pub view TracedWord() {
   for patch in play.trace.path if not play.spent.has(patch) key patch.name() {
     <g class="traced" data-traced={patch.name()}><LitPatch patch={patch}/></g>
+  }
+}
+
+pub view WayToPin() {
+  for patch in play.course[1..min(play.course.size, steps_in_sight + 1)] key patch.name() {
+    frame = viewpoint.camera.frame_of(patch)
+    <path
+      class="way"
+      data-way={patch.name()}
+      d={outline(frame, border)}
+      pathLength="40"
+      stroke-width={5.0 + 10.0 * scale_at(frame.center())}
+    />
   }
 }
 

@@ -3,18 +3,23 @@ import math { tau }
 import ../geometry/disk { Point, between, scale_at }
 import ../state/play
 import ../state/viewpoint
-import ./outlines { curve, plot }
+import ./outlines { curve, plot, steps_in_sight }
 
-live stops = play.trail.map(patch => viewpoint.camera.center_of(patch))
+// A pull's course can be very long, so these are only the stops that are in sight of the needle.
+live reached = play.stitches_sewn.floor().to_int_clamped(0, play.course.size - 1)
+live first = max(0, @reached - steps_in_sight)
+
+live stops = play.course[@first..min(play.course.size, @reached + steps_in_sight + 1)].map(
+  patch => viewpoint.camera.center_of(patch)
+)
 
 fn needle_point() -> Point {
-  passed = play.stitches_sewn.floor()
-  index = passed.to_int_clamped(0, @stops.size - 1)
+  index = @reached - @first
   next = @stops.get(index + 1) else return @stops[index]
-  between(@stops[index], next, play.stitches_sewn - passed)
+  between(@stops[index], next, play.stitches_sewn - F64(@reached))
 }
 
-// A stitch crosses each seam of the word, and stops short of the letters.
+// A stitch crosses each seam of the course, and stops short of the letters.
 pub view Thread() {
   for i in 1..@stops.size {
     (from, to) = (@stops[i - 1], @stops[i])

@@ -6,6 +6,9 @@ import ../geometry/disk { Motion, Point, scale_at }
 pub const radius = 1000.0
 pub const extent = 1120.0
 
+// Further along a route than this, a mark would be too small to see.
+pub const steps_in_sight = 8
+
 // A square with bowed sides: a corner, the middle of a side, the next corner, and so on round.
 pub type Square = [Point; 8]
 

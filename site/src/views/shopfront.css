@@ -1,4 +1,4 @@
-.shopfront { align-self: center; justify-self: center; width: min(13.5rem, 100% - 1.5rem); }
+.shopfront { container-type: inline-size; align-self: center; justify-self: center; width: min(13.5rem, 100% - 1.5rem); }
 .shopfront.noodles { grid-area: left; }
 .shopfront.tea { grid-area: right; }
 
@@ -64,6 +64,11 @@ li.missed { color: var(--mist); font-style: italic; }
   h2 { font-size: min(0.9rem, 3.3vw); letter-spacing: 0.03em; }
   p, .pulls { font-size: 0.8rem; line-height: 1.15; }
   .steps strong { display: inline; font-size: 1.25rem; }
+
+  /* A second line would push the quilt down. */
+  @container (max-width: 12.5rem) {
+    .crowded { display: none; }
+  }
 
   /* There's room for only the latest word. */
   .words { height: 1.7rem; margin-top: 0.5rem; }

@@ -24,8 +24,7 @@ fn entry(deed: Deed) -> Text {
 
 pub view Shopfront(shop: Shop) {
   live steps = play.game.steps_from_home(shop)
-  live steps_after =
-    play.trace.finished_move().map(move => distance(move.landing(), play.game.signs.of(shop)))
+  live steps_after = play.landing.map(patch => distance(patch, play.game.signs.of(shop)))
 
   <section class="shopfront {shop.name}" class.lit={play.spotlight == shop} aria-label={shop.title}>
     <div class="signboard">
@@ -37,7 +36,9 @@ pub view Shopfront(shop: Shop) {
           "{@steps}"
           if @steps_after is some(after) { <span class="after">" → {after}"</span> }
         </strong>
-        if (@steps_after else @steps) == 1 { " step away" } else { " steps away" }
+        <span class.crowded={@steps_after is not none}>
+          if (@steps_after else @steps) == 1 { " step away" } else { " steps away" }
+        </span>
       </p>
       <p class="pulls">"{play.game.pulls_left(shop).with_noun("pull", "pulls")} left"</p>
     </div>

@@ -7,10 +7,7 @@ import ../state/play
 import ../state/viewpoint
 import ./alphabet { tube_for }
 import ./emblems { Emblem }
-import ./outlines { border, letter_at, outline, plot, standing_at, stitching }
-
-// Further along a route than this, its arrows would be too small to see.
-const most_arrows = 8
+import ./outlines { border, letter_at, outline, plot, standing_at, steps_in_sight, stitching }
 
 // How much of the hem a tag covers, in radians.
 const tag_angle = 0.11
@@ -68,7 +65,7 @@ view Badge(shop: Shop) {
 pub view WayHome(shop: Shop) {
   live patches: List<Patch> = [play.game.needle] + route(play.game.needle, play.game.signs.of(shop))
 
-  for i in 1..min(@patches.size, most_arrows + 1) {
+  for i in 1..min(@patches.size, steps_in_sight + 1) {
     (from, to) =
       (viewpoint.camera.center_of(@patches[i - 1]), viewpoint.camera.center_of(@patches[i]))
     heading = (between(from, to, 0.6) - between(from, to, 0.4)).angle().to_degrees().round()

@@ -27,8 +27,8 @@ button { height: 3rem; padding-inline: 0; border-radius: 0.8rem; font-size: 1.1r
 /* A long word shrinks to fit, or it would push Sew aside. */
 .label .word { font-size: min(clamp(1.1rem, 5vw, 1.8rem), (100cqi - 1.25rem) / var(--letters)); }
 
-/* It hangs on the label's lower edge and takes up no room, so nothing shifts when it comes. */
-.paths {
+/* These hang on the label's lower edge and take up no room, so nothing shifts when they come. */
+.paths, .back {
   position: absolute;
   top: calc(100% - 0.5rem);
   left: 50%;
@@ -44,11 +44,24 @@ button { height: 3rem; padding-inline: 0; border-radius: 0.8rem; font-size: 1.1r
   white-space: nowrap;
 }
 
+.back { left: -0.2rem; translate: none; padding: 0 0.55rem 0 0.3rem; border-color: var(--shop); color: var(--shop); }
+.back ~ .paths { right: -0.2rem; left: auto; translate: none; }
+
 /* A finger needs a larger target than what's drawn. */
-.paths::before { content: ""; position: absolute; inset: -0.8rem -0.5rem; }
-.paths kbd { padding-block: 0; color: inherit; font-size: inherit; line-height: 1; }
+.paths::before, .back::before { content: ""; position: absolute; inset: -0.8rem -0.5rem; }
+.back::before, .back ~ .paths::before { inset-inline: 0; }
+kbd { padding-block: 0; color: inherit; font-size: inherit; line-height: 1; }
+
+/* A narrow label has room for both only without their keys. */
+@container (max-width: 13rem) {
+  .back, .back ~ .paths { padding-inline: 0.3rem; font-size: min(0.85rem, 9.5cqi); }
+  .back kbd, .back ~ .paths kbd { display: none; }
+}
 
 [role="timer"] { width: 2ch; color: var(--mist); font-variant-numeric: tabular-nums; text-align: right; }
 .urgent { color: var(--gold); font-weight: 700; scale: 1.4; }
 
 p { grid-column: 1 / -1; min-height: 1.5rem; margin: 0; color: var(--mist); text-align: center; }
+
+/* A refusal and an offer share the room that one of them usually has. */
+.advice.long { font-size: 0.8rem; }

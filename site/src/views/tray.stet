@@ -5,22 +5,39 @@ import ../state/play
 import ../state/timer
 
 fn advice() -> Text {
-  if play.is_sewing { return "Sewing…" }
+  if play.is_pulling { return "Pulling back…" }
+  if play.is_running { return "Sewing…" }
   if play.is_computers_turn { return "The {play.game.mover.title} is choosing a word…" }
   if timer.has_run_out { return "Out of time. The turn passes." }
 
+  if play.slip is some(slip) {
+    return reason(slip) + if play.offers_pull { " A pull is on offer." } else { "" }
+  }
+
+  if play.is_aimed {
+    return "Pull to go back to your pin, or unpick to call it off."
+  }
+
+  shop = play.game.mover
+  match (play.has_begun, play.landing) {
+    (false, _) if play.offers_pull => "{shop.title}: trace a word, or pull back to your pin."
+    (false, _) => "{shop.title}: tap, drag or type the glimmering letters."
+    (_, none) if play.offers_pull => "Keep following the glimmer, or pull back to your pin."
+    (_, none) => "Keep following the glimmer."
+    (_, some(patch)) if patch == play.game.signs.of(shop) => "That lands on your sign. Sew it!"
+    _ if play.offers_pull => "That’s a word. Sew it, or pull back to your pin."
+    else => "That’s a word. Sew it, or tap its last letter again."
+  }
+}
+
+fn reason(slip: play.Slip) -> Text {
   is_empty = play.trace.path.is_empty()
-  match play.slip {
-    some(:no_such_word(letters)) => "No known word here begins with {letters}."
-    some(:dead_end) => "No known word goes that way. Follow the glimmer."
-    some(:not_adjoining) if is_empty => "Start on a patch that shares a side with the needle’s."
-    some(:not_adjoining) => "Go on through a side of your last patch."
-    some(:unfinished) => "That isn’t a whole word yet."
-    none if is_empty => "{play.game.mover.title}: tap, drag or type the glimmering letters."
-    none if play.trace.finished_move() is none => "Keep following the glimmer."
-    none if play.trace.path.last() == play.game.signs.of(play.game.mover) =>
-      "That lands on your sign. Sew it!"
-    none => "That’s a word. Sew it, or tap its last letter again."
+  match slip {
+    :no_such_word(letters) => "No known word here begins with {letters}."
+    :dead_end => "No known word goes that way. Follow the glimmer."
+    :not_adjoining if is_empty => "Start on a patch that shares a side with the needle’s."
+    :not_adjoining => "Go on through a side of your last patch."
+    :unfinished => "That isn’t a whole word yet."
   }
 }
 
@@ -46,12 +63,18 @@ view OtherPaths() {
   }
 }
 
+view BackToPin() {
+  <button class="back" aria-keyshortcuts="ArrowLeft" on.click={controls.aim()}>
+    <kbd aria-hidden="true">"←"</kbd> "Back to pin"
+  </button>
+}
+
 pub view Tray() {
   <div class="tray" role="presentation" on.mousedown={controls.keep_focus(event)}>
     <button
       class="unpick"
       aria-label="Unpick a letter"
-      disabled={not play.takes_input or play.trace.path.is_empty()}
+      disabled={not play.takes_input or not play.has_begun}
       on.click={play.unpick_one()}
     >
       <Icon name={icons.delete}/>
@@ -60,7 +83,8 @@ pub view Tray() {
       <span class="word neon" style.--letters={max(1, play.trace.path.size)}>
         {play.trace.letters()}
       </span>
-      if not play.is_computers_turn and not play.is_sewing { <OtherPaths/> }
+      if play.offers_pull { <BackToPin/> }
+      if not play.is_computers_turn and not play.is_running { <OtherPaths/> }
       <span
         role="timer"
         hidden={play.is_computers_turn}
@@ -72,13 +96,13 @@ pub view Tray() {
     </div>
     <button
       class="bright"
-      disabled={not play.takes_input or play.trace.finished_move() is none}
-      on.click={play.sew()}
+      disabled={not play.takes_input or play.landing is none}
+      on.click={play.sew_or_pull()}
     >
-      "Sew"
+      if play.is_aimed { "Pull" } else { "Sew" }
     </button>
     <p role="status">
-      <span class="advice">{advice()}</span>
+      <span class="advice" class.long={play.offers_pull and play.slip is not none}>{advice()}</span>
       if not play.trace.continuations().is_empty() {
         <span class="sr-only">" Glimmering: {glimmering_letters()}"</span>
       }
