@@ -1,6 +1,6 @@
 // Games that the page kept before there were pulls.
-import test_tabs { BrowserTab, becomes_true, open_blank_tab }
-import ./helpers { distances, text_of }
+import test_tabs { BrowserTab, becomes_true, css, open_blank_tab, wait }
+import ./helpers { distances, pulls, text_of }
 
 with test_tabs
 
@@ -33,6 +33,7 @@ test "the computer's word stands where it would now pull, through later reloads 
   tab = open_older([beast, apt], "apprentice")
   for _ in 0..2 {
     expect distances(tab) == "6|7" and text_of(tab, ".words li") == "BEAST|APT"
+    expect pulls(tab) == "2 pulls|2 pulls"
     tab.click("Resume")
     tab.reload()
   }
@@ -41,4 +42,20 @@ test "the computer's word stands where it would now pull, through later reloads 
   expect becomes_true(27s, () => text_of(tab, ".shopfront.noodles li") == "BEAST|too slow")
   tab.reload()
   expect tab.is_visible("Resume") and text_of(tab, ".words li") == "BEAST|too slow|APT"
+}
+
+test "on its next turn, an older game's computer pulls like any other" {
+  tab = open_older([beast], "master")
+  tab.click("Resume")
+  wait(6s)
+  tab.reload()
+  expect text_of(tab, ".words li") == "BEAST|pulled back" and distances(tab) == "5|5"
+}
+
+test "an older game has the pins that its words earned, and a new game after it is kept too" {
+  tab = open_older([`{"word":"TAKEN","sides":[2,2,2,3,3]}`], "friend")
+  expect tab.attribute(css(".pin.noodles"), "data-pinned") == "o2231"
+  for button in ["Leave this game", "Play"] { tab.click(button) }
+  tab.reload()
+  expect tab.is_visible("Resume") and distances(tab) == "5|5"
 }

@@ -1,5 +1,7 @@
 import test_tabs { becomes_true, css, open_tab, wait }
-import ./helpers { open_game, position_of_patch, sew, text_of, type_letters }
+import ./helpers {
+  distances, open_game, play_turns, position_of_patch, pulls, sew, text_of, type_letters,
+}
 
 with test_tabs
 
@@ -81,4 +83,34 @@ test "the master drags the needle nearer its sign than the apprentice does" {
   }
 
   expect steps[0] < steps[1]
+}
+
+test "each computer aims a pull for a while, which keys don't disturb, and then makes it" {
+  set_time_limit(120s)
+  tab = open_game(rival: each("Apprentice", "Tailor", "Master"))
+  sew(tab, "beast")
+  tab.press("left")
+  expect distances(tab) == "9|10"
+  expect becomes_true(2s, () => distances(tab) == "9 → 5|10 → 5")
+  for key in ["backspace", "h", "enter"] { tab.press(key) }
+  wait(1s)
+  expect text_of(tab, ".advice") == "The Tea House is aiming a pull at its pin…"
+  expect tab.count(css(".way")) == 5 and not tab.is_visible("Back to pin")
+  wait(4s)
+  expect distances(tab) == "5|5" and text_of(tab, ".words li") == "BEAST|pulled back"
+  expect pulls(tab) == "2 pulls|1 pull"
+}
+
+test "only the apprentice pulls when it's nearer home, and none does from eight steps" {
+  set_time_limit(120s)
+  (rival, opening, answer, steps) = each(
+    ("Apprentice", "ankle>", "pulled back", "5|5"),
+    ("Tailor", "ankle>", "APT", "7|6"),
+    ("Master", "ankle>", "APT", "7|6"),
+    ("Apprentice", "ankle", "TAR", "10|9"),
+  )
+  tab = open_game(rival: rival)
+  play_turns(tab, opening)
+  wait(6s)
+  expect text_of(tab, ".shopfront.tea li") == answer and distances(tab) == steps
 }

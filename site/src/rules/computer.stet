@@ -3,20 +3,36 @@ import random { Rng }
 import ./game { Game }
 import ./quilt { Move }
 import ./relight { longest_laid }
-import ./routes { distance }
+import ./routes { distance, steps_between }
 import ./shops { Shop }
 import ./vocabulary { shortest }
 
-// A weaker opponent notices fewer of the moves on offer, and doesn't guard against the reply.
-pub table Skill | notices: Int    | is_wary: Bool {
-  apprentice    | 4               | false
-  tailor        | 10              | false
-  master        | Int.max_value() | true
+// A weaker opponent notices fewer of the moves on offer, doesn't guard against the reply, and
+// pulls the needle back even when it's ahead.
+pub table Skill | notices: Int    | is_wary: Bool | keeps_a_lead: Bool {
+  apprentice    | 4               | false         | false
+  tailor        | 10              | false         | true
+  master        | Int.max_value() | true          | true
 }
 
 // Whether this move ends the game, with this shop as the winner.
 spec fn wins(game: Game, move: Move, shop: Shop) -> Bool {
   game.ending_after(move) is some(ending) and ending.winner() == shop
+}
+
+// Whether it pulls the needle back instead of sewing.
+pub fn chooses_to_pull(game: Game, skill: Skill) -> Bool {
+  spec is_ahead = steps_between(game.needle, game.signs.of(game.mover))
+    < steps_between(game.needle, game.signs.of(game.mover.rival()))
+  claim result == (game.may_pull() and (skill == :apprentice or not is_ahead))
+
+  // A pull never passes up a word that would have ended the game.
+  claim every move: Move {
+    if result and game.accepts(move) { game.ending_after(move) is none }
+  }
+
+  is_nearer = game.steps_from_home(game.mover) < game.steps_from_home(game.mover.rival())
+  game.may_pull() and not (skill.keeps_a_lead and is_nearer)
 }
 
 pub fn choose_move(game: Game, skill: Skill, edit rng: Rng) -> Move {

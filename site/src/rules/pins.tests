@@ -1,4 +1,5 @@
 // Pins and pulls, on quilt 7 and in generated games.
+import ./computer { Skill, chooses_to_pull }
 import ./game { Game, Refusal }
 import ./routes { distance }
 import ./shops { Shop }
@@ -116,6 +117,22 @@ test "a pull relights the patches that it leaves, and no others, and offers a wo
       game.play(game.moves().max_by(move => move.landing().depth()) else panic("there's a move"))
     }
   }
+}
+
+test "the apprentice pulls whenever it may, and its betters unless they're nearer home" {
+  (turns, distances, pulling) = each(
+    ("BEAST", (9, 10), [true, true, true]),
+    ("BEAST -", (9, 10), [true, false, false]),
+    ("ANKLE", (9, 8), [false, false, false]),
+  )
+  game = after(turns)
+  expect steps(game) == distances
+    and Skill.all.map(skill => chooses_to_pull(game, skill)) == pulling
+}
+
+test "level isn't nearer" {
+  game = after("HUNK EGO")
+  expect steps(game) == (10, 10) and chooses_to_pull(game, each(Skill.tailor, Skill.master))
 }
 
 // These were played by the version before pins. Each word depends on every relighting before it.

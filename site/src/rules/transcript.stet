@@ -2,7 +2,7 @@
 // follow from the seed and the turns. So however it's been tampered with, only the rules can make a
 // game of it.
 import json { Json }
-import ./computer { Skill, reply }
+import ./computer { Skill, chooses_to_pull, reply }
 import ./game { Game, Turn }
 import ./quilt { Move }
 import ./shops { Shop }
@@ -75,6 +75,12 @@ pub fn Transcript.replay(self, rival: Skill?) -> Game? {
     invariant (game.turns.first()?.shop else game.mover) == @opener
 
     computer = if game.mover == :tea { rival } else { none }
+    if at < @turns_before_pulls {
+      if turn == :pulled { return none }
+    } else if computer is some(skill) and chooses_to_pull(game, skill) != (turn == :pulled) {
+      return none
+    }
+
     match turn {
       :sewed(sewn) => {
         choices: List<Move> = if computer is some(skill) {
@@ -86,13 +92,10 @@ pub fn Transcript.replay(self, rival: Skill?) -> Game? {
         move = try choices.first_where(move => Sewn(game.needle, move) == sewn)
         game.play(move) catch _ { panic("the game accepts the moves that it offers") }
       }
-      :pulled if at >= @turns_before_pulls and computer is none => game.pull() catch _ {
-        return none
-      }
+      :pulled => game.pull() catch _ { return none }
 
       // The computer never runs out of time.
-      :lost if computer is none => game.pass()
-      else => return none
+      :lost => if computer is none { game.pass() } else { return none }
     }
 
     if game.ending is not none { return none }

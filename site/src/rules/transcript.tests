@@ -1,3 +1,5 @@
+import ./routes
+
 fn is_same(replayed: Game?, game: Game) -> Bool {
   other = replayed else return false
   (other.quilt, other.signs, other.pins, other.needle, other.mover, other.turns, other.ending)
@@ -13,7 +15,10 @@ fn after_her() -> Game {
 // A choice picks one of a person's moves, or is none to lose the turn. One in three is a
 // pull, if that's allowed.
 fn take_turn(edit game: Game, rival: Skill?, choice: u8?) {
-  if game.mover == :tea and rival is some(skill) { return game.play(reply(game, skill)) }
+  if game.mover == :tea and rival is some(skill) {
+    return if chooses_to_pull(game, skill) { game.pull() } else { game.play(reply(game, skill)) }
+  }
+
   if game.may_pull() and choice is some(index) and index % 3 == 0 { return game.pull() }
   moves = game.moves()
   if choice is some(index) { game.play(moves[index % moves.size]) } else { game.pass() }
@@ -95,6 +100,26 @@ test "a pull plays back just if it was allowed" {
   lost = each(18, 19)
   late = on_quilt_7([beast] + List.filled(lost, Entry.lost) + [Entry.pulled])
   expect (late.replay(none) is none) == (lost == 19)
+}
+
+test "the computer pulled just when it would have, unless there were no pulls yet" {
+  apt = Entry.sewed(Sewn { word: "APT", sides: [0, 0, 0] })
+  expect on_quilt_7([beast, :pulled]).replay(:apprentice) is not none
+  expect on_quilt_7([beast, apt], turns_before_pulls: each(0, 1)).replay(:apprentice) is none
+  expect on_quilt_7([beast, apt], turns_before_pulls: 2).replay(:apprentice) is not none
+  expect on_quilt_7([beast, :lost], turns_before_pulls: 2).replay(:apprentice) is none
+
+  // This leaves the Tea House nearer, by 9 to 10.
+  var game = Game(7, :noodles)
+  game.play(
+    game.moves()
+        .filter(move => move.word == "ANKLE")
+        .max_by(move => routes.distance(move.landing(), game.signs.noodles))
+      else panic("it's there")
+  )
+  game.pull()
+  expect Transcript(game).replay(:apprentice) is not none
+    and Transcript(game).replay(:tailor) is none
 }
 
 test "nobody pulled before there were pulls, and no turn that's still to come was played then" {

@@ -1,6 +1,6 @@
 // The game that's being played, and the word that's being traced or the pull that's aimed in it.
 import router
-import ../rules/computer { Skill, reply }
+import ../rules/computer { Skill, chooses_to_pull, reply }
 import ../rules/game { Game }
 import ../rules/shops { Shop }
 import ../rules/tiling { Patch }
@@ -297,6 +297,13 @@ task play_for_computer {
   if @is_demo and prefers_stillness() { return }
 
   skill = skill_of(@game.mover) else panic("it's the computer's turn")
+  if chooses_to_pull(@game, skill) {
+    await sleep(1100ms)
+    aim()
+    await sleep(1500ms)
+    return pull()
+  }
+
   move = reply(@game, skill)
   await sleep(1100ms)
   for patch in move.path[@trace.path.size..] {

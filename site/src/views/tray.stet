@@ -7,6 +7,10 @@ import ../state/timer
 fn advice() -> Text {
   if play.is_pulling { return "Pulling back…" }
   if play.is_running { return "Sewing…" }
+  if play.is_computers_turn and play.is_aimed {
+    return "The {play.game.mover.title} is aiming a pull at its pin…"
+  }
+
   if play.is_computers_turn { return "The {play.game.mover.title} is choosing a word…" }
   if timer.has_run_out { return "Out of time. The turn passes." }
 
