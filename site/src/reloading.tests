@@ -1,6 +1,9 @@
 // A game that's brought back after a reload.
 import test_tabs { BrowserTab, becomes_true, css, open_tab, wait }
-import ./helpers { distances, letters_drawn, open_game, position_of, sew, text_of, type_letters }
+import ./helpers {
+  distances, letters_drawn, open_game, play_turns, position_of, position_of_patch, pull, pulls, sew,
+  text_of, type_letters,
+}
 
 with test_tabs
 
@@ -185,4 +188,64 @@ test "a game comes back at its own address, even if that isn't its quilt's own n
   tab = open_game(seed: each(102_244_178, 999_999_999_999_999_999, -1))
   tab.reload()
   expect tab.is_visible("Resume")
+}
+
+// Where the needle, its patch's neighbors and the signs are, and all the letters in sight.
+fn picture(tab: BrowserTab) -> (List<(F64, F64)>, Text) {
+  patches = ["o", "o0", "o1", "o2", "o3"].map(name => position_of_patch(tab, name))
+  marks = [".needle", ".tag.noodles", ".tag.tea"].map(mark => position_of(tab, mark))
+  (patches + marks, letters_drawn(tab, ".letter"))
+}
+
+test "an aimed pull is called off, and one that's made comes to the same quilt from far away" {
+  set_time_limit(180s)
+  tab = open_game()
+  play_turns(tab, "beast house crown answer mall aide wheel easel lilt aware newer")
+  tab.press("left")
+  reload_and_resume(tab)
+  expect distances(tab) == "52|54" and pulls(tab) == "2 pulls|2 pulls"
+  expect text_of(tab, ".advice").starts_with("Tea House")
+  aimed_at = tab.stored(:local, "game") else panic("the game is kept")
+  pull(tab)
+  expect distances(tab) == "5|5" and pulls(tab) == "2 pulls|1 pull"
+  swung = picture(tab)
+  expect swung.0[0] == (0.0, 0.0)
+  expect swung.0[1..5].all(((x, y)) => (x.hypot(y) - 485.9).abs() < 0.2)
+  tab.close()
+
+  again = open_tab("/?quilt=82")
+  again.store(:local, "game", aimed_at)
+  again.visit("/")
+  again.set_frame_rate(4)
+  again.click("Resume")
+  for key in ["left", "enter"] { again.press(key) }
+  wait(1s)
+  expect text_of(again, ".advice") == "Pulling back…"
+  reload_and_resume(again)
+  expect distances(again) == "5|5" and pulls(again) == "2 pulls|1 pull" and picture(again) == swung
+}
+
+test "an aimed pull counts once the time is up, and the next turn has all of its own" {
+  set_time_limit(120s)
+  tab = open_game()
+  sew(tab, "beast")
+  tab.press("left")
+  (waited, words, seconds) = each((24200ms, "BEAST", "1"), (25010ms, "BEAST|pulled back", "25"))
+  wait(waited)
+  reload_and_resume(tab)
+  expect text_of(tab, ".words li") == words and text_of(tab, "[role=timer]") == seconds
+}
+
+// These moments are while it thinks, while it aims and while it pulls.
+test "the computer makes the pull that it would have" {
+  set_time_limit(120s)
+  tab = open_game(rival: "Tailor")
+  sew(tab, "beast")
+  (waited, words) = each((500ms, "BEAST"), (2s, "BEAST"), (3s, "BEAST|pulled back"))
+  wait(waited)
+  tab.reload()
+  expect text_of(tab, ".words li") == words and tab.count(css(".way")) == 0
+  tab.click("Resume")
+  wait(6s)
+  expect text_of(tab, ".words li") == "BEAST|pulled back" and distances(tab) == "5|5"
 }

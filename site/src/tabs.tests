@@ -90,3 +90,28 @@ test "leaving a game in a second tab forgets it, unless the first has played on"
   expect kept_words() == if plays_on { some("TAKEN|TELL") } else { none }
   expect distances(first) == if plays_on { "3|13" } else { "1|9" }
 }
+
+test "aiming and pulling are playing, and a left arrow that's not on offer isn't" {
+  set_time_limit(120s)
+  first = open_game()
+  sew(first, "beast")
+  second = open_game(seed: 82)
+  first.press("left")
+  expect kept_words() == "BEAST"
+  second.press("left")
+  expect kept_words() == "BEAST"
+  second.press("p")
+  expect kept_words() == ""
+  first.press("enter")
+  expect kept_words() == "BEAST|pulled back"
+}
+
+test "a pull that the clock or the computer makes in another tab doesn't displace the kept game" {
+  set_time_limit(120s)
+  first = open_game(rival: each("A friend", "Master"))
+  sew(first, "beast")
+  first.press("left")
+  open_game(seed: 82).close()
+  wait(29s)
+  expect text_of(first, ".shopfront.tea li") == "pulled back" and kept_words() == ""
+}

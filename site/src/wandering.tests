@@ -1,6 +1,6 @@
 // Long and careless sessions.
 import json
-import test_tabs { css, open_blank_tab, open_tab }
+import test_tabs { BrowserTab, css, open_blank_tab, open_tab, wait }
 import ./helpers {
   distances, position_of_patch, letters_drawn, open_game, position_of, sew, text_of, type_letters,
 }
@@ -31,14 +31,16 @@ test "following the glimmer blindly makes a word on every turn, however far from
   expect 104.0 < (noodles.0 - tea.0).hypot(noodles.1 - tea.1) < 120.0
 }
 
-test "a game comes back on its last turn, however far it has wandered, and can be finished" {
-  set_time_limit(120s)
+fn wandered(turns: Int) -> Game {
   var game = Game(7, :noodles)
-  for _ in 0..23 {
+  for _ in 0..turns {
     game.play(game.moves().max_by(move => move.landing().depth()) else panic("there's a move"))
   }
 
-  expect game.needle.depth() > 100
+  game
+}
+
+fn resume(game: Game) -> BrowserTab {
   snapshot = Snapshot {
     transcript: Transcript(game),
     opponent: :friend,
@@ -52,11 +54,38 @@ test "a game comes back on its last turn, however far it has wandered, and can b
   tab.visit("/")
   tab.set_frame_rate(4)
   tab.click("Resume")
+  tab
+}
+
+test "a game comes back on its last turn, however far it has wandered, and can be finished" {
+  set_time_limit(120s)
+  game = wandered(23)
+  expect game.needle.depth() > 100
+  tab = resume(game)
   expect position_of_patch(tab, game.needle.name()) == (0.0, 0.0)
   expect tab.count(css("[d*=NaN], [transform*=NaN]")) == 0
   expect distances(tab) == "{game.steps_from_home(:noodles)}|{game.steps_from_home(:tea)}"
   sew(tab, game.moves()[0].word)
   expect tab.is_visible("Play again") and tab.stored(:local, "game") is none
+}
+
+test "the longest pull is over in four seconds, however few frames there are" {
+  set_time_limit(120s)
+  game = wandered(19)
+  expect game.way_to_pin().size > 80
+  tab = resume(game)
+  tab.set_frame_rate(each(2, 10))
+  tab.press("left")
+  tab.press("enter")
+  for _ in 0..20 {
+    expect tab.count(css("[d*=NaN], [transform*=NaN]")) == 0
+    (x, y) = position_of(tab, ".needle")
+    expect x.hypot(y) < 900.0
+    wait(200ms)
+  }
+
+  expect text_of(tab, ".turns") == "Closing in 4 turns"
+  expect position_of_patch(tab, game.pins.tea.name()) == (0.0, 0.0)
 }
 
 test "random clicks and keys break nothing" {
