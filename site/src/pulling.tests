@@ -192,3 +192,13 @@ test "on a touch screen of any shape, the pulls show, and the control covers and
     expect not tab.overflows_horizontally(css("html, .signboard"))
   }
 }
+
+test "the rules tell of pins and pulls, and Resume can still be reached in a small window" {
+  tab = open_game()
+  (width, height) = each((320, 568), (568, 320))
+  tab.resize(width, height)
+  tab.press("escape")
+  expect text_of(tab, ".guide li:last-child").ends_with("over 8 steps away, up to turn 20.")
+  tab.click("Resume")
+  expect not tab.is_visible("Paused")
+}

@@ -8,3 +8,8 @@ em { color: var(--gold); font-style: normal; text-shadow: 0 0 0.6em var(--gold);
 @media (hover: none) and (pointer: coarse) {
   .keys { display: none; }
 }
+
+@media (max-height: 45rem) {
+  ol { gap: 0.5rem; font-size: 0.9rem; }
+  li { line-height: 1.35; }
+}

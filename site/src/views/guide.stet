@@ -1,5 +1,5 @@
 // The rules, in a player's words.
-import ../rules/game { turn_limit }
+import ../rules/game { last_turn_to_pull, lost_beyond, turn_limit }
 
 pub view Guide() {
   <ol class="guide">
@@ -18,6 +18,11 @@ pub view Guide() {
       " to win. Arrows in your color show the way. After {turn_limit} turns the shops close, and the"
       " nearer sign wins."
     </li>
+    <li>
+      <strong>"Lost? Pull back"</strong>
+      " to your pin, which marks the nearest that your words have come. You may twice, instead of"
+      " sewing, when both signs are over {lost_beyond} steps away, up to turn {last_turn_to_pull}."
+    </li>
   </ol>
   <p class="keys">
     <kbd>"Enter"</kbd>
@@ -25,7 +30,9 @@ pub view Guide() {
     <kbd>"⌫"</kbd>
     " unpicks, "
     <kbd>"→"</kbd>
-    " tries the word’s next path, and "
+    " tries the word’s next path, "
+    <kbd>"←"</kbd>
+    " aims a pull, and "
     <kbd>"Esc"</kbd>
     " clears or pauses."
   </p>
