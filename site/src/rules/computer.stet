@@ -26,11 +26,6 @@ pub fn chooses_to_pull(game: Game, skill: Skill) -> Bool {
     < steps_between(game.needle, game.signs.of(game.mover.rival()))
   claim result == (game.may_pull() and (skill == :apprentice or not is_ahead))
 
-  // A pull never passes up a word that would have ended the game.
-  claim every move: Move {
-    if result and game.accepts(move) { game.ending_after(move) is none }
-  }
-
   is_nearer = game.steps_from_home(game.mover) < game.steps_from_home(game.mover.rival())
   game.may_pull() and not (skill.keeps_a_lead and is_nearer)
 }

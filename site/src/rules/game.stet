@@ -4,11 +4,14 @@ import ./quilt { Move, Quilt, are_distinct, is_trail }
 import ./relight { relight }
 import ./routes {
   a_path_goes_no_further_than_its_steps, distance, steps_between, is_in_range, leads,
-  no_path_is_shorter_than_the_distance, route, walk,
+  no_path_is_shorter_than_the_distance, route, walk, no_detour_is_shorter,
+  a_shortest_path_never_returns, two_patches_are_no_further_apart_than_by_the_origin,
 }
 import ./shops { Pins, Shop, Signs, hang_signs }
 import ./tiling { Patch, neighbors_are_mutual, origin }
 import ./vocabulary { no_word_has_over_eight_letters }
+
+part game_laws
 
 // The shops close after this many turns, which settles a stalemate.
 pub const turn_limit = 24
@@ -40,23 +43,8 @@ pub fn Turn.spent(self) -> List<Patch> {
   [@from] + path[..path.size - 1]
 }
 
-fn pulls_made(shop: Shop, turns: [Turn]) -> Int {
+spec fn pulls_made(shop: Shop, turns: [Turn]) -> Int {
   turns.count(turn => turn.shop == shop and turn.deed is :pulled(_))
-}
-
-// Where the needle began, and where each of this shop's words ended, earliest first.
-spec fn places_reached(shop: Shop, turns: [Turn]) -> [Patch] {
-  [origin]
-    + turns.filter(turn => turn.shop == shop and turn.deed is :sewed(_)).map(turn => turn.to())
-}
-
-// Whether `pin` is the first of the places that are nearest to `sign`.
-spec fn is_first_nearest(pin: Patch, places: [Patch], sign: Patch) -> Bool {
-  any at in 0..places.size {
-    places[at] == pin
-      and (every i in 0..at { steps_between(pin, sign) < steps_between(places[i], sign) })
-      and every place in places { steps_between(pin, sign) <= steps_between(place, sign) }
-  }
 }
 
 pub type Ending = landed(Shop) | nearer_at_closing(Shop) | level_at_closing
@@ -104,12 +92,15 @@ pub type Game {
   claim if @turns.last() is some(turn) { @mover != turn.shop and @needle == turn.to() }
   // A pin marks the nearest that its shop's own words have come, and a tie doesn't move it.
   claim every shop: Shop {
-    is_first_nearest(@pins.of(shop), places_reached(shop, @turns), @signs.of(shop))
+    is_pinned_rightly(@pins.of(shop), shop, @turns, @signs.of(shop))
   }
+  // So a pin is never further from home than the needle began.
+  claim every shop: Shop { steps_between(@pins.of(shop), @signs.of(shop)) <= 5 }
   // Nobody pulls more than twice.
   claim every shop: Shop { pulls_made(shop, @turns) <= 2 }
   // A game stays where distances are proved right.
   claim @needle.steps_out() <= 8 * @turns.size
+  claim every shop: Shop { @pins.of(shop).steps_out() <= 8 * @turns.size }
   claim is_in_range(@signs.noodles) and is_in_range(@signs.tea)
   claim every pub method { @signs == old @signs }
 
@@ -131,6 +122,13 @@ pub fn Game.new(seed: u32, opener: Shop) -> Game {
   promised = relight(edit quilt, origin, opening_trail, [], edit rng)
   signs = hang_signs(quilt, edit rng) else return Game(seed +% 1, opener)
   pins = Pins { noodles: origin, tea: origin }
+  proof {
+    a_pin_starts_at_the_origin(:noodles, signs.noodles)
+    a_pin_starts_at_the_origin(:tea, signs.tea)
+    two_patches_are_no_further_apart_than_by_the_origin(origin, signs.noodles)
+    two_patches_are_no_further_apart_than_by_the_origin(origin, signs.tea)
+  }
+
   Game { quilt, signs, pins, needle: origin, mover: opener, turns: [], ending: none, promised, rng }
 }
 
@@ -204,14 +202,20 @@ pub fn Game.play(edit self, move: Move) {
 
   spent = way_back(@needle, move.path)
   @ending = @ending_after(move)
-  @turns.push(Turn { shop: @mover, from: @needle, deed: :sewed(move) })
+  turn = Turn { shop: @mover, from: @needle, deed: :sewed(move) }
+  proof pins_after(@pins, @turns, @signs, turn)
+  @turns.push(turn)
   @needle = move.landing()
   @pins.advance(@mover, @needle, @signs)
   @mover = @mover.rival()
   @promised = relight(edit @quilt, @needle, spent, route(@needle, @signs.of(@mover)), edit @rng)
 }
 
-pub fn Game.pulls_left(self, shop: Shop) -> Int { pulls_a_game - pulls_made(shop, @turns) }
+pub fn Game.pulls_left(self, shop: Shop) -> Int {
+  claim result == 2 - pulls_made(shop, @turns)
+
+  pulls_a_game - @turns.count(turn => turn.shop == shop and turn.deed is :pulled(_))
+}
 
 pub fn Game.may_pull(self) -> Bool {
   claim result
@@ -219,6 +223,10 @@ pub fn Game.may_pull(self) -> Bool {
       and @turns.size + 1 <= 20
       and every shop: Shop { steps_between(@needle, @signs.of(shop)) > 8 })
 
+  // A game that's over is either past turn 20, or has its needle no steps from a sign.
+  claim if result { @ending is none }
+
+  proof a_path_goes_no_further_than_its_steps(@needle, [], @needle)
   @pulls_left(@mover) > 0
     and @turns.size < last_turn_to_pull
     and min(@steps_from_home(:noodles), @steps_from_home(:tea)) > lost_beyond
@@ -256,8 +264,18 @@ pub fn Game.pull(edit self) {
 
   if not @may_pull() { fail Refusal.may_not_pull }
 
-  spent = way_back(@needle, @way_to_pin())
-  @turns.push(Turn { shop: @mover, from: @needle, deed: :pulled(@pins.of(@mover)) })
+  // The pin is within five steps of home, and the needle is over eight. So the way has room for a
+  // word.
+  way = @way_to_pin()
+  proof {
+    no_detour_is_shorter(@needle, pin, @signs.of(@mover))
+    a_shortest_path_is_a_trail(@needle, way, pin)
+  }
+
+  spent = way_back(@needle, way)
+  turn = Turn { shop: @mover, from: @needle, deed: :pulled(@pins.of(@mover)) }
+  proof pins_after(@pins, @turns, @signs, turn)
+  @turns.push(turn)
   @needle = @pins.of(@mover)
   @mover = @mover.rival()
   @promised = relight(edit @quilt, @needle, spent, route(@needle, @signs.of(@mover)), edit @rng)
@@ -275,7 +293,9 @@ pub fn Game.pass(edit self) {
   }
 
   if @ending is not none { return }
-  @turns.push(Turn { shop: @mover, from: @needle, deed: :ran_out_of_time })
+  turn = Turn { shop: @mover, from: @needle, deed: :ran_out_of_time }
+  proof pins_after(@pins, @turns, @signs, turn)
+  @turns.push(turn)
   @ending = closing(@turns.size, @needle, @signs)
   @mover = @mover.rival()
 }

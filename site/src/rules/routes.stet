@@ -77,7 +77,7 @@ pub fn route(from: Patch, to: Patch) -> List<Patch> {
 // Walks out from the origin. The first number is the side to leave by, and after that, 1 turns
 // left, 2 goes straight on, 3 turns right and 0 goes back.
 pub fn walk(turns: [Side]) -> Patch {
-  claim if turns.size <= 1_000_000 { is_in_range(result) }
+  claim if turns.size <= 1_000_000 { result.steps_out() <= turns.size }
 
   var edge = first_edge
   for at, turn in turns {

@@ -134,3 +134,54 @@ proof fn a_crossing_leads_on(from: Patch, path: [Patch], edge: Edge) {
   a_crossing_is_one_step(Edge { ..edge, side: 2 })
   a_crossing_is_one_step(Edge { ..edge, side: 3 })
 }
+
+proof fn a_walk_adds_no_more_than_its_steps(viewer: Patch, start: Edge, sides: [Side]) {
+  require is_in_range(viewer), start.steps_out() + sides.size <= 3_000_000
+  claim steps_between(viewer, start.walked(sides).patch)
+    <= steps_between(viewer, start.patch) + sides.size
+
+  if sides.last() is some(side) {
+    shorter = sides[..sides.size - 1]
+    leaving = start.walked(shorter).turned(side)
+    a_walk_adds_no_more_than_its_steps(viewer, start, shorter)
+    a_walk_goes_no_further_than_its_steps(start, shorter)
+    a_neighbor_is_a_step_further_at_most(viewer, leaving.patch, leaving.side)
+    a_crossing_is_one_step(leaving)
+  }
+}
+
+pub proof fn no_detour_is_shorter(from: Patch, via: Patch, to: Patch) {
+  require is_in_range(from), is_in_range(via), is_in_range(to)
+  claim steps_between(from, to) <= steps_between(from, via) + steps_between(via, to)
+
+  sliding_back_finds_the_patch(via, to)
+  a_walk_adds_no_more_than_its_steps(
+    from,
+    Edge { patch: via, side: 0 },
+    sighted(via, to).patch.entrances(),
+  )
+}
+
+pub proof fn two_patches_are_no_further_apart_than_by_the_origin(from: Patch, to: Patch) {
+  require is_in_range(from), is_in_range(to)
+  claim steps_between(from, to) <= from.steps_out() + to.steps_out()
+
+  sliding_back_finds_the_patch(from, to)
+}
+
+// If it did, cutting out the loop would leave a shorter one.
+pub proof fn a_shortest_path_never_returns(
+  from: Patch,
+  path: [Patch],
+  to: Patch,
+  earlier: Int,
+  later: Int,
+) {
+  require is_in_range(from), is_in_range(to), leads(from, path, to)
+  require path.size == steps_between(from, to), 0 <= earlier <= later < path.size
+  claim path[later] != (if earlier == 0 { from } else { path[earlier - 1] })
+
+  if path[later] == (if earlier == 0 { from } else { path[earlier - 1] }) {
+    no_path_is_shorter_than_the_distance(from, path[..earlier] + path[later + 1..], to)
+  }
+}

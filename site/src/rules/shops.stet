@@ -2,7 +2,7 @@
 import json { Json }
 import random { Rng }
 import ./quilt { Move, Quilt }
-import ./routes { distance, is_in_range, walk }
+import ./routes { distance, walk }
 import ./tiling { Patch, Side, origin }
 
 pub table Shop | title: Str {
@@ -60,7 +60,10 @@ const last_turns: [[Side; 3]; 8] = [
 // Hangs the signs exactly opposite each other, and out of reach of the first word. A very few
 // quilts leave no room for that.
 pub fn hang_signs(quilt: Quilt, edit rng: Rng) -> Signs? {
-  claim if result is some(signs) { is_in_range(signs.noodles) and is_in_range(signs.tea) }
+  claim if result is some(signs) {
+    signs.noodles.steps_out() <= 5 and signs.tea.steps_out() <= 5
+  }
+
   claim every move: Move {
     if result is some(signs) and quilt.allows(origin, move) { signs.are_missed_by(move) }
   }

@@ -1,0 +1,109 @@
+// Where the pins belong, and why a pull always leaves room for a word.
+part of game
+
+// Where the needle began, and where each of this shop's words ended, earliest first.
+spec fn places_reached(shop: Shop, turns: [Turn]) -> [Patch] {
+  [origin]
+    + turns.filter(turn => turn.shop == shop and turn.deed is :sewed(_)).map(turn => turn.to())
+}
+
+// Whether `pin` is the first of the places that are nearest to `sign`.
+spec fn is_first_nearest(pin: Patch, places: [Patch], sign: Patch) -> Bool {
+  any at in 0..places.size {
+    places[at] == pin
+      and (every i in 0..at { steps_between(pin, sign) < steps_between(places[i], sign) })
+      and every place in places { steps_between(pin, sign) <= steps_between(place, sign) }
+  }
+}
+
+spec fn is_pinned_rightly(pin: Patch, shop: Shop, turns: [Turn], sign: Patch) -> Bool {
+  opaque
+
+  is_first_nearest(pin, places_reached(shop, turns), sign)
+}
+
+proof fn a_pin_starts_at_the_origin(shop: Shop, sign: Patch) {
+  claim is_pinned_rightly(origin, shop, [], sign)
+
+  prove places_reached(shop, [])[0] == origin
+}
+
+proof fn only_a_nearer_word_moves_a_pin(
+  pin: Patch,
+  shop: Shop,
+  turns: [Turn],
+  sign: Patch,
+  turn: Turn,
+) {
+  require is_pinned_rightly(pin, shop, turns, sign)
+
+  spec is_own_word = turn.shop == shop and turn.deed is :sewed(_)
+  spec moves = is_own_word and steps_between(turn.to(), sign) < steps_between(pin, sign)
+  claim is_pinned_rightly(if moves { turn.to() } else { pin }, shop, turns + [turn], sign)
+
+  places = places_reached(shop, turns)
+  prove places_reached(shop, turns + [turn])
+    == if is_own_word { places + [turn.to()] } else { places }
+  one_more_place(pin, places, sign, turn.to())
+}
+
+spec fn pin_after(pin: Patch, shop: Shop, sign: Patch, turn: Turn) -> Patch {
+  is_own_word = turn.shop == shop and turn.deed is :sewed(_)
+  if is_own_word and steps_between(turn.to(), sign) < steps_between(pin, sign) {
+    turn.to()
+  } else {
+    pin
+  }
+}
+
+proof fn pins_after(pins: Pins, turns: [Turn], signs: Signs, turn: Turn) {
+  require every shop: Shop {
+    is_pinned_rightly(pins.of(shop), shop, turns, signs.of(shop))
+  }
+
+  claim every shop: Shop {
+    is_pinned_rightly(
+      pin_after(pins.of(shop), shop, signs.of(shop), turn),
+      shop,
+      turns + [turn],
+      signs.of(shop),
+    )
+  }
+
+  only_a_nearer_word_moves_a_pin(pins.noodles, :noodles, turns, signs.noodles, turn)
+  only_a_nearer_word_moves_a_pin(pins.tea, :tea, turns, signs.tea, turn)
+}
+
+proof fn one_more_place(pin: Patch, places: [Patch], sign: Patch, place: Patch) {
+  require is_first_nearest(pin, places, sign)
+
+  spec is_nearer = steps_between(place, sign) < steps_between(pin, sign)
+  claim is_first_nearest(if is_nearer { place } else { pin }, places + [place], sign)
+
+  prove (places + [place])[places.size] == place
+}
+
+proof fn a_shortest_path_is_a_trail(from: Patch, path: [Patch], to: Patch) {
+  require is_in_range(from), is_in_range(to), leads(from, path, to)
+  require path.size == steps_between(from, to), not path.is_empty()
+  claim is_trail(from, path)
+
+  prove every later in 0..path.size { path[later] != from } by {
+    a_shortest_path_never_returns(from, path, to, 0, later)
+  }
+
+  prove every later in 0..path.size {
+    every earlier in 0..later { path[earlier] != path[later] }
+  } by {
+    a_shortest_path_never_returns(from, path, to, earlier + 1, later)
+  }
+}
+
+// So the computer gives up no win by pulling.
+pub proof fn no_word_ends_a_game_that_allows_a_pull(game: Game, move: Move) {
+  require game.may_pull(), game.accepts(move)
+  claim game.ending_after(move) is none
+
+  no_word_has_over_eight_letters(move.word)
+  a_path_goes_no_further_than_its_steps(game.needle, move.path, move.landing())
+}
