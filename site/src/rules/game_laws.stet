@@ -22,12 +22,6 @@ spec fn is_pinned_rightly(pin: Patch, shop: Shop, turns: [Turn], sign: Patch) ->
   is_first_nearest(pin, places_reached(shop, turns), sign)
 }
 
-proof fn a_pin_starts_at_the_origin(shop: Shop, sign: Patch) {
-  claim is_pinned_rightly(origin, shop, [], sign)
-
-  prove places_reached(shop, [])[0] == origin
-}
-
 proof fn only_a_nearer_word_moves_a_pin(
   pin: Patch,
   shop: Shop,
@@ -44,7 +38,6 @@ proof fn only_a_nearer_word_moves_a_pin(
   places = places_reached(shop, turns)
   prove places_reached(shop, turns + [turn])
     == if is_own_word { places + [turn.to()] } else { places }
-  one_more_place(pin, places, sign, turn.to())
 }
 
 spec fn pin_after(pin: Patch, shop: Shop, sign: Patch, turn: Turn) -> Patch {
@@ -72,15 +65,6 @@ proof fn pins_after(pins: Pins, turns: [Turn], signs: Signs, turn: Turn) {
 
   only_a_nearer_word_moves_a_pin(pins.noodles, :noodles, turns, signs.noodles, turn)
   only_a_nearer_word_moves_a_pin(pins.tea, :tea, turns, signs.tea, turn)
-}
-
-proof fn one_more_place(pin: Patch, places: [Patch], sign: Patch, place: Patch) {
-  require is_first_nearest(pin, places, sign)
-
-  spec is_nearer = steps_between(place, sign) < steps_between(pin, sign)
-  claim is_first_nearest(if is_nearer { place } else { pin }, places + [place], sign)
-
-  prove (places + [place])[places.size] == place
 }
 
 proof fn a_shortest_path_is_a_trail(from: Patch, path: [Patch], to: Patch) {

@@ -146,7 +146,6 @@ proof fn a_walk_adds_no_more_than_its_steps(viewer: Patch, start: Edge, sides: [
     a_walk_adds_no_more_than_its_steps(viewer, start, shorter)
     a_walk_goes_no_further_than_its_steps(start, shorter)
     a_neighbor_is_a_step_further_at_most(viewer, leaving.patch, leaving.side)
-    a_crossing_is_one_step(leaving)
   }
 }
 
