@@ -24,7 +24,7 @@ An address that ends in `?quilt=7`, or any other whole number of up to 18 digits
 
 ## Pins and pulls
 
-- **Each shop has a pin,** which starts on the needle's first patch. When the shop's own word ends nearer its sign than the pin is, the pin moves there. Nothing else moves it, and words go through its patch as through any other.
+- **Each shop has a pin,** which starts on the needle's first patch. When the shop's own word ends nearer its sign than the pin is, the pin moves there. Nothing else moves it, and words go through its patch as through any other. When its patch is only a speck, it sticks out by the hem.
 - **A shop may pull the needle back to its pin** instead of sewing, twice in a game, when the needle is more than eight steps from both signs and it's turn 20 or earlier. That's its whole turn. The needle runs by a shortest way, in four seconds at most, and the patches that it leaves relight as they do after a word.
 - **Back to pin, or the left arrow key, aims the pull.** That unpicks the word, marks the way and shows where it would leave both shops. Enter or Pull makes it, and so does running out of time. Escape, unpicking or tracing a glimmering letter calls it off. A refused letter doesn't, and nor does a pause.
 - **The apprentice pulls whenever it may.** So do the tailor and the master, unless their own sign is the nearer one. Level isn't nearer. They aim first, so that you can see it coming.
@@ -53,27 +53,35 @@ The quilt:
 
 A turn:
 
-- Every turn offers a playable word, including the first. Relighting proposes a word and checks it, and has a spare one that's proved to fit.
+- Every turn offers a playable word, including the first and the one after a pull. Relighting proposes a word and checks it, and has a spare one that's proved to fit.
 - The search finds every move that the game would accept, and no other, on any quilt. So it finds at least one until the game is over.
 - Just the patches that can continue a playable word are picked to glimmer. Until the game is over, either one is picked or the word is whole.
 - What's been traced counts as a whole word just when the game would accept it.
 - Every playable move can be traced, and can also be made by typing its letters, A to Z, and then switching paths.
 - The paths that are counted for a whole word are just those along which the game would accept it, each once. Half a word has none.
 - The computer always has a move to choose from, and the game accepts the one that it chooses.
-- If a move would win there and then, by landing or at closing time, the master plays such a move. It plays one that loses there and then only if they all do.
+- If a move would win there and then, by landing or at closing time, the master plays such a move. It plays one that loses there and then only if they all do. No word can end the game on a turn that allows a pull, so pulling gives up no win.
+- The apprentice chooses to pull just when it may, and the others just when they may and their own sign isn't the nearer.
 
 A game:
 
 - The first word can't land on either sign. A quilt that leaves no room for that gives way to the next one, as about one in 50 million does.
 - A move is accepted just when the game isn't over, and it spells a known word from beside the needle, through adjoining patches, using none twice and never the needle's own. A refused move changes nothing.
 - A move leaves the needle on its last letter and hands over the turn. Only the patches that the needle has left get new letters, and the signs never move. A lost turn leaves the needle and the letters as they were.
-- Each turn adds one entry to the record, with who played, from where, and which move if any. Earlier entries never change.
+- Each turn adds one entry to the record, with who played, from where, and the word or the pull if any. Earlier entries never change.
 - A shop wins by landing just when its own word ends on its own sign.
 - Otherwise the game ends on its 24th turn, and no sooner. The shop whose sign is nearer wins, and it's a draw just when they're equally far.
 
+Pins and pulls:
+
+- A shop's pin is always the nearest to its sign of the starting patch and its own words' last patches, and the earliest on a tie.
+- A pull is accepted just when the shop has made fewer than two, both signs are more than eight steps away, and it's turn 20 or earlier. A refused pull changes nothing.
+- A pull puts the needle on the puller's own pin, which is nearer its sign, and hands over the turn. It never ends a game, and is never accepted in one that's over.
+- Its way is a shortest one, and only the patches that it leaves can get new letters.
+
 A kept game, if it comes back:
 
-- It has just the seed, the opener, the words, the paths and the lost turns that were kept.
+- It has just the seed, the opener, the words, the paths, the pulls and the lost turns that were kept.
 - It isn't over, so it offers a playable word, and its time is within what a turn allows.
 
 ### Where the proofs stop
@@ -86,12 +94,14 @@ A kept game, if it comes back:
 
 - That `Quilt.allows` and the search say what was meant. They're compared with trying every trail of up to eight letters, through whole games and on quilts that are crowded with words.
 - That the page's trace was made for the present turn, which the proofs about the glimmer and whole words need. It's checked after every event of the page's tests.
+- That a pull is aimed only while it's allowed, and never together with a word. That's checked after every event too.
+- That a game in which nobody pulls has the letters and the result that it had before there were pins, and that games which were kept then come back.
 - That a game that was really played does come back, with the same letters, and goes on alike. It's tried after every turn of generated games against each rival.
 - What the page keeps and when, and so that a reload takes back no word, gives back no turn and adds no time. Also which address and which tab get the game, that a turn which the computer wouldn't have played is refused, and that the page opens with damaged or full storage.
-- That the signs start five steps away, on opposite sides.
-- Which letters and which word relighting chooses, and which path typing takes first.
-- The picture: the glimmer is drawn on the patches that were picked, neighbors still share their corners after a slide of over 150 patches, a tap finds the patch that's drawn there, and the controls stay off the quilt in windows of many shapes.
-- When the control for a word's paths shows, and that it shifts nothing.
+- That the signs start exactly five steps away, on opposite sides.
+- That every patch which a word or a pull leaves is relit, which letters and which word relighting chooses, and which path typing takes first.
+- The picture: the glimmer is drawn on the patches that were picked, neighbors still share their corners after a slide of over 150 patches, a pull of over 80 steps takes under four seconds and ends undistorted, a pin's head covers no letter, a tap finds the patch that's drawn there, and the controls stay off the quilt in windows of many shapes.
+- When the controls for a word's paths and for a pull show, and that they shift nothing.
 - How well the computer plays otherwise, the clock, pausing, the pointer and the keys, and the figures that the page shows.
 
 ### Checked as it runs
@@ -106,7 +116,7 @@ The tests run the code for sound, but nobody has listened to it.
 
 The quilt is the hyperbolic plane, tiled by squares and drawn in the Poincaré disk. A patch is named by a way to it from the origin, and its first letter follows from that name and a seed, so only relit patches are stored.
 
-A game is kept as its seed and its turns, and is brought back by playing them again. So after a change to the vocabulary, relighting or the computer, games that were kept before it may not come back as they were, or at all. A browser that's killed outright may lose its last minute of saves.
+A game is kept as its seed and its turns, and is brought back by playing them again. It also says how many of those turns came before there were pulls. After a change to the vocabulary, relighting or the computer, games that were kept before it may not come back as they were, or at all. A browser that's killed outright may lose its last minute of saves.
 
 | In site/src | What it has |
 |-|-|

@@ -202,3 +202,15 @@ test "the rules tell of pins and pulls, and Resume can still be reached in a sma
   tab.click("Resume")
   expect not tab.is_visible("Paused")
 }
+
+test "with reduced motion, the quilt goes straight to the pin" {
+  set_time_limit(120s)
+  tab = open_game()
+  tab.set_reduced_motion(true)
+  play_turns(tab, "beast house crown")
+  for key in ["left", "enter"] { tab.press(key) }
+  wait(300ms)
+  expect position_of_patch(tab, "o") == (0.0, 0.0) and position_of(tab, ".needle") == (0.0, 0.0)
+  wait(3700ms)
+  expect distances(tab) == "5|5"
+}
