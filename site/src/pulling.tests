@@ -132,7 +132,7 @@ test "running out of time spends no pull that wasn't aimed, and nobody has a thi
 }
 
 test "turn 20 is the last to offer a pull, and one that's aimed is made when time runs out" {
-  set_time_limit(120s)
+  set_time_limit(480s)
   tab = open_game()
   sew(tab, "beast")
   wait(26200ms * 18 + 1s)
