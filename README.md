@@ -14,6 +14,7 @@ It's a page of HTML and SVG, written in Stet. Stet's pages are experimental, and
 - **Trace a word** of three letters or more. Start beside the needle, and go through patches that share a side. Tap, drag or type. The game knows about 3,200 words, with hardly any plurals, so the letters that lead to one glimmer.
 - **Try its other paths.** A typed word keeps to the path that it began on, and the right arrow key moves it to the next. While a whole word has several, a control by the word says how many, and tapping that does the same.
 - **Sew it** with the button, with Enter, or by tapping its last letter again. Before you do, each shop shows how far away that would leave it. Backspace unpicks a letter, and Escape clears the word or pauses.
+- **Each word can be sewn only once in a game,** by either shop and along any path.
 - **End a word on your own sign** to win. Arrows in your color show a shortest way. Running over your sign does nothing, and nor does landing on your rival's: each shop has to land its own word.
 - **Mind the clock.** When it runs out, a whole word is sewn as it stands, and anything less loses the turn.
 - **The shops close after 24 turns.** Then the nearer sign wins, or it's a draw. Going first helps, so Play again lets the other shop open.
@@ -21,6 +22,13 @@ It's a page of HTML and SVG, written in Stet. Stet's pages are experimental, and
 The patches that the needle leaves behind relight with a word of three to five letters, which heads for the next player's sign if it can. So think twice before you leave the needle three to five steps from your rival's door.
 
 An address that ends in `?quilt=7`, or any other whole number of up to 18 digits, always gives the same quilt.
+
+## Words that are used up
+
+- **Sewing a word uses it up** until the game ends, through pulls, lost turns and reloads. It's only that very word, so BEER may follow BEE, and ROD may follow RODE. Tracing uses nothing up. The computer chooses among the other words.
+- **A patch that leads only to used words doesn't glimmer.** Tapping it or typing its letter is refused, and the advice names the first of those words in alphabetical order. If it would have gone on with the word so far, the tap is refused even where that patch is beside the needle and could begin another.
+- **A used word can be traced on the way to a longer one, but it isn't whole.** It shows no distances and no count of paths, nothing sews it, and if time runs out on it, the turn is lost.
+- **Every turn still offers a word.** Relighting may happen to lay a used word. If that leaves nothing else to sew, the same patches are relit again at once, with a word that hasn't been sewn.
 
 ## Pins and pulls
 
@@ -37,8 +45,9 @@ A game under way is kept in this browser. Reloading, or opening the page later, 
 - **A game is forgotten** once its last word is sewn or its last turn lost, and by Leave this game. The first screen's game is never kept.
 - **An address that asks for a different quilt** shows the first screen, and the kept game stays until Play is pressed. One that asks for no quilt brings back whichever game is kept.
 - **Tabs never disturb each other's play,** and the game that was played in last is the one that's kept. Playing is starting, resuming, tracing, sewing, aiming or pulling. It isn't opening, pausing or closing a tab, or what the clock and the computer do there. Leaving a game doesn't forget what has been played since in another tab.
-- **Whatever the browser has kept, the page opens,** and a game that comes back offers a playable word. If it's damaged or couldn't have been played, the first screen shows, with your choices intact. That includes a game with more time than a turn allows, with a pull that wasn't allowed, or with a turn that its computer wouldn't have played.
+- **Whatever the browser has kept, the page opens,** and a game that comes back offers a playable word. If it's damaged or couldn't have been played, the first screen shows, with your choices intact. That includes a game with more time than a turn allows, with a pull or a repeated word that wasn't allowed, or with a turn that its computer wouldn't have played.
 - **A game that was kept before there were pulls still comes back,** with both pulls and the pins that its words earned. The computer's words from that time stand, even where it would now pull. From then on it plays by today's rules.
+- **A game that was kept before words were used up still comes back,** even with a word in it twice, and its words are used up from then on. It has the letters that it had, unless they offer only used words. Then the patches that the needle last left are relit.
 - **If the browser won't keep the game,** it plays on all the same. What was kept before is dropped, since bringing that back would undo the turns since.
 
 ## The rules that it keeps
