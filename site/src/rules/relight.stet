@@ -7,23 +7,31 @@ import ./vocabulary { Letter, is_word, shortest, words }
 // The longest word that's laid on purpose. So a longer move than this can't simply be undone.
 pub const longest_laid = 5
 
-// The proof falls back on this word, since it can't search the vocabulary for another.
-const spare_word = "SEW"
-const spare_word_is_known: Bool = is_word(spare_word)
+// The proof falls back on these words, since it can't search the vocabulary for another. There are
+// more of them than a game can use up.
+const spare_words: List<Text> = [
+  "SEW", "HEM", "PIN", "RIP", "TIE", "DYE", "CUT", "FIT", "RAG", "RUG", "MAT", "NET", "BOW",
+  "CAP", "HAT", "BAG", "BIB", "FUR", "PAD", "ROW", "DOT", "TAG", "TOP", "WEB", "ZIP",
+]
+
+const spare_words_fit: Bool = spare_words.all(word => is_word(word) and word.size == shortest)
 
 // Gives each `spent` patch a letter, and returns a move that the quilt then allows. The spent
 // patches are themselves a trail from the needle, so a word always fits along them. But where it
-// can, this lays one along `homeward` instead, which keeps the game near the shops.
+// can, this lays one along `homeward` instead, which keeps the game near the shops. The word is
+// none of those `barred`.
 pub fn relight(
   edit quilt: Quilt,
   needle: Patch,
   spent: [Patch],
   homeward: [Patch],
   edit rng: Rng,
+  barred: [Text] = [],
 ) -> Move {
   proved require if is_trail(needle, spent) returns answer { answer }
   proved require spent.size >= shortest
-  claim quilt.allows(needle, result)
+  proved require barred.size < spare_words.size
+  claim quilt.allows(needle, result) and not barred.has(result.word)
   claim quilt.differs_only_at(old quilt, spent)
 
   // Callers have proved that this can't be false. Running it shows that it doesn't overflow either,
@@ -32,15 +40,13 @@ pub fn relight(
 
   scramble(edit quilt, spent, edit rng)
   reach = rng.between(shortest, longest_laid)
-  proposed = propose(quilt, spent, homeward, reach, edit rng)
-    else propose(quilt, spent, spent, reach, edit rng)
+  proposed = propose(quilt, spent, homeward, reach, barred, edit rng)
+    else propose(quilt, spent, spent, reach, barred, edit rng)
   move = if proposed is some(move) and can_lay(quilt, needle, spent, move) {
     move
   } else {
-    Move { word: spare_word, path: spent[..shortest] }
+    Move { word: spare_word(barred), path: spent[..shortest] }
   }
-
-  prove spare_word_is_known
 
   // Where the word runs past the spent patches, it uses the letters that were there already.
   prove every i in 0..move.path.size {
@@ -49,6 +55,14 @@ pub fn relight(
 
   lay(edit quilt, move)
   move
+}
+
+fn spare_word(barred: [Text]) -> Text {
+  proved require barred.size < spare_words.size
+  claim is_word(result) and result.size == shortest and not barred.has(result)
+
+  prove spare_words_fit
+  spare_words.first_where(word => not barred.has(word)) else panic("there's a word to spare")
 }
 
 // The letters are drawn from words, so that common ones come up more often.
@@ -65,11 +79,20 @@ fn scramble(edit quilt: Quilt, spent: [Patch], edit rng: Rng) {
 }
 
 // A word that goes as far along `route` as any can, up to `reach` patches.
-fn propose(quilt: Quilt, spent: [Patch], route: [Patch], reach: Int, edit rng: Rng) -> Move? {
+fn propose(
+  quilt: Quilt,
+  spent: [Patch],
+  route: [Patch],
+  reach: Int,
+  barred: [Text],
+  edit rng: Rng,
+) -> Move? {
+  claim if result is some(move) { not barred.has(move.word) }
+
   for size in reverse shortest..=min(reach, route.size) {
     path = route[..size]
     kept = path.map(patch => if spent.has(patch) { none } else { some(quilt.letter(patch)) })
-    if rng.choice(words.filter(word => fits(word, kept))) is some(word) {
+    if rng.choice(words.filter(word => fits(word, kept) and not barred.has(word))) is some(word) {
       return Move { word, path }
     }
   }

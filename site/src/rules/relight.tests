@@ -62,3 +62,18 @@ test "spent patches get new letters even beyond the end of the new word" {
 
   expect letters.size > 10 and letters.keys().all(letter => letter is 'A'..='Z')
 }
+
+test "a barred word isn't laid, even if no other could head home" {
+  var quilt = barren(), rng = random.new(each(0..10))
+  (spent, homeward) = (route(origin, walk([0, 2, 2])), route(origin, walk([0, 2, 1])))
+  quilt.relit[walk([0, 2, 1])] = 'X'
+  barred = words.filter(word => word.size == 3 and word.ends_with("X"))
+  move = relight(edit quilt, origin, spent, homeward, edit rng, barred: barred)
+  expect move.path == spent and quilt.moves(origin).has(move) and not barred.has(move.word)
+}
+
+test "there's a spare word, even after 24 others" {
+  barred = spare_words[..each(0..=24)]
+  word = spare_word(barred)
+  expect is_word(word) and word.size == 3 and not barred.has(word)
+}
