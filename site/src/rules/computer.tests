@@ -34,5 +34,5 @@ test "the master never misses a win" {
 
 // Here its last turn offers a win, and also a draw that would be the better move on another turn.
 test "the master takes a win at closing time" {
-  expect played_out(each(18_948, 39_480), :apprentice, :master).ending?.winner() == some(:tea)
+  expect played_out(each(1_202, 39_480), :apprentice, :master).ending?.winner() == some(:tea)
 }

@@ -1,7 +1,7 @@
 // A game from its first turn to its last.
 import random { Rng }
 import ./quilt { Move, Quilt, are_distinct, is_trail }
-import ./relight { relight }
+import ./relight { ensure_unused_word, relight }
 import ./routes {
   a_path_goes_no_further_than_its_steps, distance, steps_between, is_in_range, leads,
   no_path_is_shorter_than_the_distance, route, walk, no_detour_is_shorter,
@@ -43,12 +43,23 @@ pub fn Turn.spent(self) -> List<Patch> {
   [@from] + path[..path.size - 1]
 }
 
+spec fn Turn.sews(self, word: Str) -> Bool { @deed is :sewed(move) and move.word == word }
+
+fn words_sewn(turns: [Turn]) -> List<Text> {
+  claim result.size <= turns.size
+  claim every word: Text {
+    result.has(word) == any turn in turns { turn.sews(word) }
+  }
+
+  turns.filter_map(turn => if turn.deed is :sewed(move) { some(move.word) } else { none })
+}
+
 spec fn pulls_made(shop: Shop, turns: [Turn]) -> Int {
   turns.count(turn => turn.shop == shop and turn.deed is :pulled(_))
 }
 
 pub type Ending = landed(Shop) | nearer_at_closing(Shop) | level_at_closing
-pub type Refusal = game_over | not_playable | may_not_pull
+pub type Refusal = game_over | not_playable | used_up | may_not_pull
 
 pub fn Ending.winner(self) -> Shop? {
   claim every shop: Shop {
@@ -73,7 +84,7 @@ pub type Game {
   rng: Rng,
 }
   // Every turn offers a playable word.
-  claim @quilt.allows(@needle, @promised)
+  claim @quilt.allows(@needle, @promised) and not words_sewn(@turns).has(@promised.word)
   // No game goes on for ever.
   claim @turns.size < turn_limit or @ending is not none
   // The shops close on the 24th turn and no sooner. Then the nearer sign wins, or it's a draw.
@@ -145,8 +156,14 @@ pub proof fn the_loser_had_further_to_go(game: Game, winner: Shop, path: [Patch]
   no_path_is_shorter_than_the_distance(game.needle, path, game.signs.of(winner.rival()))
 }
 
+pub fn Game.is_used_up(self, word: Str) -> Bool {
+  claim result == any turn in @turns { turn.sews(word) }
+
+  words_sewn(@turns).has(word)
+}
+
 pub spec fn Game.accepts(self, move: Move) -> Bool {
-  @ending is none and @quilt.allows(@needle, move)
+  @ending is none and @quilt.allows(@needle, move) and not @is_used_up(move.word)
 }
 
 // The moves on offer, which both the glimmer and the computer go by.
@@ -159,7 +176,8 @@ pub fn Game.moves(self) -> List<Move> {
   // Nobody is ever left with nothing to play.
   claim result.is_empty() == (@ending is not none)
 
-  if @ending is none { @quilt.moves(@needle) } else { [] }
+  if @ending is not none { return [] }
+  @quilt.moves(@needle).filter(move => not @is_used_up(move.word))
 }
 
 // How the game would end if this move were played, or none if it would go on.
@@ -194,6 +212,7 @@ pub fn Game.play(edit self, move: Move) {
 
   if @ending is not none { fail Refusal.game_over }
   if not @quilt.allows(@needle, move) { fail Refusal.not_playable }
+  if @is_used_up(move.word) { fail Refusal.used_up }
 
   proof {
     no_word_has_over_eight_letters(move.word)
@@ -208,7 +227,10 @@ pub fn Game.play(edit self, move: Move) {
   @needle = move.landing()
   @pins.advance(@mover, @needle, @signs)
   @mover = @mover.rival()
-  @promised = relight(edit @quilt, @needle, spent, route(@needle, @signs.of(@mover)), edit @rng)
+  homeward = route(@needle, @signs.of(@mover))
+  laid = relight(edit @quilt, @needle, spent, homeward, edit @rng)
+  used = words_sewn(@turns)
+  @promised = ensure_unused_word(edit @quilt, @needle, spent, homeward, edit @rng, laid, used)
 }
 
 pub fn Game.pulls_left(self, shop: Shop) -> Int {
@@ -278,7 +300,10 @@ pub fn Game.pull(edit self) {
   @turns.push(turn)
   @needle = @pins.of(@mover)
   @mover = @mover.rival()
-  @promised = relight(edit @quilt, @needle, spent, route(@needle, @signs.of(@mover)), edit @rng)
+  homeward = route(@needle, @signs.of(@mover))
+  laid = relight(edit @quilt, @needle, spent, homeward, edit @rng)
+  used = words_sewn(@turns)
+  @promised = ensure_unused_word(edit @quilt, @needle, spent, homeward, edit @rng, laid, used)
 }
 
 // The mover's clock has run out.

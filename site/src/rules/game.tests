@@ -89,7 +89,7 @@ test "a word spends the needle's patch and all but its own last one, and a pass 
 test "however far the longest words carry the needle, the search finds the promised word" {
   var game = Game(u32(each(0..12)), :noodles)
   while game.ending is none {
-    moves = game.quilt.moves(game.needle)
+    moves = game.moves()
     expect moves.has(game.promised)
     game.play(moves.max_by(move => move.landing().depth()) else panic("there's always a move"))
   }

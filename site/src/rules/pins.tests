@@ -6,8 +6,8 @@ import ./shops { Shop }
 import ./tiling { Patch, origin }
 
 // Plays each word on the path that typing gives it. A dash loses a turn, and < pulls.
-fn after(turns: Str) -> Game {
-  var game = Game(7, :noodles)
+pub fn after(turns: Str, seed: u32 = 7) -> Game {
+  var game = Game(seed, :noodles)
   for word in turns.words() {
     if word == "-" {
       game.pass()
@@ -154,7 +154,7 @@ test "a game in which nobody pulls has the letters and the result that it always
     if turn % 5 == 4 {
       game.pass()
     } else {
-      moves = game.moves()
+      moves = game.quilt.moves(game.needle)
       sewn.push(moves[turn % moves.size].word)
       game.play(moves[turn % moves.size])
     }

@@ -90,7 +90,7 @@ test "the search misses nothing in a whole game, whether it stays on relit patch
   var game = Game(u32(each(0..2)), :noodles)
   outward = each(-1, 1)
   while game.ending is none {
-    moves = checked_moves(game.quilt, game.needle)
+    moves = checked_moves(game.quilt, game.needle).filter(move => not game.is_used_up(move.word))
     game.play(moves.max_by(move => outward * move.landing().depth()) else panic("there's a move"))
   }
 }

@@ -52,7 +52,7 @@ pub proof fn each_path_of_a_whole_word_is_counted_once(
 
 proof fn a_word_that_begins_a_move_is_one_too(game: Game, move: Move, longer: Move) {
   require game.accepts(longer), is_word(move.word), move.word.bytes.is_prefix_of(longer.word.bytes)
-  require move.path == longer.path[..move.word.size]
+  require move.path == longer.path[..move.word.size], not game.is_used_up(move.word)
   claim game.accepts(move)
 
   prove are_distinct(move.path)
