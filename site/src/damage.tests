@@ -7,8 +7,11 @@ with test_tabs
 // What the page kept after TAKEN on quilt 7, before there were pulls.
 const sound = `{"snapshot":{"transcript":{"seed":7,"opener":"noodles","turns":[{"word":"TAKEN","sides":[2,2,2,3,3]}]},"opponent":"friend","pace":"steady","ms_left":20000},"stamp":1}`
 
-// What it keeps after BEAST and a pull.
+// What it kept after BEAST and a pull, before words were used up.
 const pulled = `{"snapshot":{"transcript":{"stet_version":2,"seed":7,"opener":"noodles","turns":[{"sewed":{"word":"BEAST","sides":[1,3,2,2,3]}},"pulled"],"turns_before_pulls":0},"opponent":"friend","pace":"steady","ms_left":20000},"stamp":1}`
+
+// What it keeps of a game that had BEE, ONE and ONE by then.
+const repeated = `{"snapshot":{"transcript":{"stet_version":3,"seed":7,"opener":"noodles","turns":[{"sewed":{"word":"BEE","sides":[1,1,1]}},{"sewed":{"word":"ONE","sides":[3,2,2]}},{"sewed":{"word":"ONE","sides":[1,2,3]}}],"turns_before_pulls":0,"turns_allowing_repeats":3},"opponent":"friend","pace":"steady","ms_left":20000},"stamp":1}`
 
 fn open_with(kept: Str) -> BrowserTab {
   tab = open_blank_tab()
@@ -74,6 +77,12 @@ test "a game with a pull that wasn't allowed is passed over" {
     (`"turns_before_pulls":0`, `"turns_before_pulls":-1`),
   )
   expect_a_fresh_start(open_with(pulled.replace(right, wrong)))
+}
+
+test "so is a game with a word that was sewn again after it was used up" {
+  allowing = each(-1, 0, 2, 3, 4)
+  tab = open_with(repeated.replace(`repeats":3`, `repeats":` + "{allowing}"))
+  if allowing == 3 { expect distances(tab) == "12|10" } else { expect_a_fresh_start(tab) }
 }
 
 test "so is what isn't a game at all, however large" {

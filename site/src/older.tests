@@ -1,6 +1,6 @@
-// Games that the page kept before there were pulls.
+// Games that the page kept before there were pulls, or before words were used up.
 import test_tabs { BrowserTab, becomes_true, css, open_blank_tab, wait }
-import ./helpers { distances, pulls, text_of }
+import ./helpers { distances, letters_drawn, pulls, sew, text_of }
 
 with test_tabs
 
@@ -8,16 +8,26 @@ const beast = `{"word":"BEAST","sides":[1,3,2,2,3]}`
 const apt = `{"word":"APT","sides":[0,0,0]}`
 
 fn open_older(turns: [Str], opponent: Str) -> BrowserTab {
+  open_kept(7, `{"seed":7,"opener":"noodles","turns":[` + turns.join(",") + `]}`, opponent)
+}
+
+// Each of `words` is a word and its sides, as the page kept them while they could be repeated.
+fn open_with_repeats(seed: Int, words: [(Str, Str)], opponent: Str) -> BrowserTab {
+  turns = words.map(((word, sides)) => `{"sewed":{"word":"` + word + `","sides":[` + sides + `]}}`)
+  start = `{"stet_version":2,"seed":` + "{seed}" + `,"opener":"noodles","turns":[`
+  open_kept(seed, start + turns.join(",") + `],"turns_before_pulls":0}`, opponent)
+}
+
+fn open_kept(seed: Int, transcript: Str, opponent: Str) -> BrowserTab {
   tab = open_blank_tab()
   tab.store(:local, "preferences", `{"is_muted":true}`)
-  transcript = `{"seed":7,"opener":"noodles","turns":[` + turns.join(",") + `]}`
   terms = `"opponent":"` + opponent + `","pace":"steady","ms_left":25000`
   tab.store(
     :local,
     "game",
     `{"snapshot":{"transcript":` + transcript + "," + terms + `},"stamp":1}`,
   )
-  tab.visit("/?quilt=7")
+  tab.visit("/?quilt={seed}")
   tab.set_frame_rate(4)
   tab
 }
@@ -58,4 +68,33 @@ test "an older game has the pins that its words earned, and a new game after it 
   for button in ["Leave this game", "Play"] { tab.click(button) }
   tab.reload()
   expect tab.is_visible("Resume") and distances(tab) == "5|5"
+}
+
+test "an older game comes back with one word in it twice" {
+  tab = open_with_repeats(7, [("BEE", "1,1,1"), ("ONE", "3,2,2"), ("ONE", "1,2,3")], "friend")
+  expect tab.is_visible("Resume") and distances(tab) == "12|10"
+  expect text_of(tab, ".words li") == "BEE|ONE|ONE"
+}
+
+test "the computer's repeated word stands, through later reloads too" {
+  tab = open_with_repeats(334, [("LOG", "2,1,3"), ("LOG", "1,1,0")], "master")
+  expect distances(tab) == "6|8" and text_of(tab, ".words li") == "LOG|LOG"
+  tab.click("Resume")
+  sew(tab, "ram")
+  tab.reload()
+  expect tab.is_visible("Resume") and text_of(tab, ".words li") == "LOG|RAM|LOG"
+}
+
+test "an older game's words are used up from then on" {
+  tab = open_with_repeats(7, [("BEE", "1,1,1"), ("ONE", "3,2,2")], "friend")
+  tab.click("Resume")
+  expect letters_drawn(tab, ".glimmer .tube") == "ARV"
+}
+
+test "an older game that offered only a used word gets another, which outlasts a reload" {
+  tab = open_with_repeats(3224, [("ASH", "0,3,2"), ("OUR", "1,3,1")], "friend")
+  tab.click("Resume")
+  sew(tab, "viola")
+  tab.reload()
+  expect tab.is_visible("Resume") and text_of(tab, ".words li") == "ASH|VIOLA|OUR"
 }

@@ -49,7 +49,7 @@ fn resume(game: Game) -> BrowserTab {
   }
 
   tab = open_blank_tab()
-  versioned = json.encode(snapshot).replace(`"seed"`, `"stet_version":2,"seed"`)
+  versioned = json.encode(snapshot).replace(`"seed"`, `"stet_version":3,"seed"`)
   tab.store(:local, "game", `{"stamp":1,"snapshot":` + versioned + `}`)
   tab.visit("/")
   tab.set_frame_rate(4)

@@ -45,12 +45,17 @@ pub fn Turn.spent(self) -> List<Patch> {
 
 spec fn Turn.sews(self, word: Str) -> Bool { @deed is :sewed(move) and move.word == word }
 
-fn words_sewn(turns: [Turn]) -> List<Text> {
+// Words weren't always used up. A game that was kept before then allows repeats while it's being
+// played back, and bars them after those turns.
+pub type Repeats = allowed | barred_after(turns: Size)
+
+fn used_words(turns: [Turn], repeats: Repeats) -> List<Text> {
   claim result.size <= turns.size
   claim every word: Text {
-    result.has(word) == any turn in turns { turn.sews(word) }
+    result.has(word) == (repeats != :allowed and any turn in turns { turn.sews(word) })
   }
 
+  if repeats == :allowed { return [] }
   turns.filter_map(turn => if turn.deed is :sewed(move) { some(move.word) } else { none })
 }
 
@@ -80,11 +85,13 @@ pub type Game {
   pub readonly mover: Shop,
   pub readonly turns: List<Turn>,
   pub readonly ending: Ending?,
+  pub readonly repeats: Repeats,
   promised: Move,
+  last_relit: List<Patch>,
   rng: Rng,
 }
   // Every turn offers a playable word.
-  claim @quilt.allows(@needle, @promised) and not words_sewn(@turns).has(@promised.word)
+  claim @quilt.allows(@needle, @promised) and not used_words(@turns, @repeats).has(@promised.word)
   // No game goes on for ever.
   claim @turns.size < turn_limit or @ending is not none
   // The shops close on the 24th turn and no sooner. Then the nearer sign wins, or it's a draw.
@@ -119,9 +126,10 @@ pub type Game {
 const opening_trail: List<Patch> = route(origin, walk([1, 2, 1]))
 const opening_is_a_trail: Bool = is_trail(origin, opening_trail) and opening_trail.size == 3
 
-pub fn Game.new(seed: u32, opener: Shop) -> Game {
+pub fn Game.new(seed: u32, opener: Shop, allows_repeats: Bool = false) -> Game {
   claim result.needle == origin and result.mover == opener
   claim result.turns.is_empty() and result.ending is none
+  claim result.repeats == if allows_repeats { Repeats.allowed } else { Repeats.barred_after(0) }
 
   // Nobody loses before they've had a turn.
   claim every move: Move {
@@ -131,7 +139,8 @@ pub fn Game.new(seed: u32, opener: Shop) -> Game {
   var quilt = Quilt { seed }, rng = random.new(seed)
   prove opening_is_a_trail
   promised = relight(edit quilt, origin, opening_trail, [], edit rng)
-  signs = hang_signs(quilt, edit rng) else return Game(seed +% 1, opener)
+  signs =
+    hang_signs(quilt, edit rng) else return Game(seed +% 1, opener, allows_repeats: allows_repeats)
   pins = Pins { noodles: origin, tea: origin }
 
   // Each pin starts within five steps of its sign.
@@ -140,7 +149,19 @@ pub fn Game.new(seed: u32, opener: Shop) -> Game {
     two_patches_are_no_further_apart_than_by_the_origin(origin, signs.tea)
   }
 
-  Game { quilt, signs, pins, needle: origin, mover: opener, turns: [], ending: none, promised, rng }
+  Game {
+    quilt,
+    signs,
+    pins,
+    needle: origin,
+    mover: opener,
+    turns: [],
+    ending: none,
+    repeats: if allows_repeats { :allowed } else { :barred_after(0) },
+    promised,
+    last_relit: opening_trail,
+    rng,
+  }
 }
 
 pub fn Game.steps_from_home(self, shop: Shop) -> Int { distance(@needle, @signs.of(shop)) }
@@ -157,9 +178,9 @@ pub proof fn the_loser_had_further_to_go(game: Game, winner: Shop, path: [Patch]
 }
 
 pub fn Game.is_used_up(self, word: Str) -> Bool {
-  claim result == any turn in @turns { turn.sews(word) }
+  claim result == (@repeats != :allowed and any turn in @turns { turn.sews(word) })
 
-  words_sewn(@turns).has(word)
+  used_words(@turns, @repeats).has(word)
 }
 
 pub spec fn Game.accepts(self, move: Move) -> Bool {
@@ -229,8 +250,9 @@ pub fn Game.play(edit self, move: Move) {
   @mover = @mover.rival()
   homeward = route(@needle, @signs.of(@mover))
   laid = relight(edit @quilt, @needle, spent, homeward, edit @rng)
-  used = words_sewn(@turns)
+  used = used_words(@turns, @repeats)
   @promised = ensure_unused_word(edit @quilt, @needle, spent, homeward, edit @rng, laid, used)
+  @last_relit = spent
 }
 
 pub fn Game.pulls_left(self, shop: Shop) -> Int {
@@ -302,8 +324,9 @@ pub fn Game.pull(edit self) {
   @mover = @mover.rival()
   homeward = route(@needle, @signs.of(@mover))
   laid = relight(edit @quilt, @needle, spent, homeward, edit @rng)
-  used = words_sewn(@turns)
+  used = used_words(@turns, @repeats)
   @promised = ensure_unused_word(edit @quilt, @needle, spent, homeward, edit @rng, laid, used)
+  @last_relit = spent
 }
 
 // The mover's clock has run out.
@@ -321,6 +344,33 @@ pub fn Game.pass(edit self) {
   @turns.push(Turn { shop: @mover, from: @needle, deed: :ran_out_of_time })
   @ending = closing(@turns.size, @needle, @signs)
   @mover = @mover.rival()
+}
+
+// From now on every word that has been sewn is used up, though some may have been sewn twice.
+pub fn Game.bar_repeats(edit self) {
+  spec was = old self
+  proved require @repeats == :allowed
+  claim @repeats == Repeats.barred_after(@turns.size)
+  claim identical(self, Game {
+    ..was,
+    repeats: @repeats,
+    quilt: @quilt,
+    promised: @promised,
+    rng: @rng,
+  })
+
+  claim @quilt.differs_only_at(was.quilt, @last_relit)
+
+  // No letter changes while there's a word to sew that hasn't been.
+  claim every move: Move {
+    if was.accepts(move) and not @is_used_up(move.word) { identical(@quilt, was.quilt) }
+  }
+
+  @repeats = :barred_after(@turns.size)
+  homeward = route(@needle, @signs.of(@mover))
+  used = used_words(@turns, @repeats)
+  @promised =
+    ensure_unused_word(edit @quilt, @needle, @last_relit, homeward, edit @rng, @promised, used)
 }
 
 fn closing(turns_taken: Int, needle: Patch, signs: Signs) -> Ending? {

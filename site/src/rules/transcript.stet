@@ -3,7 +3,7 @@
 // game of it.
 import json { Json }
 import ./computer { Skill, chooses_to_pull, reply }
-import ./game { Game, Turn }
+import ./game { Game, Repeats, Turn }
 import ./quilt { Move }
 import ./shops { Shop }
 import ./tiling { Patch }
@@ -14,14 +14,37 @@ pub data Sewn is Json { word: Text, sides: List<Int> }
 pub type Entry = sewed(Sewn) | pulled | lost
 pub Entry is Json
 
-// A game that was begun before there were pulls played its first turns without them.
-pub data Transcript { seed: u32, opener: Shop, turns: List<Entry>, turns_before_pulls: Size }
+// A game that was begun before there were pulls played its first turns without them. Likewise, one
+// that was begun before words were used up could repeat them in its first turns.
+pub data Transcript {
+  seed: u32,
+  opener: Shop,
+  turns: List<Entry>,
+  turns_before_pulls: Size,
+  turns_allowing_repeats: Size,
+}
 
 pub Transcript is Json {
+  version = 3
+  fn upgrade(take old: TranscriptV2) -> Transcript {
+    Transcript {
+      seed: old.seed,
+      opener: old.opener,
+      turns: old.turns,
+      turns_before_pulls: old.turns_before_pulls,
+      turns_allowing_repeats: old.turns.size,
+    }
+  }
+}
+
+// This is how a game was kept before words were used up.
+data TranscriptV2 { seed: u32, opener: Shop, turns: List<Entry>, turns_before_pulls: Size }
+
+pub TranscriptV2 is Json {
   version = 2
-  fn upgrade(take old: TranscriptV1) -> Transcript {
+  fn upgrade(take old: TranscriptV1) -> TranscriptV2 {
     turns = old.turns.map(turn => if turn is some(sewn) { Entry.sewed(sewn) } else { Entry.lost })
-    Transcript { seed: old.seed, opener: old.opener, turns, turns_before_pulls: old.turns.size }
+    TranscriptV2 { seed: old.seed, opener: old.opener, turns, turns_before_pulls: old.turns.size }
   }
 }
 
@@ -52,6 +75,11 @@ pub fn Transcript.new(game: Game, turns_before_pulls: Size = 0) -> Transcript {
     opener: game.turns.first()?.shop else game.mover,
     turns: game.turns.map(written),
     turns_before_pulls,
+    turns_allowing_repeats: if game.repeats is :barred_after(turns) {
+      turns
+    } else {
+      game.turns.size
+    },
   }
 }
 
@@ -68,12 +96,24 @@ pub fn Transcript.replay(self, rival: Skill?) -> Game? {
   // It's under way, so by Game's own claims it offers a playable word.
   claim if result is some(game) { game.ending is none }
 
-  if @turns_before_pulls > @turns.size { return none }
-  var game = Game(@seed, @opener)
+  // However old it is, its words are used up from now on.
+  claim if result is some(game) {
+    game.repeats == Repeats.barred_after(@turns_allowing_repeats)
+  }
+
+  if not (@turns_before_pulls <= @turns_allowing_repeats <= @turns.size) { return none }
+  var game = Game(@seed, @opener, allows_repeats: true)
   for at, turn in @turns {
     invariant game.ending is none and game.turns.map(written) == @turns[..at]
     invariant (game.turns.first()?.shop else game.mover) == @opener
+    invariant game.repeats
+      == if at <= @turns_allowing_repeats {
+        Repeats.allowed
+      } else {
+        Repeats.barred_after(@turns_allowing_repeats)
+      }
 
+    if at == @turns_allowing_repeats { game.bar_repeats() }
     computer = if game.mover == :tea { rival } else { none }
     if at < @turns_before_pulls {
       if turn == :pulled { return none }
@@ -100,6 +140,8 @@ pub fn Transcript.replay(self, rival: Skill?) -> Game? {
 
     if game.ending is not none { return none }
   }
+
+  if game.repeats == :allowed { game.bar_repeats() }
 
   // Nobody plays on a quilt that gives way to the next one.
   if game.quilt.seed == @seed { game } else { none }

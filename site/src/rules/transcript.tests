@@ -49,7 +49,14 @@ test "after every turn of any game, its transcript plays back to the very same g
 
 test "a word is refused unless it's known, and lies along its path" {
   her = Sewn { word: "HER", sides: [0, 3, 1] }
-  sound = Transcript { seed: 7, opener: :noodles, turns: [:sewed(her)], turns_before_pulls: 0 }
+  sound = Transcript {
+    seed: 7,
+    opener: :noodles,
+    turns: [:sewed(her)],
+    turns_before_pulls: 0,
+    turns_allowing_repeats: 0,
+  }
+
   expect is_same(sound.replay(none), after_her())
 
   sewn = each(
@@ -90,7 +97,13 @@ test "a game whose quilt gave way to the next is written down as the next" {
 const beast = Entry.sewed(Sewn { word: "BEAST", sides: [1, 3, 2, 2, 3] })
 
 fn on_quilt_7(turns: List<Entry>, turns_before_pulls: Size = 0) -> Transcript {
-  Transcript { seed: 7, opener: :noodles, turns, turns_before_pulls }
+  Transcript {
+    seed: 7,
+    opener: :noodles,
+    turns,
+    turns_before_pulls,
+    turns_allowing_repeats: turns_before_pulls,
+  }
 }
 
 test "a pull plays back just if it was allowed" {
@@ -126,4 +139,67 @@ test "nobody pulled before there were pulls, and no turn that's still to come wa
   expect on_quilt_7([beast, :pulled], turns_before_pulls: 1).replay(none) is not none
   expect on_quilt_7([beast, :pulled], turns_before_pulls: 2).replay(none) is none
   expect on_quilt_7([beast], turns_before_pulls: 2).replay(none) is none
+}
+
+test "an older game comes back whichever words it had, and goes on alike through later reloads" (
+  seed: u32,
+  opener: Shop,
+  rival: Skill?,
+  choices: [u8?; 24],
+  older_turns: u8,
+) {
+  set_time_limit(120s)
+  var older = Game(seed, opener, allows_repeats: true)
+  while older.ending is none and older.turns.size < older_turns % 24 {
+    take_turn(edit older, rival, choices[older.turns.size])
+  }
+
+  if older.ending is not none { return }
+  var game = Transcript(older).replay(rival) else panic("it plays back")
+  expect game.turns == older.turns and not game.moves().is_empty()
+  sewn =
+    older.turns.filter_map(turn => if turn.deed is :sewed(move) { some(move.word) } else { none })
+  unused = older.moves().filter(move => not sewn.has(move.word))
+  expect unused.is_empty() or (is_same(game, older) and game.moves() == unused)
+
+  for _ in 0..3 {
+    if game.ending is none { take_turn(edit game, rival, choices[game.turns.size]) }
+  }
+
+  expect game.ending is not none or is_same(Transcript(game).replay(rival), game)
+}
+
+// After these two, the letters that relighting gave at first offer nothing but ASH.
+const ash = Entry.sewed(Sewn { word: "ASH", sides: [0, 3, 2] })
+const our = Entry.sewed(Sewn { word: "OUR", sides: [1, 3, 1] })
+
+fn on_quilt_3224(turns: List<Entry>, turns_allowing_repeats: Size) -> Transcript {
+  Transcript { seed: 3224, opener: :noodles, turns, turns_before_pulls: 0, turns_allowing_repeats }
+}
+
+test "an older game that offers only used words comes back with another, even after lost turns" {
+  turns = [ash, our] + List.filled(each(0, 1, 21), Entry.lost)
+  var game = on_quilt_3224(turns, turns.size).replay(none) else panic("it plays back")
+  expect not game.moves().is_empty() and game.moves().all(move => move.word is not "ASH" | "OUR")
+  game.play(game.moves()[0])
+  expect game.ending is not none or is_same(Transcript(game).replay(none), game)
+}
+
+test "a word plays back a second time just in a turn that allowed repeats" {
+  var game = Game(3224, :noodles, allows_repeats: true)
+  for word in ["ASH", "OUR", "ASH"] {
+    game.play(game.moves().first_where(move => move.word == word) else panic("it's there"))
+  }
+
+  allowing = each(0..=4)
+  expect (Transcript { ..Transcript(game), turns_allowing_repeats: allowing }.replay(none)
+      is not none)
+    == (allowing == 3)
+}
+
+test "words weren't used up before there were pulls" {
+  expect Transcript {
+    ..on_quilt_7([beast], turns_before_pulls: 1),
+    turns_allowing_repeats: 0,
+  }.replay(none) is none
 }
