@@ -201,6 +201,15 @@ pub fn Game.moves(self) -> List<Move> {
   @quilt.moves(@needle).filter(move => not @is_used_up(move.word))
 }
 
+// The moves that would be on offer, if their words hadn't been sewn already.
+pub fn Game.used_moves(self) -> List<Move> {
+  claim every move: Move {
+    result.has(move) == (@quilt.allows(@needle, move) and @is_used_up(move.word))
+  }
+
+  @quilt.moves(@needle).filter(move => @is_used_up(move.word))
+}
+
 // How the game would end if this move were played, or none if it would go on.
 pub fn Game.ending_after(self, move: Move) -> Ending? {
   if move.landing() == @signs.of(@mover) { return :landed(@mover) }

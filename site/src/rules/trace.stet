@@ -145,6 +145,16 @@ pub fn Trace.paths_of_word(self) -> List<List<Patch>> {
   paths_bearing(@moves, move.word)
 }
 
+// The first used word, in alphabetical order, that this path leads to.
+pub fn used_word_along(game: Game, path: [Patch]) -> Text? {
+  game.used_moves().filter(move => begins_with(move, path)).map(move => move.word).min()
+}
+
+// The first used word, in alphabetical order, that these letters lead to along any path.
+pub fn used_word_beginning(game: Game, letters: Str) -> Text? {
+  game.used_moves().map(move => move.word).filter(word => word.starts_with(letters)).min()
+}
+
 // Each path on which a move begins with these letters.
 fn paths_bearing(moves: [Move], letters: [Letter]) -> List<List<Patch>> {
   proved require every move in moves { move.word.size == move.path.size }

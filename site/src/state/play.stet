@@ -4,7 +4,7 @@ import ../rules/computer { Skill, chooses_to_pull, reply }
 import ../rules/game { Game }
 import ../rules/shops { Shop }
 import ../rules/tiling { Patch }
-import ../rules/trace { Trace }
+import ../rules/trace { Trace, used_word_along, used_word_beginning }
 import ../rules/transcript { Transcript }
 import ../rules/vocabulary { Letter }
 import ./animation { animate, ease, eased_share, prefers_stillness }
@@ -14,7 +14,7 @@ import ./timer
 import ./viewpoint
 
 // Why the last patch, letter or word was refused.
-pub type Slip = not_adjoining | dead_end | no_such_word(Text) | unfinished
+pub type Slip = not_adjoining | dead_end | no_such_word(Text) | used_up(Text) | unfinished
 
 // This is none on the first screen, where the computer plays itself.
 pub var opponent: Opponent? = none
@@ -43,6 +43,13 @@ pub live trail: List<Patch> = [@game.needle] + @trace.path
 
 // What the needle would run along, from its own patch on.
 pub live course: List<Patch> = if @is_aimed { [@game.needle] + @game.way_to_pin() } else { @trail }
+
+// A used word can be traced on the way to a longer one, but it can't be sewn.
+pub live used_word_traced: Slip? = if @game.is_used_up(@trace.letters()) {
+  :used_up(@trace.letters())
+} else {
+  none
+}
 
 // Whether there's anything to unpick.
 pub live has_begun = @is_aimed or not @trace.path.is_empty()
@@ -168,18 +175,27 @@ fn answer(refusal: Slip?) {
 
 pub fn add_patch(patch: Patch) {
   // A patch beside the needle starts the word again.
-  if @trace.follow(@trace.path + [patch]) or @trace.follow([patch]) {
-    answer(none)
-  } else if patch.adjoins(@trace.path.last() else @game.needle) {
-    answer(:dead_end)
-  } else {
-    answer(:not_adjoining)
+  paths: List<List<Patch>> = [@trace.path + [patch], [patch]]
+  for path in paths {
+    if @trace.follow(path) { return answer(none) }
+    if used_word_along(@game, path) is some(word) { return answer(:used_up(word)) }
   }
+
+  answer(
+    if patch.adjoins(@trace.path.last() else @game.needle) { :dead_end } else { :not_adjoining }
+  )
 }
 
 pub fn add_letter(letter: Letter) {
   typed = "{@trace.letters()}{Char(letter)}"
-  answer(if @trace.type_letter(letter) { none } else { :no_such_word(typed) })
+  if @trace.type_letter(letter) { return answer(none) }
+  answer(
+    if used_word_beginning(@game, typed) is some(word) {
+      :used_up(word)
+    } else {
+      :no_such_word(typed)
+    }
+  )
 }
 
 pub fn switch_path() {
@@ -212,7 +228,7 @@ pub action sew() {
   skip if running
 
   move = @trace.finished_move() else {
-    answer(:unfinished)
+    answer(@used_word_traced else Slip.unfinished)
     return
   }
 

@@ -4,6 +4,8 @@ import ../state/controls
 import ../state/play
 import ../state/timer
 
+live refusal: play.Slip? = if play.slip is none { play.used_word_traced } else { play.slip }
+
 fn advice() -> Text {
   if play.is_pulling { return "Pulling back…" }
   if play.is_running { return "Sewing…" }
@@ -14,7 +16,7 @@ fn advice() -> Text {
   if play.is_computers_turn { return "The {play.game.mover.title} is choosing a word…" }
   if timer.has_run_out { return "Out of time. The turn passes." }
 
-  if play.slip is some(slip) {
+  if @refusal is some(slip) {
     return reason(slip) + if play.offers_pull { " A pull is on offer." } else { "" }
   }
 
@@ -38,6 +40,7 @@ fn reason(slip: play.Slip) -> Text {
   is_empty = play.trace.path.is_empty()
   match slip {
     :no_such_word(letters) => "No known word here begins with {letters}."
+    :used_up(word) => "{word} has been sewn already."
     :dead_end => "No known word goes that way. Follow the glimmer."
     :not_adjoining if is_empty => "Start on a patch that shares a side with the needle’s."
     :not_adjoining => "Go on through a side of your last patch."
@@ -106,7 +109,7 @@ pub view Tray() {
       if play.is_aimed { "Pull" } else { "Sew" }
     </button>
     <p role="status">
-      <span class="advice" class.long={play.offers_pull and play.slip is not none}>{advice()}</span>
+      <span class="advice" class.long={play.offers_pull and @refusal is not none}>{advice()}</span>
       if not play.trace.continuations().is_empty() {
         <span class="sr-only">" Glimmering: {glimmering_letters()}"</span>
       }
