@@ -1,5 +1,5 @@
 // Words that have been sewn already.
-import test_tabs { BrowserTab, css, wait }
+import test_tabs { BrowserTab, css, open_tab, wait }
 import ./helpers {
   click_patch, distances, letters_drawn, open_game, play_turns, sew, text_of, type_letters,
 }
@@ -121,4 +121,8 @@ test "a used word that isn't on the quilt here is refused like any other letters
   tab = after("bee one")
   tab.press("b")
   expect text_of(tab, ".advice") == "No known word here begins with B."
+}
+
+test "the rules say that a word is sewn only once" {
+  expect text_of(open_tab("/"), ".guide li").contains("Each word can be sewn only once in a game.")
 }

@@ -11,7 +11,7 @@ pub view Guide() {
     <li>
       <strong>"Sew it"</strong>
       " before the hem burns down. The needle runs to your last letter, and the patches behind it"
-      " relight for your rival."
+      " relight for your rival. Each word can be sewn only once in a game."
     </li>
     <li>
       <strong>"Land on your own sign"</strong>
