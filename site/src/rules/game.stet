@@ -45,6 +45,15 @@ pub fn Turn.spent(self) -> List<Patch> {
 
 spec fn Turn.sews(self, word: Str) -> Bool { @deed is :sewed(move) and move.word == word }
 
+// Whether no earlier turn sewed this turn's word.
+spec fn is_new_at(at: Int, turns: [Turn]) -> Bool {
+  require 0 <= at < turns.size
+
+  every earlier in 0..at {
+    not (turns[at].deed is :sewed(move) and turns[earlier].sews(move.word))
+  }
+}
+
 // Words weren't always used up. A game that was kept before then allows repeats while it's being
 // played back, and bars them after those turns.
 pub type Repeats = allowed | barred_after(turns: Size)
@@ -92,6 +101,13 @@ pub type Game {
 }
   // Every turn offers a playable word.
   claim @quilt.allows(@needle, @promised) and not used_words(@turns, @repeats).has(@promised.word)
+  // No word is in the record twice, unless it was repeated before words were used up.
+  claim if @repeats is :barred_after(older) {
+    older <= @turns.size and every later in older..@turns.size { is_new_at(later, @turns) }
+  }
+  claim every pub method { old @repeats == :allowed or @repeats == old @repeats }
+  // Another word can always be laid behind the needle.
+  claim (if is_trail(@needle, @last_relit) returns answer { answer }) and @last_relit.size >= 3
   // No game goes on for ever.
   claim @turns.size < turn_limit or @ending is not none
   // The shops close on the 24th turn and no sooner. Then the nearer sign wins, or it's a draw.
@@ -185,6 +201,12 @@ pub fn Game.is_used_up(self, word: Str) -> Bool {
 
 pub spec fn Game.accepts(self, move: Move) -> Bool {
   @ending is none and @quilt.allows(@needle, move) and not @is_used_up(move.word)
+}
+
+// A word that either shop has sewn is never accepted again, along any path.
+pub proof fn no_word_is_accepted_twice(game: Game, turn: Turn, move: Move) {
+  require game.repeats != :allowed, game.turns.has(turn), turn.sews(move.word)
+  claim not game.accepts(move)
 }
 
 // The moves on offer, which both the glimmer and the computer go by.

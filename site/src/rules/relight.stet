@@ -89,7 +89,14 @@ fn spare_word(barred: [Text]) -> Text {
   claim is_word(result) and result.size == shortest and not barred.has(result)
 
   prove spare_words_fit
-  spare_words.first_where(word => not barred.has(word)) else panic("there's a word to spare")
+  spare = spare_words.first_where(word => not barred.has(word))
+
+  // Too few words are barred to cover them all, so the panic below is never reached.
+  prove spare is not none by {
+    if spare is none { pigeonhole(spare_words, word => word, barred) }
+  }
+
+  spare else panic("there's a word to spare")
 }
 
 // The letters are drawn from words, so that common ones come up more often.

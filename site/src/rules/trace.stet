@@ -147,11 +147,27 @@ pub fn Trace.paths_of_word(self) -> List<List<Patch>> {
 
 // The first used word, in alphabetical order, that this path leads to.
 pub fn used_word_along(game: Game, path: [Patch]) -> Text? {
+  claim every move in game.used_moves() {
+    if path.is_prefix_of(move.path) { result is some(word) and word <= move.word }
+  }
+
+  claim if result is some(word) {
+    any move in game.used_moves() { path.is_prefix_of(move.path) and move.word == word }
+  }
+
   game.used_moves().filter(move => begins_with(move, path)).map(move => move.word).min()
 }
 
 // The first used word, in alphabetical order, that these letters lead to along any path.
 pub fn used_word_beginning(game: Game, letters: Str) -> Text? {
+  claim every move in game.used_moves() {
+    if move.word.starts_with(letters) { result is some(word) and word <= move.word }
+  }
+
+  claim if result is some(word) {
+    word.starts_with(letters) and any move in game.used_moves() { move.word == word }
+  }
+
   game.used_moves().map(move => move.word).filter(word => word.starts_with(letters)).min()
 }
 

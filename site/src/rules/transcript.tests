@@ -169,37 +169,39 @@ test "an older game comes back whichever words it had, and goes on alike through
   expect game.ending is not none or is_same(Transcript(game).replay(rival), game)
 }
 
-// After these two, the letters that relighting gave at first offer nothing but ASH.
-const ash = Entry.sewed(Sewn { word: "ASH", sides: [0, 3, 2] })
-const our = Entry.sewed(Sewn { word: "OUR", sides: [1, 3, 1] })
+// After ASH and OUR, such a game offers nothing but ASH.
+fn older_on_quilt_3224(words: Str) -> Game {
+  var game = Game(3224, :noodles, allows_repeats: true)
+  for word in words.words() {
+    game.play(game.moves().first_where(move => move.word == word) else panic("it's there"))
+  }
 
-fn on_quilt_3224(turns: List<Entry>, turns_allowing_repeats: Size) -> Transcript {
-  Transcript { seed: 3224, opener: :noodles, turns, turns_before_pulls: 0, turns_allowing_repeats }
+  game
 }
 
-test "an older game that offers only used words comes back with another, even after lost turns" {
-  turns = [ash, our] + List.filled(each(0, 1, 21), Entry.lost)
-  var game = on_quilt_3224(turns, turns.size).replay(none) else panic("it plays back")
+test "an older game that offers only used words is relit behind the needle, even after lost turns" {
+  var older = older_on_quilt_3224("ASH OUR")
+  expect older.moves().map(move => move.word) == ["ASH"]
+  for _ in 0..each(0, 1, 21) { older.pass() }
+  var game = Transcript(older).replay(none) else panic("it plays back")
   expect not game.moves().is_empty() and game.moves().all(move => move.word is not "ASH" | "OUR")
+  for patch in game.quilt.relit.keys() {
+    expect older.turns[1].spent().has(patch)
+      or game.quilt.letter(patch) == older.quilt.letter(patch)
+  }
+
   game.play(game.moves()[0])
   expect game.ending is not none or is_same(Transcript(game).replay(none), game)
 }
 
 test "a word plays back a second time just in a turn that allowed repeats" {
-  var game = Game(3224, :noodles, allows_repeats: true)
-  for word in ["ASH", "OUR", "ASH"] {
-    game.play(game.moves().first_where(move => move.word == word) else panic("it's there"))
-  }
-
-  allowing = each(0..=4)
-  expect (Transcript { ..Transcript(game), turns_allowing_repeats: allowing }.replay(none)
-      is not none)
-    == (allowing == 3)
+  var transcript = Transcript(older_on_quilt_3224("ASH OUR ASH"))
+  transcript.turns_allowing_repeats = each(0..=4)
+  expect (transcript.replay(none) is not none) == (transcript.turns_allowing_repeats == 3)
 }
 
 test "words weren't used up before there were pulls" {
-  expect Transcript {
-    ..on_quilt_7([beast], turns_before_pulls: 1),
-    turns_allowing_repeats: 0,
-  }.replay(none) is none
+  var transcript = on_quilt_7([beast], turns_before_pulls: 1)
+  transcript.turns_allowing_repeats = 0
+  expect transcript.replay(none) is none
 }

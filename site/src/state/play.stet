@@ -29,6 +29,9 @@ pub var slip: Slip? = none
 // What's proved of the glimmer and of sewing needs a trace that was made for the present turn.
 tested claim Set.of(@trace.moves) == Set.of(@game.moves())
 
+// Repeats are allowed only while an older game is played back, and never on the page.
+tested claim @game.repeats != :allowed
+
 // A pull is aimed only while it's allowed, and never together with a word.
 tested claim if @is_aimed { @game.may_pull() and @trace.path.is_empty() }
 
