@@ -14,7 +14,9 @@ const spare_words: List<Text> = [
   "CAP", "HAT", "BAG", "BIB", "FUR", "PAD", "ROW", "DOT", "TAG", "TOP", "WEB", "ZIP",
 ]
 
-const spare_words_fit: Bool = spare_words.all(word => is_word(word) and word.size == shortest)
+const spare_words_fit: Bool = spare_words.filter(word => not is_short_word(word)).is_empty()
+
+fn is_short_word(word: Str) -> Bool { is_word(word) and word.size == shortest }
 
 // Gives each `spent` patch a letter, and returns a move that the quilt then allows. The spent
 // patches are themselves a trail from the needle, so a word always fits along them. But where it
@@ -86,9 +88,10 @@ pub fn ensure_unused_word(
 
 fn spare_word(barred: [Text]) -> Text {
   proved require barred.size < spare_words.size
-  claim is_word(result) and result.size == shortest and not barred.has(result)
+  claim is_short_word(result) and not barred.has(result)
 
   prove spare_words_fit
+  prove every word in spare_words { is_short_word(word) }
   spare = spare_words.first_where(word => not barred.has(word))
 
   // Too few words are barred to cover them all, so the panic below is never reached.
