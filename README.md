@@ -62,9 +62,9 @@ The quilt:
 
 A turn:
 
-- Every turn offers a playable word, including the first and the one after a pull. Relighting proposes a word and checks it, and has a spare one that's proved to fit.
+- Every turn offers a playable word that hasn't been used up, including the first and the one after a pull. Relighting proposes a word and checks it, and has spare ones, of which one is proved to fit and to be unused.
 - The search finds every move that the game would accept, and no other, on any quilt. So it finds at least one until the game is over.
-- Just the patches that can continue a playable word are picked to glimmer. Until the game is over, either one is picked or the word is whole.
+- Just the patches that can continue a word that may still be sewn are picked to glimmer. Until the game is over, either one is picked or the word is whole.
 - What's been traced counts as a whole word just when the game would accept it.
 - Every playable move can be traced, and can also be made by typing its letters, A to Z, and then switching paths.
 - The paths that are counted for a whole word are just those along which the game would accept it, each once. Half a word has none.
@@ -75,11 +75,17 @@ A turn:
 A game:
 
 - The first word can't land on either sign. A quilt that leaves no room for that gives way to the next one, as about one in 50 million does.
-- A move is accepted just when the game isn't over, and it spells a known word from beside the needle, through adjoining patches, using none twice and never the needle's own. A refused move changes nothing.
+- A move is accepted just when the game isn't over, and it spells a known word that isn't used up, from beside the needle, through adjoining patches, using none twice and never the needle's own. A refused move changes nothing.
 - A move leaves the needle on its last letter and hands over the turn. Only the patches that the needle has left get new letters, and the signs never move. A lost turn leaves the needle and the letters as they were.
 - Each turn adds one entry to the record, with who played, from where, and the word or the pull if any. Earlier entries never change.
 - A shop wins by landing just when its own word ends on its own sign.
 - Otherwise the game ends on its 24th turn, and no sooner. The shop whose sign is nearer wins, and it's a draw just when they're equally far.
+
+Used words:
+
+- A word is used up just when either shop has sewn that very word in this game, and then it's never accepted again, along any path.
+- No word is in the record twice, apart from in the turns that an older game had played before this rule.
+- The word that's picked for a refusal is the first in alphabetical order of the used words that the path or the letters lead to. There's none just when they lead to none.
 
 Pins and pulls:
 
@@ -91,25 +97,29 @@ Pins and pulls:
 A kept game, if it comes back:
 
 - It has just the seed, the opener, the words, the paths, the pulls and the lost turns that were kept.
+- Its words are used up, however old it is.
 - It isn't over, so it offers a playable word, and its time is within what a turn allows.
 
 ### Where the proofs stop
 
 - They're about calls that return. They don't rule out a panic, such as a bad index, or a call that never ends.
 - They're about the functions in rules/, and the check of a kept game in state/keeping. None says that the page calls the right one, or draws its answer.
-- They go by `Quilt.allows` for what's playable, and by `Quilt.letter` for what's on a patch, so read those as part of the claims.
+- A game allows repeats while an older one's turns are played back, and the rules for used words hold once it has barred them. A new game bars them from the start, and none can allow them again.
+- They go by `Quilt.allows` for which words lie on the quilt, and by `Quilt.letter` for what's on a patch, so read those as part of the claims.
 
 ### Only tested
 
 - That `Quilt.allows` and the search say what was meant. They're compared with trying every trail of up to eight letters, through whole games and on quilts that are crowded with words.
 - That the page's trace was made for the present turn, which the proofs about the glimmer and whole words need. It's checked after every event of the page's tests.
-- That a pull is aimed only while it's allowed, and never together with a word. That's checked after every event too.
-- That a game in which nobody pulls has the letters and the result that it had before there were pins, and that games which were kept then come back.
+- That the page's game bars repeats, and that a pull is aimed only while it's allowed, and never together with a word. Those are checked after every event too.
+- That the same words give the letters and the result that they always did, unless that would leave nothing to sew.
+- That games which were kept before there were pulls, or before words were used up, come back, and which patches are relit if one offers only used words.
 - That a game that was really played does come back, with the same letters, and goes on alike. It's tried after every turn of generated games against each rival.
 - What the page keeps and when, and so that a reload takes back no word, gives back no turn and adds no time. Also which address and which tab get the game, that a turn which the computer wouldn't have played is refused, and that the page opens with damaged or full storage.
 - That the signs start exactly five steps away, on opposite sides.
 - That every patch which a word or a pull leaves is relit, which letters and which word relighting chooses, and which path typing takes first.
 - The picture: the glimmer is drawn on the patches that were picked, neighbors still share their corners after a slide of over 150 patches, a pull of over 80 steps takes under four seconds and ends undistorted, a pin's head covers no letter, a tap finds the patch that's drawn there, and the controls stay off the quilt in windows of many shapes.
+- When the advice says that a word has been sewn already, and that running out of time on one loses the turn.
 - When the controls for a word's paths and for a pull show, and that they shift nothing.
 - How well the computer plays otherwise, the clock, pausing, the pointer and the keys, and the figures that the page shows.
 
@@ -125,7 +135,7 @@ The tests run the code for sound, but nobody has listened to it.
 
 The quilt is the hyperbolic plane, tiled by squares and drawn in the Poincaré disk. A patch is named by a way to it from the origin, and its first letter follows from that name and a seed, so only relit patches are stored.
 
-A game is kept as its seed and its turns, and is brought back by playing them again. It also says how many of those turns came before there were pulls. After a change to the vocabulary, relighting or the computer, games that were kept before it may not come back as they were, or at all. A browser that's killed outright may lose its last minute of saves.
+A game is kept as its seed and its turns, and is brought back by playing them again. It also says how many of those turns came before there were pulls, and how many before words were used up. After a change to the vocabulary, relighting or the computer, games that were kept before it may not come back as they were, or at all. A browser that's killed outright may lose its last minute of saves.
 
 | In site/src | What it has |
 |-|-|
