@@ -56,25 +56,26 @@ A game under way is kept in this browser. Reloading, or opening the page later, 
 
 The quilt:
 
-- Neighbors stay neighbors. A patch's neighbors follow from its name alone, and however far out it lies, it has four different ones, each of which has it as a neighbor too.
+- Neighbors stay neighbors. However far out a patch lies, it always has the same four, and it's a neighbor of each of them.
 - Five different patches meet at every corner.
-- A distance is the fewest steps between two patches, and a route goes from neighbor to neighbor and arrives in just that many. This covers a million steps round the origin. The signs are proved to be in that range, and the needle to stay within 192 steps.
+- A distance is the fewest steps between two patches, and a route goes from neighbor to neighbor in just that many. That holds within a million steps of the start, and the needle and the signs are never more than 192 steps out.
 
 A turn:
 
-- Every turn offers a playable word that hasn't been used up, including the first and the one after a pull. Relighting proposes a word and checks it, and has spare ones, of which one is proved to fit and to be unused.
-- The search finds every move that the game would accept, and no other, on any quilt. So it finds at least one until the game is over.
+- Every turn offers a playable word that hasn't been used up, including the first and the one after a pull.
+- The moves on offer, for the glimmer and the computer, are just those that the game would accept.
 - Just the patches that can continue a word that may still be sewn are picked to glimmer. Until the game is over, either one is picked or the word is whole.
 - What's been traced counts as a whole word just when the game would accept it.
 - Every playable move can be traced, and can also be made by typing its letters, A to Z, and then switching paths.
 - The paths that are counted for a whole word are just those along which the game would accept it, each once. Half a word has none.
 - The computer always has a move to choose from, and the game accepts the one that it chooses.
-- If a move would win there and then, by landing or at closing time, the master plays such a move. It plays one that loses there and then only if they all do. No word can end the game on a turn that allows a pull, so pulling gives up no win.
+- If a word would win on this turn, by landing or at closing time, the master plays such a word. It plays one that loses on this turn only if they all do.
+- No word can win on a turn that allows a pull. A pull can still leave the rival a winning word, even when the master makes it.
 - The apprentice chooses to pull just when it may, and the others just when they may and their own sign isn't the nearer.
 
 A game:
 
-- The first word can't land on either sign. A quilt that leaves no room for that gives way to the next one, as about one in 50 million does.
+- The first word can't land on either sign.
 - A move is accepted just when the game isn't over, and it spells a known word that isn't used up, from beside the needle, through adjoining patches, using none twice and never the needle's own. A refused move changes nothing.
 - A move leaves the needle on its last letter and hands over the turn. Only the patches that the needle has left get new letters, and the signs never move. A lost turn leaves the needle and the letters as they were.
 - Each turn adds one entry to the record, with who played, from where, and the word or the pull if any. Earlier entries never change.
@@ -85,7 +86,7 @@ Used words:
 
 - A word is used up just when either shop has sewn that very word in this game, and then it's never accepted again, along any path.
 - No word is in the record twice, apart from in the turns that an older game had played before this rule.
-- The word that's picked for a refusal is the first in alphabetical order of the used words that the path or the letters lead to. There's none just when they lead to none.
+- If a refused tap or letter leads to used words, the one that's picked for the advice is the first in alphabetical order. Otherwise none is picked.
 
 Pins and pulls:
 
@@ -96,16 +97,19 @@ Pins and pulls:
 
 A kept game, if it comes back:
 
-- It has just the seed, the opener, the words, the paths, the pulls and the lost turns that were kept.
+- Playing its turns back drops none, adds none and changes no word. It has the same quilt number, and the same shop opens.
 - Its words are used up, however old it is.
 - It isn't over, so it offers a playable word, and its time is within what a turn allows.
 
 ### Where the proofs stop
 
 - They're about calls that return. They don't rule out a panic, such as a bad index, or a call that never ends.
-- They're about the functions in rules/, and the check of a kept game in state/keeping. None says that the page calls the right one, or draws its answer.
-- A game allows repeats while an older one's turns are played back, and the rules for used words hold once it has barred them. A new game bars them from the start, and none can allow them again.
-- They go by `Quilt.allows` for which words lie on the quilt, and by `Quilt.letter` for what's on a patch, so read those as part of the claims.
+- They're about the functions in rules/, and the check of a kept game in state/keeping. None says that the right one is called, or that the page draws its answer.
+- The computer's rules are proved for the skill that it's given. That it's given the one you chose is only tested.
+- A kept game is proved only to be played back as it's written. Writing it down rightly, with each word's path, and reading it back from the browser are only tested.
+- Nothing proves that the page shows the latest state of a game. The browser's Back button can show an earlier one, and resuming that loses the turns since (see REVIEWS.md).
+- The rules for used words hold from a new game's first turn, and in an older game from the turn on which it came back. The kept game itself says which turn that was.
+- They take `Quilt.allows` on trust for which words lie on the quilt, and `Quilt.letter` for what's on a patch.
 
 ### Only tested
 
@@ -116,7 +120,7 @@ A kept game, if it comes back:
 - That games which were kept before there were pulls, or before words were used up, come back, and which patches are relit if one offers only used words.
 - That a game that was really played does come back, with the same letters, and goes on alike. It's tried after every turn of generated games against each rival.
 - What the page keeps and when, and so that a reload takes back no word, gives back no turn and adds no time. Also which address and which tab get the game, that a turn which the computer wouldn't have played is refused, and that the page opens with damaged or full storage.
-- That the signs start exactly five steps away, on opposite sides.
+- That the signs start exactly five steps away, on opposite sides, and that a quilt with no room for them out of the first word's reach gives way to the next one. About one in 50 million does.
 - That every patch which a word or a pull leaves is relit, which letters and which word relighting chooses, and which path typing takes first.
 - The picture: the glimmer is drawn on the patches that were picked, neighbors still share their corners after a slide of over 150 patches, a pull of over 80 steps takes under four seconds and ends undistorted, a pin's head covers no letter, a tap finds the patch that's drawn there, and the controls stay off the quilt in windows of many shapes.
 - When the advice says that a word has been sewn already, and that running out of time on one loses the turn.
