@@ -35,3 +35,37 @@ In the rules alone, 3,000 games between computers always had a word to play. 300
 - **Should the master pull when that hands over a win?** On `?quilt=2753`, sew HOG and SEA. It pulls, and ALONE wins at once. That follows the rule for pulls. Between computers, 42 of 2,511 pulls left the rival a winning word.
 - **Should a tap be refused on a patch that could start another word?** On `?quilt=85`, after STAR and SHARE, tap S, T, A and R. The R is beside the needle and begins RAT, but is refused with "STAR has been sewn already." README.md gives this rule.
 - **Does 320x568 matter?** While a pull is aimed, the advice's second line is below the window, and the page is 26 px too tall.
+
+## 2027-01-08, second review, at 9790485
+
+The code hasn't changed since the review above, so its bugs and questions are still open.
+
+### What I tried
+
+The released page, in Chromium 156, with the sound on:
+
+- Drags that are lifted and taken up again, end off the quilt, or run through a pause or a hidden tab. Tab, Space and a held Enter, and each way out of the pause dialog.
+- 12 games against the three computers, each played twice: once calmly, and once with stray keys, pauses, hidden tabs and reloads, half of them with reduced motion. Each pair had the same words and result.
+- Two whole games that ended over 120 steps out, one with reduced motion. A pull from about 100 steps took under four seconds, even with the processor slowed six times.
+- Two windows side by side with both clocks running, played in by turns 120 times. The last one played in was always the one kept.
+- 17 odd addresses, a new game after damaged storage, storage that's full and then freed, ten sizes of window, large text and forced colors.
+
+The 80 tests that can run as JavaScript pass there too (`stet test --js`). I didn't try another browser or a real phone, or listen to the sound.
+
+### Bugs
+
+**1. Dragging on from the end of a whole word sews that word.** The turn is spent on a word that the player didn't mean, and it can cost a win. The quilt only leans toward a long word once the finger lifts, so lifting and going on is the natural way to drag one.
+
+- Input: on `?quilt=234`, against a friend, sew NOD. As the Tea House, drag C, O and N toward its sign, so that the cards show 8 → 9 and 4 → 1, and lift. Put the finger back on that N and drag to the glimmering E.
+- Right: CONE is traced, with "That lands on your sign. Sew it!" That's what happens if you lift after CO and drag on from the O. README.md says that a drag traces, and that it's tapping the last letter again that sews.
+- Seen: CON is sewn as the finger comes down, and the drag is ignored. It's the Noodle Bar's turn, at 9 and 1. A mouse does the same.
+
+**2. A crash just after a refused Enter gives the whole turn's time back.** This is rare, since the tab has to crash within about a tenth of a second.
+
+- Input: on `?quilt=7`, against a friend, with 12 s a turn, type BE and wait until the clock shows 3. Press Enter and crash the tab at once, as by DevTools' `Page.crash`. Open the page again, and press Resume.
+- Right: 3 or 2 seconds. README.md says that a game that comes back gains no time.
+- Seen: 12 seconds. The kept game has `"ms_left":12000` for a moment after that Enter. The same crash without Enter comes back with 3. Reloading, leaving or closing the tab after Enter added no time.
+
+### For the owner to decide
+
+- **Should a tablet show all the used words?** The question above about phones goes for 768x1024 and an 800x799 window too. Each shop shows only its latest word there.
