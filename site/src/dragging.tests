@@ -1,7 +1,8 @@
 // Presses and drags around a whole word. These play on quilt 234, where after NOD the Tea House can
 // trace CON, and go on to its sign with an E.
+import random
 import test_tabs { BrowserTab, wait }
-import ./helpers { distances, open_game, position_of_patch, quilt, sew, text_of }
+import ./helpers { distances, open_game, position_of_patch, quilt, sew, text_of, type_letters }
 
 with test_tabs
 
@@ -74,4 +75,48 @@ test "a touch that's interrupted on the last letter sews nothing" {
   tab.cancel_touch()
   wait(3s)
   expect text_of(tab, ".word") == "CON" and text_of(tab, ".words li") == "NOD"
+}
+
+// What can happen between a press and its end.
+type Happening = wobble | stray(patch: Text) | leave_quilt | key(Text) | pause
+
+test "of all the ways to press, only a tap on a whole word's last letter sews" {
+  set_time_limit(180s)
+  pointer = each(Pointer.mouse, Pointer.finger)
+  var rng = random.new(each(0..2)), tab = with_con_dragged(pointer)
+  patches = [c, o, n, e]
+  happenings: List<Happening> = [:wobble, :leave_quilt, :key("backspace"), :key("right"), :pause]
+    + patches.map(patch => Happening.stray(patch))
+
+  for _ in 0..20 {
+    if text_of(tab, ".word") != "" { tab.press("escape") }
+    size = rng.between(2, 4)
+    type_letters(tab, "cone".first_bytes(size))
+    pressed = patches[if rng.chance(0.7) { size - 1 } else { rng.below(4) }]
+    var is_tap = size > 2 and pressed == patches[size - 1]
+    (x, y) = position_of_patch(tab, pressed)
+    pointer.press(tab, pressed)
+    for happening in rng.sample(happenings, rng.between(1, 2)) {
+      match happening {
+        :wobble => pointer.move_to(tab, (x + 2.0, y))
+        :stray(patch) => pointer.move_to(tab, position_of_patch(tab, patch))
+        :leave_quilt => pointer.move_to(tab, (1050.0, y))
+        :key(key) => tab.press(key)
+        :pause => for button in ["Pause and rules", "Resume"] { tab.press_in(button, "enter") }
+      }
+
+      is_tap = is_tap and (happening == :wobble or happening == Happening.stray(pressed))
+      expect text_of(tab, ".advice") != "Sewing…"
+    }
+
+    if rng.chance(0.7) { pointer.move_to(tab, (x, y)) }
+    is_interrupted = pointer == :finger and rng.chance(0.3)
+    if is_interrupted { tab.cancel_touch() } else { pointer.lift(tab) }
+    has_sewn = text_of(tab, ".advice") == "Sewing…"
+    expect has_sewn == (is_tap and not is_interrupted)
+    if has_sewn {
+      tab.close()
+      tab = with_con_dragged(pointer)
+    }
+  }
 }
