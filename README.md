@@ -14,6 +14,7 @@ It's a page of HTML and SVG, written in Stet. Stet's pages are experimental, and
 - **Trace a word** of three letters or more. Start beside the needle, and go through patches that share a side. Tap, drag or type. The game knows about 3,200 words, with hardly any plurals, so the letters that lead to one glimmer.
 - **Try its other paths.** A typed word keeps to the path that it began on, and the right arrow key moves it to the next. While a whole word has several, a control by the word says how many, and tapping that does the same.
 - **Sew it** with the button, with Enter, or by tapping its last letter again. Before you do, each shop shows how far away that would leave it. Backspace unpicks a letter, and Escape clears the word or pauses.
+- **A drag never sews.** A press on the last letter sews as it lifts, and only if it hasn't left that patch. It sews nothing if the touch is interrupted, the game is paused or the word changes meanwhile.
 - **Each word can be sewn only once in a game,** by either shop and along any path.
 - **End a word on your own sign** to win. Arrows in your color show a shortest way. Running over your sign does nothing, and nor does landing on your rival's: each shop has to land its own word.
 - **Mind the clock.** When it runs out, a whole word is sewn as it stands, and anything less loses the turn.
@@ -123,6 +124,7 @@ A kept game, if it comes back:
 - That the signs start exactly five steps away, on opposite sides, and that a quilt with no room for them out of the first word's reach gives way to the next one. About one in 50 million does.
 - That every patch which a word or a pull leaves is relit, which letters and which word relighting chooses, and which path typing takes first.
 - The picture: the glimmer is drawn on the patches that were picked, neighbors still share their corners after a slide of over 150 patches, a pull of over 80 steps takes under four seconds and ends undistorted, a pin's head covers no letter, a tap finds the patch that's drawn there, and the controls stay off the quilt in windows of many shapes.
+- That only a tap sews, and never a drag. It's tried on generated presses, by mouse and by finger.
 - When the advice says that a word has been sewn already, and that running out of time on one loses the turn.
 - When the controls for a word's paths and for a pull show, and that they shift nothing.
 - How well the computer plays otherwise, the clock, pausing, the pointer and the keys, and the figures that the page shows.

@@ -272,6 +272,7 @@ test "an unhurried double tap sews the word on a phone" {
   click_patch(tab, "o031")
   wait(400ms)
   tab.pointer_down()
+  tab.pointer_up()
   expect text_of(tab, ".word") == "HER" and text_of(tab, ".advice") == "Sewing…"
 }
 

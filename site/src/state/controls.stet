@@ -9,11 +9,21 @@ pub const street_id = "street"
 // The pointer that's tracing. Any other finger is ignored until it lifts.
 var held: Int? = none
 
+// The last letter of a whole word, while the pointer that pressed it has been nowhere else.
+var tapped: Patch? = none
+
 // A drag that outlasts its turn mustn't trace for the next player.
 task let_go {
   restart on play.turns_begun
 
   @held = none
+}
+
+// A tap sews only the word that it came down on, and doesn't outlast a pause.
+task call_off_tap {
+  restart on play.trail, timer.is_paused
+
+  @tapped = none
 }
 
 // The far end of a long word is too small to aim at, so the quilt leans toward it. But it keeps
@@ -37,11 +47,10 @@ pub fn keep_focus(event: PointerEvent) { event.prevent_default() }
 pub fn press(pointer: Int, patch: Patch) {
   if not play.takes_input or (@held is some(other) and other != pointer) { return }
   @held = pointer
+  @tapped = if play.trace.finished_move()?.landing() == patch { patch } else { none }
   take_focus()
   if patch == play.game.needle {
     play.unpick_to(0)
-  } else if play.trace.finished_move()?.landing() == patch {
-    play.sew()
   } else if play.trace.path.find(patch) is some(index) {
     play.unpick_to(index + 1)
   } else {
@@ -52,7 +61,9 @@ pub fn press(pointer: Int, patch: Patch) {
 pub fn is_holding(pointer: Int) -> Bool { @held == pointer }
 
 // A drag brushes many patches by accident, so it heeds only the next one and the one before.
-pub fn drag_over(patch: Patch) {
+pub fn drag_over(under: Patch?) {
+  if under != @tapped { @tapped = none }
+  patch = under else return
   if not play.takes_input { return }
   if play.trail.get(play.trail.size - 2) == patch {
     play.unpick_one()
@@ -61,8 +72,11 @@ pub fn drag_over(patch: Patch) {
   }
 }
 
-pub fn release(pointer: Int) {
-  if is_holding(pointer) { @held = none }
+// `under` is where the pointer lifted. It's none if that's off the quilt, or it was interrupted.
+pub fn release(pointer: Int, under: Patch?) {
+  if not is_holding(pointer) { return }
+  @held = none
+  if @tapped.take() is some(patch) and under == patch and play.takes_input { play.sew() }
 }
 
 pub fn switch_path() {

@@ -27,13 +27,9 @@ pub view Board() {
     on.pointerdown={
       if event.button == 0 and patch_under(event) is some(patch) { controls.press(event.id, patch) }
     }
-    on.pointermove={
-      if controls.is_holding(event.id) and patch_under(event) is some(patch) {
-        controls.drag_over(patch)
-      }
-    }
-    on.pointerup={controls.release(event.id)}
-    on.pointercancel={controls.release(event.id)}
+    on.pointermove={if controls.is_holding(event.id) { controls.drag_over(patch_under(event)) }}
+    on.pointerup={controls.release(event.id, patch_under(event))}
+    on.pointercancel={controls.release(event.id, none)}
   >
     <Layer>
       <defs>
