@@ -36,18 +36,24 @@ async function click(tab, label) {
   await tab.run(`${button}.click()`)
 }
 
+async function type(tab, ...keys) {
+  await tab.until("document.querySelector('.turns') && !document.querySelector('dialog')")
+  await tab.run("document.querySelector('main').focus()")
+  for (const key of keys) await tab.press(key)
+}
+
 async function sew(tab, ...words) {
   for (const word of words) {
-    await tab.until("!document.querySelector('dialog')")
-    await tab.run("document.querySelector('main').focus()")
+    await type(tab, ...word)
     const turns = await tab.run(texts(".turns"))
-    for (const key of [...word, "Enter"]) await tab.press(key)
+    await tab.press("Enter")
     await tab.until(`${texts(".turns")} != "${turns}"`)
   }
 }
 
-async function start(tab) {
-  await visit(tab, "/?quilt=7")
+async function start(tab, address = "/?quilt=7") {
+  await visit(tab, address)
+  if (await tab.run(texts("dialog h2"))) await click(tab, "Leave this game")
   await click(tab, "A friend")
   await click(tab, "Play")
 }
@@ -73,3 +79,58 @@ await withTab(async tab => {
   await go(tab, -1)
   assert.equal(await tab.run(texts("dialog h2, .start")), "Play")
 })
+
+// All that a person sees, apart from the game that the first screen's computer is playing.
+const screen = `JSON.stringify([
+  document.querySelector(".menu, main:not(.demo)").innerText,
+  document.activeElement.textContent,
+  [...document.querySelectorAll("[aria-pressed]")].map(it => it.ariaPressed),
+  document.querySelector("main:not(.demo) .board")?.innerHTML,
+])`
+
+// Each of these begins on quilt 7, with a game that has had no turns.
+const waysToBeLeft = {
+  "on the first screen": async tab => {
+    await type(tab, "Escape")
+    await click(tab, "Leave this game")
+  },
+  "with half a word": tab => type(tab, ..."ta"),
+  "with the needle running": tab => type(tab, ..."bee", "Enter"),
+  "with its game won": tab => sew(tab, "taken", "tell", "gum"),
+}
+
+// Each of these opens one more page.
+const sequels = {
+  "nothing": tab => visit(tab, "/?quilt=82"),
+  "another game on its quilt": async tab => {
+    await start(tab, "/?quilt=7&again")
+    await type(tab, ..."her", "Enter")
+  },
+  "a game on another quilt": tab => start(tab, "/?quilt=82"),
+  "a game that's left, and another rival": async tab => {
+    await start(tab, "/")
+    await type(tab, "Escape")
+    await click(tab, "Leave this game")
+    await click(tab, "Master")
+  },
+}
+
+async function expectWhatReloadingShows(tab, title) {
+  const shown = await tab.run(screen)
+  await arrive(tab, () => tab.send("Page.reload"))
+  assert.equal(shown, await tab.run(screen), title)
+}
+
+for (const [way, prepare] of Object.entries(waysToBeLeft)) {
+  await withTab(async tab => {
+    for (const [sequel, follow] of Object.entries(sequels)) {
+      await start(tab)
+      await prepare(tab)
+      await follow(tab)
+      await go(tab, -1)
+      await expectWhatReloadingShows(tab, `Back to a page ${way}, after ${sequel}`)
+      await go(tab, 1)
+      await expectWhatReloadingShows(tab, `Forward from a page ${way}, after ${sequel}`)
+    }
+  })
+}
