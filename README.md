@@ -6,6 +6,7 @@ It's a page of HTML and SVG, written in Stet. Stet's pages are experimental, and
 
     stet run --watch    # serves it at http://127.0.0.1:8080, and needs Node 22.15 or later
     stet test           # runs the tests
+    stet test --scripts # also drives the built site in Chromium
     stet prove          # proves the claims
     stet release        # writes the site to site/dist
 
@@ -46,6 +47,9 @@ A game under way is kept in this browser. Reloading, or opening the page later, 
 - **A game is forgotten** once its last word is sewn or its last turn lost, and by Leave this game. The first screen's game is never kept.
 - **An address that asks for a different quilt** shows the first screen, and the kept game stays until Play is pressed. One that asks for no quilt brings back whichever game is kept.
 - **Tabs never disturb each other's play,** and the game that was played in last is the one that's kept. Playing is starting, resuming, tracing, sewing, aiming or pulling. It isn't opening, pausing or closing a tab, or what the clock and the computer do there. Leaving a game doesn't forget what has been played since in another tab.
+- **A page that Back or Forward returns to** shows just what reloading it would.
+- **A paused tab catches up** when it's resumed, if its own game has been played on in another tab and is still the kept one. It stays paused, and says where things stand. If only the other tab's clock has run, it takes that time and goes straight on. So does a tab that already has all the kept turns and more, with its own turns and time.
+- **Only one game is kept, and only that one is caught up with.** Games that were begun separately are different games, even on the same quilt. If a tab's game has since been finished, left or replaced in another, resuming it goes on from where that tab stood, and makes it the kept game. So does playing in a tab that was never paused.
 - **Whatever the browser has kept, the page opens,** and a game that comes back offers a playable word. If it's damaged or couldn't have been played, the first screen shows, with your choices intact. That includes a game with more time than a turn allows, with a pull or a repeated word that wasn't allowed, or with a turn that its computer wouldn't have played.
 - **A game that was kept before there were pulls still comes back,** with both pulls and the pins that its words earned. The computer's words from that time stand, even where it would now pull. From then on it plays by today's rules.
 - **A game that was kept before words were used up still comes back,** even with a word in it twice, and its words are used up from then on. It has the letters that it had, unless they offer only used words. Then the patches that the needle last left are relit.
@@ -108,7 +112,6 @@ A kept game, if it comes back:
 - They're about the functions in rules/, and the check of a kept game in state/keeping. None says that the right one is called, or that the page draws its answer.
 - The computer's rules are proved for the skill that it's given. That it's given the one you chose is only tested.
 - A kept game is proved only to be played back as it's written. Writing it down rightly, with each word's path, and reading it back from the browser are only tested.
-- Nothing proves that the page shows the latest state of a game. The browser's Back button can show an earlier one, and resuming that loses the turns since (see REVIEWS.md).
 - The rules for used words hold from a new game's first turn, and in an older game from the turn on which it came back. The kept game itself says which turn that was.
 - They take `Quilt.allows` on trust for which words lie on the quilt, and `Quilt.letter` for what's on a patch.
 
@@ -121,6 +124,7 @@ A kept game, if it comes back:
 - That games which were kept before there were pulls, or before words were used up, come back, and which patches are relit if one offers only used words.
 - That a game that was really played does come back, with the same letters, and goes on alike. It's tried after every turn of generated games against each rival.
 - What the page keeps and when, and so that a reload takes back no word, gives back no turn and adds no time. Also which address and which tab get the game, that a turn which the computer wouldn't have played is refused, and that the page opens with damaged or full storage.
+- That resuming an old tab of the kept game takes back no turn, which is tried on generated ways between tabs. That Back and Forward show what a reload would is tried on the built site, by test/cached_pages.mjs.
 - That the signs start exactly five steps away, on opposite sides, and that a quilt with no room for them out of the first word's reach gives way to the next one. About one in 50 million does.
 - That every patch which a word or a pull leaves is relit, which letters and which word relighting chooses, and which path typing takes first.
 - The picture: the glimmer is drawn on the patches that were picked, neighbors still share their corners after a slide of over 150 patches, a pull of over 80 steps takes under four seconds and ends undistorted, a pin's head covers no letter, a tap finds the patch that's drawn there, and the controls stay off the quilt in windows of many shapes.
@@ -141,7 +145,7 @@ The tests run the code for sound, but nobody has listened to it.
 
 The quilt is the hyperbolic plane, tiled by squares and drawn in the Poincaré disk. A patch is named by a way to it from the origin, and its first letter follows from that name and a seed, so only relit patches are stored.
 
-A game is kept as its seed and its turns, and is brought back by playing them again. It also says how many of those turns came before there were pulls, and how many before words were used up. After a change to the vocabulary, relighting or the computer, games that were kept before it may not come back as they were, or at all. A browser that's killed outright may lose its last minute of saves.
+A game is kept as its seed and its turns, and is brought back by playing them again. It also says how many of those turns came before there were pulls, and how many before words were used up. It has a random number, by which every tab knows it from other games. After a change to the vocabulary, relighting or the computer, games that were kept before it may not come back as they were, or at all. A browser that's killed outright may lose its last minute of saves.
 
 | In site/src | What it has |
 |-|-|

@@ -121,8 +121,8 @@ async function expectWhatReloadingShows(tab, title) {
   assert.equal(shown, await tab.run(screen), title)
 }
 
-for (const [way, prepare] of Object.entries(waysToBeLeft)) {
-  await withTab(async tab => {
+await Promise.all(Object.entries(waysToBeLeft).map(([way, prepare]) =>
+  withTab(async tab => {
     for (const [sequel, follow] of Object.entries(sequels)) {
       await start(tab)
       await prepare(tab)
@@ -133,4 +133,4 @@ for (const [way, prepare] of Object.entries(waysToBeLeft)) {
       await expectWhatReloadingShows(tab, `Forward from a page ${way}, after ${sequel}`)
     }
   })
-}
+))

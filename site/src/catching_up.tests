@@ -1,10 +1,12 @@
 // An old page of a game that has been played on since. test/cached_pages.mjs tries the
 // pages that Back and Forward return to as they were left, which a page test can't.
 import random
-import test_tabs { BrowserTab, css, open_tab, wait }
+import test_tabs { BrowserTab, css, open_blank_tab, open_tab, wait }
 import ./helpers { distances, letters_drawn, open_game, play_turns, sew, text_of, type_letters }
 
 with test_tabs
+
+const kept_without_first_stamp = `{"snapshot":{"transcript":{"stet_version":3,"seed":7,"opener":"noodles","turns":[{"sewed":{"word":"BEE","sides":[1,1,1]}}],"turns_before_pulls":0,"turns_allowing_repeats":0},"opponent":"friend","pace":"steady","ms_left":25000},"stamp":1337718006655}`
 
 fn paused_after_bee() -> BrowserTab {
   tab = open_game()
@@ -29,10 +31,83 @@ test "a paused tab catches up with its game, and stays paused until it's resumed
   wait(3s)
   expect first.is_visible("Paused") and distances(first) == "9|5"
   expect text_of(first, ".words li") == "BEE|BEER|ROW"
+  expect text_of(first, "dialog p").ends_with(
+    "It’s turn 4, and the Tea House plays next. The Noodle Bar is 9 steps away, and the Tea House 5."
+  )
   first.click("Resume")
   expect not first.is_visible("Paused") and text_of(first, ".advice").starts_with("Tea House")
+  first.press("escape")
+  expect first.count(css("dialog .guide")) == 1
   first.reload()
   expect distances(first) == "9|5"
+}
+
+test "it catches up though it was frozen, and heard nothing" {
+  first = paused_after_bee()
+  elsewhere = open_blank_tab(browser: "other")
+  elsewhere.store(:local, "game", first.stored(:local, "game"))
+  elsewhere.visit("/")
+  elsewhere.click("Resume")
+  type_letters(elsewhere, "row")
+  elsewhere.press("enter")
+  first.store(:local, "game", elsewhere.stored(:local, "game"), is_heard: false)
+  first.click("Resume")
+  expect first.is_visible("Paused") and distances(first) == "9|1"
+}
+
+test "it catches up with the time that was used, and keeps its word if the other tab only looked" {
+  first = open_game()
+  type_letters(first, "he")
+  first.click("Pause and rules")
+  second = open_tab("/")
+  is_resumed = each(false, true)
+  if is_resumed { second.click("Resume") }
+  wait(10s)
+  second.hide()
+  first.click("Resume")
+  expect first.is_visible("Paused") == is_resumed
+  expect text_of(first, ".word, [role=timer]") == if is_resumed { "|15" } else { "HE|25" }
+}
+
+test "it takes the time of a clock that's still running elsewhere, and stops only for a turn" {
+  set_time_limit(120s)
+  first = open_game()
+  type_letters(first, "her")
+  second = open_tab("/")
+  (waited, words, seconds) = each((10s, "", "15"), (29500ms, "HER", "22"))
+  wait(waited)
+  second.click("Resume")
+  expect second.is_visible("Paused") == (words != "") and text_of(second, ".words li") == words
+  expect text_of(second, "[role=timer]") == seconds
+  if words == "" { return }
+  wait(2s)
+  second.click("Resume")
+  expect not second.is_visible("Paused") and text_of(second, "[role=timer]") == "20"
+}
+
+test "a tab that's ahead of the kept game goes on from its own turns" {
+  set_time_limit(120s)
+  first = open_game()
+  second = open_tab("/")
+  second.click("Resume")
+  sew(second, "bee")
+  second.press("escape")
+  first.press("h")
+  first.close()
+  second.click("Resume")
+  expect not second.is_visible("Paused")
+  second.reload()
+  expect text_of(second, ".words li") == "BEE"
+}
+
+test "a game that was kept before tabs caught up is one game in every tab" {
+  first = open_blank_tab()
+  first.store(:local, "preferences", `{"is_muted":true}`)
+  first.store(:local, "game", kept_without_first_stamp)
+  first.visit("/?quilt=7")
+  play_elsewhere("row")
+  first.click("Resume")
+  expect first.is_visible("Paused") and text_of(first, ".words li") == "BEE|ROW"
 }
 
 test "a game that was begun separately is another game, even with the same quilt and words" {
@@ -45,6 +120,21 @@ test "a game that was begun separately is another game, even with the same quilt
   expect not first.is_visible("Paused") and distances(first) == "7|4"
   first.reload()
   expect distances(first) == "7|4"
+}
+
+test "so is one that's begun by Play again" {
+  set_time_limit(120s)
+  first = open_game()
+  sew(first, "taken")
+  first.press("escape")
+  second = open_tab("/?quilt=7")
+  second.set_frame_rate(4)
+  second.click("Resume")
+  play_turns(second, "tell gum")
+  second.click("Play again")
+  second.close()
+  first.click("Resume")
+  expect not first.is_visible("Paused") and distances(first) == "1|9"
 }
 
 test "when Back loads the page again, it shows the game as it's kept, or the first screen" {

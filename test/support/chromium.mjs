@@ -1,7 +1,8 @@
 // Serves the built site on the loopback address, and drives one tab of it in Chromium.
 import { spawn, spawnSync } from "node:child_process"
 import { once } from "node:events"
-import { mkdtempSync, readFileSync, rmSync } from "node:fs"
+import { mkdtempSync, readFileSync } from "node:fs"
+import { rm } from "node:fs/promises"
 import { createServer } from "node:http"
 import { tmpdir } from "node:os"
 import { extname, join } from "node:path"
@@ -81,9 +82,9 @@ export async function withTab(steps) {
     const origin = `http://127.0.0.1:${server.address().port}`
     await steps(tabOf((method, params) => send(method, params, sessionId), origin))
   } finally {
-    browser.kill()
+    send("Browser.close")
     await once(browser, "exit")
     server.close()
-    rmSync(profile, { recursive: true, force: true, maxRetries: 10 })
+    await rm(profile, { recursive: true, force: true, maxRetries: 10 })
   }
 }

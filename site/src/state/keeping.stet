@@ -22,9 +22,12 @@ pub fn Snapshot.game(self) -> Game? {
 }
 
 // Each time that a person plays, their tab draws a new stamp. So a tab can tell whether anyone has
-// played elsewhere since.
-data Kept { snapshot: Snapshot, stamp: Int }
+// played elsewhere since. A game is known by its first stamp, in whichever tab it goes on.
+data Kept { snapshot: Snapshot, stamp: Int, first_stamp: Int? = none }
 Kept is Json { is_saved = true }
+
+// A game that was kept without its first stamp goes by the one that it was found with.
+fn Kept.game_id(self) -> Int { @first_stamp else @stamp }
 
 const key = "game"
 
@@ -34,38 +37,66 @@ live saved = storage.slot<Kept?>(key, none, shows_notice: false)
 type Stamp = drawn(Int) | adopted(Int)
 var stamp: Stamp? = none
 
-pub fn find() -> Snapshot? { @saved.value?.snapshot }
+// This is none until this tab's game has been kept.
+var game_id: Int? = none
+
+fn read() -> Kept? {
+  // A tab that was frozen hasn't heard the others' saves.
+  @saved.read_again()
+  @saved.value
+}
+
+pub fn find() -> Snapshot? { read()?.snapshot }
+
+// This tab's game, if it's the kept one and another tab saved it.
+pub fn find_from_elsewhere() -> Snapshot? {
+  kept = try read()
+  if kept.game_id() == @game_id and @stamp != Stamp.drawn(kept.stamp) {
+    kept.snapshot
+  } else {
+    none
+  }
+}
 
 // This tab has brought back the game that it found.
-pub fn adopt() { @stamp = @saved.value.map(kept => Stamp.adopted(kept.stamp)) }
+pub fn adopt() {
+  @stamp = @saved.value.map(kept => Stamp.adopted(kept.stamp))
+  @game_id = @saved.value?.game_id()
+}
+
+// This tab has begun a game of its own.
+pub fn begin() {
+  @stamp = none
+  @game_id = none
+}
 
 // A person has played in this tab, so its game replaces any other.
 pub fn keep(snapshot: Snapshot) {
   drawn = Random.below(1 << 48)
   @stamp = :drawn(drawn)
-  save(Kept { snapshot, stamp: drawn })
+  @game_id = @game_id else drawn
+  save(snapshot, drawn)
 }
 
 // This tab's game has moved on by itself, or is over. That never displaces another tab's.
 pub fn update(latest: Snapshot?) {
   some(:drawn(drawn)) = @stamp else return
-  if not is_kept(drawn) { return }
-  if latest is some(snapshot) { save(Kept { snapshot, stamp: drawn }) } else { erase() }
+  if not is_latest() { return }
+  if latest is some(snapshot) { save(snapshot, drawn) } else { erase() }
 }
 
 // Forgets this tab's game, but not what has been played in another since.
 pub fn forget() {
-  if @stamp is some(:drawn(own) | :adopted(own)) and is_kept(own) { erase() }
+  if is_latest() { erase() }
 }
 
-fn is_kept(own: Int) -> Bool {
-  // A tab that was frozen hasn't heard the others' saves.
-  @saved.read_again()
-  @saved.value?.stamp == own
+// Whether this tab's game is kept, and nobody has played in another tab since it got its stamp.
+pub fn is_latest() -> Bool {
+  @stamp is some(:drawn(own) | :adopted(own)) and read()?.stamp == own
 }
 
-fn save(take kept: Kept) {
-  @saved.set(kept)
+fn save(snapshot: Snapshot, drawn: Int) {
+  @saved.set(Kept { snapshot, stamp: drawn, first_stamp: @game_id })
 
   // Bringing back an older snapshot would undo all that has happened since.
   if @saved.has_failed { erase() }

@@ -26,6 +26,9 @@ pub var trace = Trace(@game)
 pub var is_aimed = false
 pub var slip: Slip? = none
 
+// Whether the game has caught up with another tab during this pause.
+pub var has_caught_up = false
+
 // What's proved of the glimmer and of sewing needs a trace that was made for the present turn.
 tested claim Set.of(@trace.moves) == Set.of(@game.moves())
 
@@ -93,7 +96,7 @@ live is_settled = @is_running or timer.has_run_out
 live transcript = settled_transcript()
 live snapshot = take_snapshot()
 
-fn settled_transcript() -> Transcript? {
+fn settled_game() -> Game {
   var settled = copy @game
   match @trace.finished_move() {
     some(move) if @is_settled => settled.play(move) catch _ {
@@ -106,6 +109,11 @@ fn settled_transcript() -> Transcript? {
     else => {}
   }
 
+  settled
+}
+
+fn settled_transcript() -> Transcript? {
+  settled = settled_game()
   if settled.ending is none {
     Transcript(settled, turns_before_pulls: @turns_before_pulls)
   } else {
@@ -144,6 +152,10 @@ pub fn play_again() { begin_game(@opener.rival()) }
 
 pub fn leave() {
   keeping.forget()
+  show_first_screen()
+}
+
+fn show_first_screen() {
   @opponent = none
   begin_game(:noodles)
 }
@@ -151,6 +163,7 @@ pub fn leave() {
 fn begin_game(first: Shop) {
   sew.stop()
   pull.stop()
+  keeping.begin()
   @opener = first
   @turns_before_pulls = 0
   @game = Game(new_seed(), first)
@@ -159,9 +172,25 @@ fn begin_game(first: Shop) {
   resume()
 }
 
+// A game that has to catch up stays paused, so that a person can see where it stands.
 pub fn resume() {
+  @has_caught_up = catch_up()
+  if @has_caught_up { return }
   timer.resume()
   keep_game()
+}
+
+// Takes in what has become of this game in another tab, and says whether there's anything to see.
+fn catch_up() -> Bool {
+  kept = keeping.find_from_elsewhere() else return false
+  (turns, own_turns) = (kept.transcript.turns, Transcript(settled_game()).turns)
+
+  // If this tab is the one that's ahead, following the other would take back a turn.
+  if turns.size < own_turns.size and turns == own_turns[..turns.size] { return false }
+
+  // The other tab's clock may still be running, so stopping for that alone would never end.
+  has_news = not keeping.is_latest() or turns.size != @game.turns.size
+  if has_news or kept != @snapshot { bring_back(kept) and has_news } else { false }
 }
 
 // Only what a person does makes this the kept game, and not what the clock or the computer does.
@@ -272,19 +301,37 @@ fn begin_turn() {
   timer.wind()
 }
 
-task bring_back {
+// Back and Forward may return to the page as it was left, and then it opens all over again.
+task open_page {
+  loop {
+    open_kept_game()
+    await Window.wait_for(["pagehide"])
+    await Window.wait_for(["pageshow"])
+    show_first_screen()
+  }
+}
+
+fn open_kept_game() {
   kept = keeping.find() else return
 
   // Several numbers can give the same quilt, so this goes by the one that the address has given.
-  if asked_for() is not none and kept.transcript.seed != @game.quilt.seed { return }
-  @game = kept.game() else return
+  if asked_for() is none or kept.transcript.seed == @game.quilt.seed { _ = bring_back(kept) }
+}
+
+// Shows the kept game, paused. Returns false if it couldn't have been played.
+fn bring_back(kept: Snapshot) -> Bool {
+  @game = kept.game() else return false
+  sew.stop()
+  pull.stop()
   keeping.adopt()
   @opener = kept.transcript.opener
   @turns_before_pulls = kept.transcript.turns_before_pulls
   set_terms(kept.opponent, kept.pace)
+  viewpoint.reset()
   if @game.turns.any(turn => turn.deed is :sewed(_)) { viewpoint.jump(@game.needle, @game.signs) }
   begin_turn()
   timer.pause_at(1ms * kept.ms_left)
+  true
 }
 
 task update_kept_game {
