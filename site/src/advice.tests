@@ -1,6 +1,9 @@
 // The advice under the quilt, in a small window.
-import test_tabs { BrowserTab, css }
-import ./helpers { open_game, play_turns, text_of, type_letters }
+import random
+import test_tabs { BrowserTab, css, open_blank_tab, wait }
+import ./helpers {
+  as_kept, letters_drawn, open_game, play_turns, quilt, text_of, type_letters, wandered,
+}
 
 with test_tabs
 
@@ -21,4 +24,39 @@ test "a small phone shows both lines of the advice, with the quilt in the same p
   type_letters(tab, "ease")
   expect text_of(tab, ".advice") == "EASE has been sewn already. A pull is on offer."
   expect shows_all_the_advice(tab, 320, 568) and tab.bounding_box(css(".board")) == board
+}
+
+// These games are near home, lost with a pull on offer, and far out as the last turn comes. A touch
+// screen has larger buttons.
+test "whatever the advice says, a small phone shows it all, and the quilt never moves" {
+  set_time_limit(180s)
+  (turns, rival) = each((0, "tailor"), (3, "friend"), (22, "friend"))
+  tab = open_blank_tab()
+  if each(false, true) { tab.add_touch_screen() }
+  tab.resize(320, 568)
+  tab.store(:local, "preferences", `{"is_muted":true}`)
+  tab.store(:local, "game", as_kept(wandered(turns), :brisk, 3000).replace("friend", rival))
+  tab.visit("/")
+  tab.set_frame_rate(4)
+  tab.click("Resume")
+  board = tab.bounding_box(css(".board"))
+  var rng = random.new(turns), seen = Set<Text>()
+  for step in 1..=70 {
+    if tab.is_visible("Play again") { break }
+    seen.add(text_of(tab, ".advice"))
+    expect shows_all_the_advice(tab, 320, 568) and tab.bounding_box(css(".board")) == board
+    match if step > 60 { 7 } else { rng.below(7) } {
+      0..=2 => type_letters(tab, letters_drawn(tab, ".glimmer .tube").first_bytes(1))
+      3 => tab.press(rng.choice(["w", "m", "left", "backspace"]) else panic("there are four"))
+      4 if text_of(tab, ".word").size < 3 => tab.press("enter")
+      4..=6 => {
+        tab.point_at(quilt(), F64(rng.between(-650, 650)), F64(rng.between(-650, 650)))
+        tab.pointer_down()
+        tab.pointer_up()
+      }
+      else => wait(1s)
+    }
+  }
+
+  expect seen.size >= 8
 }

@@ -1,5 +1,10 @@
 // Steps and questions for the page's tests. They go by what's drawn, as a person would.
+import json
 import test_tabs { BrowserTab, becomes_true, css, open_tab, wait }
+import ./rules/game { Game }
+import ./rules/transcript { Transcript }
+import ./state/keeping { Snapshot }
+import ./state/preferences { Pace }
 import ./views/alphabet { tube_for }
 
 // Sound needs Chromium, which is slower than the simulated browser.
@@ -11,6 +16,23 @@ pub fn open_game(rival: Str = "A friend", is_muted: Bool = true, seed: Int = 7) 
   tab.click(css("button", showing: rival))
   tab.click("Play")
   tab
+}
+
+// A game on quilt 7 whose every word has gone as far out as it could.
+pub fn wandered(turns: Int) -> Game {
+  var game = Game(7, :noodles)
+  for _ in 0..turns {
+    game.play(game.moves().max_by(move => move.landing().depth()) else panic("there's a move"))
+  }
+
+  game
+}
+
+// What the browser would keep of this game between friends.
+pub fn as_kept(game: Game, pace: Pace, ms_left: Int) -> Text {
+  snapshot = Snapshot { transcript: Transcript(game), opponent: :friend, pace, ms_left }
+  versioned = json.encode(snapshot).replace(`"seed"`, `"stet_version":3,"seed"`)
+  `{"stamp":1,"snapshot":` + versioned + `}`
 }
 
 pub fn quilt() -> Text { css(".board svg:last-of-type") }

@@ -1,12 +1,9 @@
 // Long and careless sessions.
-import json
 import test_tabs { BrowserTab, css, open_blank_tab, open_tab, wait }
 import ./helpers {
-  distances, position_of_patch, letters_drawn, open_game, position_of, sew, text_of, type_letters,
+  as_kept, distances, position_of_patch, letters_drawn, open_game, position_of, sew, text_of, type_letters, wandered,
 }
 import ./rules/game { Game }
-import ./rules/transcript { Transcript }
-import ./state/keeping { Snapshot }
 
 with test_tabs
 
@@ -31,26 +28,9 @@ test "following the glimmer blindly makes a word on every turn, however far from
   expect 104.0 < (noodles.0 - tea.0).hypot(noodles.1 - tea.1) < 120.0
 }
 
-fn wandered(turns: Int) -> Game {
-  var game = Game(7, :noodles)
-  for _ in 0..turns {
-    game.play(game.moves().max_by(move => move.landing().depth()) else panic("there's a move"))
-  }
-
-  game
-}
-
 fn resume(game: Game) -> BrowserTab {
-  snapshot = Snapshot {
-    transcript: Transcript(game),
-    opponent: :friend,
-    pace: :brisk,
-    ms_left: 3000,
-  }
-
   tab = open_blank_tab()
-  versioned = json.encode(snapshot).replace(`"seed"`, `"stet_version":3,"seed"`)
-  tab.store(:local, "game", `{"stamp":1,"snapshot":` + versioned + `}`)
+  tab.store(:local, "game", as_kept(game, :brisk, 3000))
   tab.visit("/")
   tab.set_frame_rate(4)
   tab.click("Resume")
