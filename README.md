@@ -130,6 +130,7 @@ A kept game, if it comes back:
 - The picture: the glimmer is drawn on the patches that were picked, neighbors still share their corners after a slide of over 150 patches, a pull of over 80 steps takes under four seconds and ends undistorted, a pin's head covers no letter, a tap finds the patch that's drawn there, and the controls stay off the quilt in windows of many shapes.
 - That only a tap sews, and never a drag. It's tried on generated presses, by mouse and by finger.
 - When the advice says that a word has been sewn already, and that running out of time on one loses the turn.
+- That a window of 320 by 568 shows all of the advice without scrolling, and that the quilt doesn't shift as it changes. It's tried through generated play, with and without a touch screen.
 - When the controls for a word's paths and for a pull show, and that they shift nothing.
 - How well the computer plays otherwise, the clock, pausing, the pointer and the keys, and the figures that the page shows.
 

@@ -73,6 +73,11 @@ main.street {
   main.street.demo { --tray: 2.6rem; }
 }
 
+/* The quilt shrinks no further here, so the rest closes up, to keep the advice in the window. */
+@media (orientation: portrait) and (max-height: 37rem) {
+  main.street { --tray: 6.75rem; --squeezed: 0.25rem; }
+}
+
 /* In a narrow window, the menu takes the rules' column too, and they go underneath. */
 @media (orientation: landscape) and (max-width: 70rem) {
   main.street.demo {

@@ -15,9 +15,10 @@ h1 { margin: 0; color: #fff; font-size: 1.15rem; text-shadow: 0 0 0.8em #8a63ff;
 p { margin: 0; color: var(--gold); }
 
 @media (orientation: portrait), (max-height: 32rem) {
-  header { position: static; grid-area: top; align-items: center; padding: 0.6rem 0.7rem; }
+  header { position: static; grid-area: top; align-items: center; padding: var(--squeezed, 0.6rem) 0.7rem; }
 }
 
 @media (max-width: 70rem) {
-  h1, p { font-size: 0.9rem; }
+  /* A second line would push the advice out of the window. */
+  h1, p { font-size: min(0.9rem, 4vw); }
 }

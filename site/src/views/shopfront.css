@@ -71,7 +71,7 @@ li.missed { color: var(--mist); font-style: italic; }
   }
 
   /* There's room for only the latest word. */
-  .words { height: 1.7rem; margin-top: 0.5rem; }
+  .words { height: 1.7rem; margin-top: var(--squeezed, 0.5rem); }
   li:not(:last-child) { display: none; }
 }
 
