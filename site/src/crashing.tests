@@ -1,6 +1,8 @@
 // A tab that dies with no chance to save.
-import test_tabs { BrowserTab, becomes_true, open_blank_tab }
-import ./helpers { open_game, play_turns, text_of, type_letters }
+import json
+import random
+import test_tabs { BrowserTab, becomes_true, css, open_blank_tab, wait }
+import ./helpers { letters_drawn, ms_left, open_game, play_turns, text_of, type_letters }
 
 with test_tabs
 
@@ -24,4 +26,29 @@ test "a crash just after a refused Enter gives no time back" {
   other = after_crash(tab)
   other.click("Resume")
   expect text_of(other, "[role=timer]") is "3" | "2"
+}
+
+// BEAST puts a pull on offer, and after BEE and ROW a used word can be traced.
+test "after any key or wait, what's kept has no more time than the turn that it's on" {
+  set_time_limit(180s)
+  var rng = random.new(each(0..2))
+  tab = open_game()
+  play_turns(tab, each("", "beast", "bee row"))
+  keys = ["enter", "enter", "escape", "backspace", "left", "right", "z"]
+  for _ in 0..80 {
+    match rng.below(4) {
+      0 => type_letters(tab, letters_drawn(tab, ".glimmer .tube").first_bytes(1))
+      1 => wait(1ms * rng.below(1500))
+      else => tab.press(rng.choice(keys) else panic("there are keys"))
+    }
+
+    kept = json.parse(tab.stored(:local, "game") else break)
+    turns = kept.at("snapshot").at("transcript").at("turns").items().list().size
+    is_passing =
+      text_of(tab, ".advice") is "Sewing…" | "Pulling back…" | "Out of time. The turn passes."
+    expect turns == tab.count(css(".words li")) + if is_passing { 1 } else { 0 }
+    if not is_passing {
+      expect kept.at("snapshot").at("ms_left").int() <= ms_left(tab)
+    }
+  }
 }

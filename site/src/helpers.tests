@@ -101,6 +101,12 @@ pub fn text_of(tab: BrowserTab, selector: Str) -> Text { tab.texts(css(selector)
 
 pub fn distances(tab: BrowserTab) -> Text { text_of(tab, ".steps strong") }
 
+// The hem shows the time more exactly than the clock does.
+pub fn ms_left(tab: BrowserTab) -> Int {
+  share = tab.attribute(css(".fuse"), "stroke-dasharray")?.cut(' ').0.to_float()
+  ((share else panic("it's a number")) * 25_000.0).round().to_int() else panic("it's small")
+}
+
 // The letters that these paths draw, in the order of the alphabet.
 pub fn letters_drawn(tab: BrowserTab, selector: Str) -> Text {
   var letters = ""

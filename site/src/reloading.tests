@@ -1,7 +1,7 @@
 // A game that's brought back after a reload.
 import test_tabs { BrowserTab, becomes_true, css, open_tab, wait }
 import ./helpers {
-  distances, letters_drawn, open_game, play_turns, position_of, position_of_patch, pull, pulls, sew,
+  distances, letters_drawn, ms_left, open_game, play_turns, position_of, position_of_patch, pull, pulls, sew,
   text_of, type_letters,
 }
 
@@ -111,12 +111,6 @@ test "a lost turn stays lost, and the rival, the pace and the opener are the gam
   expect tab.is_visible("A draw")
   tab.click("Play again")
   expect text_of(tab, ".advice").starts_with("Noodle Bar")
-}
-
-// The hem shows the time more exactly than the clock does.
-fn ms_left(tab: BrowserTab) -> Int {
-  share = tab.attribute(css(".fuse"), "stroke-dasharray")?.cut(' ').0.to_float()
-  ((share else panic("it's a number")) * 25_000.0).round().to_int() else panic("it's small")
 }
 
 test "a reload adds no time, loses a second at most, and loses none during a pause" {
