@@ -1,8 +1,8 @@
 // A game that's brought back after a reload.
 import test_tabs { BrowserTab, becomes_true, css, open_tab, wait }
 import ./helpers {
-  distances, letters_drawn, ms_left, open_game, play_turns, position_of, position_of_patch, pull, pulls, sew,
-  text_of, type_letters,
+  distances, letters_drawn, ms_left, open_game, play_turns, position_of, position_of_patch, pull,
+  pulls, sew, text_of, type_letters,
 }
 
 with test_tabs

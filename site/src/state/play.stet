@@ -122,8 +122,11 @@ fn settled_transcript() -> Transcript? {
 }
 
 fn take_snapshot() -> Snapshot? {
-  left = if @is_settled { timer.allowed } else { timer.surely_left }
-  Snapshot { opponent: try @opponent, transcript: try @transcript, pace: @pace, ms_left: left.ms() }
+  written = try @transcript
+
+  // Only a turn that hasn't begun yet has all of its time.
+  left = if written.turns.size > @game.turns.size { timer.allowed } else { timer.surely_left }
+  Snapshot { opponent: try @opponent, transcript: written, pace: @pace, ms_left: left.ms() }
 }
 
 // An address such as ?quilt=7 always gives the same quilt.
