@@ -2,9 +2,25 @@
 import json
 import random
 import test_tabs { BrowserTab, becomes_true, css, open_blank_tab, wait }
-import ./helpers { letters_drawn, ms_left, open_game, play_turns, text_of, type_letters }
+import ./helpers { as_kept, letters_drawn, ms_left, open_game, play_turns, text_of, type_letters }
+import ./rules/game { Game }
 
 with test_tabs
+
+fn lost(turns: Int) -> Game {
+  var game = Game(7, :noodles)
+  for _ in 0..turns { game.pass() }
+  game
+}
+
+fn open_with(game: Game, time_left: Int) -> BrowserTab {
+  tab = open_blank_tab()
+  tab.store(:local, "preferences", `{"is_muted":true}`)
+  tab.store(:local, "game", as_kept(game, :steady, time_left))
+  tab.visit("/")
+  tab.set_frame_rate(4)
+  tab
+}
 
 // Opens another browser, with just what this tab's has kept at this instant.
 fn after_crash(tab: BrowserTab, browser: Str = "other") -> BrowserTab {
@@ -51,4 +67,16 @@ test "after any key or wait, what's kept has no more time than the turn that it'
       expect kept.at("snapshot").at("ms_left").int() <= ms_left(tab)
     }
   }
+}
+
+test "a game that comes back with no time on its last turn is forgotten once it's resumed" {
+  set_time_limit(120s)
+  tab = open_with(lost(23), 25_000)
+  tab.click("Resume")
+  wait(24700ms)
+  other = after_crash(tab)
+  other.click("Resume")
+  expect becomes_true(2s, () => other.is_visible("A draw"))
+  other.reload()
+  expect other.is_visible("Play")
 }
