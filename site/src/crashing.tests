@@ -1,7 +1,7 @@
 // A tab that dies with no chance to save.
 import json
 import random
-import test_tabs { BrowserTab, becomes_true, css, open_blank_tab, wait }
+import test_tabs { BrowserTab, becomes_true, css, open_blank_tab, open_tab, wait }
 import ./helpers { as_kept, letters_drawn, ms_left, open_game, play_turns, text_of, type_letters }
 import ./rules/game { Game }
 
@@ -79,4 +79,36 @@ test "a game that comes back with no time on its last turn is forgotten once it'
   expect becomes_true(2s, () => other.is_visible("A draw"))
   other.reload()
   expect other.is_visible("Play")
+}
+
+type Finish = resume_with_no_time | enter | time_on_a_word | time_on_nothing
+
+test "however a game is finished, and whichever tab saved it last, it never comes back" {
+  set_time_limit(120s)
+  finish = each(Finish.all)
+  tab = open_with(lost(23), if finish == :resume_with_no_time { 0 } else { each(1, 2000) })
+  if finish != :resume_with_no_time { tab.click("Resume") }
+  if finish is :enter | :time_on_a_word { type_letters(tab, "her") }
+
+  // Another tab may take the game up, before a person last plays in this one.
+  if finish != :resume_with_no_time and each(false, true) {
+    second = open_tab("/")
+    second.click("Resume")
+    second.close()
+    if finish != :enter { tab.press("right") }
+  }
+
+  match finish {
+    :resume_with_no_time => if each(false, true) {
+      tab.press("escape")
+    } else {
+      tab.click("Resume")
+    }
+    :enter => tab.press("enter")
+    :time_on_a_word | :time_on_nothing => wait(2s)
+  }
+
+  expect after_crash(tab, browser: "at once").is_visible("Play")
+  expect becomes_true(3s, () => tab.is_visible("Play again"))
+  expect after_crash(tab, browser: "later").is_visible("Play")
 }
