@@ -44,9 +44,10 @@ An address that ends in `?quilt=7`, or any other whole number of up to 18 digits
 A game under way is kept in this browser. Reloading, or opening the page later, brings it back paused, and it goes on just as it would have.
 
 - **A reload never changes a game.** It takes back no word, gives back no turn and adds no time, though the turn may lose up to a second. A word counts from the moment it's sewn, a pull from the moment it's made, and a turn is lost from the moment its time runs out. A word that was only being traced is unpicked, and a pull that was only aimed is called off.
+- **A crash is like a reload.** Whenever the tab dies, the game comes back with no more time than it had, and never once it's finished.
 - **A game is forgotten** once its last word is sewn or its last turn lost, and by Leave this game. The first screen's game is never kept.
 - **An address that asks for a different quilt** shows the first screen, and the kept game stays until Play is pressed. One that asks for no quilt brings back whichever game is kept.
-- **Tabs never disturb each other's play,** and the game that was played in last is the one that's kept. Playing is starting, resuming, tracing, sewing, aiming or pulling. It isn't opening, pausing or closing a tab, or what the clock and the computer do there. Leaving a game doesn't forget what has been played since in another tab.
+- **Tabs never disturb each other's play,** and the game that was played in last is the one that's kept. Playing is starting, resuming, tracing, sewing, aiming or pulling. It isn't opening, pausing or closing a tab, or what the clock and the computer do there. So if they finish a game in one tab after it's been played in another, the other's stays kept. Leaving a game doesn't forget what has been played since in another tab.
 - **A page that Back or Forward returns to** shows just what reloading it would.
 - **A paused tab catches up** when it's resumed, if its own game has been played on in another tab and is still the kept one. It stays paused, and says where things stand. If only the other tab's clock has run, it takes that time and goes straight on. So does a tab that already has all the kept turns and more, with its own turns and time.
 - **Only one game is kept, and only that one is caught up with.** Games that were begun separately are different games, even on the same quilt. If a tab's game has since been finished, left or replaced in another, resuming it goes on from where that tab stood, and makes it the kept game. So does playing in a tab that was never paused.
@@ -124,6 +125,7 @@ A kept game, if it comes back:
 - That games which were kept before there were pulls, or before words were used up, come back, and which patches are relit if one offers only used words.
 - That a game that was really played does come back, with the same letters, and goes on alike. It's tried after every turn of generated games against each rival.
 - What the page keeps and when, and so that a reload takes back no word, gives back no turn and adds no time. Also which address and which tab get the game, that a turn which the computer wouldn't have played is refused, and that the page opens with damaged or full storage.
+- That a crash adds no time, which is tried after generated keys and waits, and that it brings back no finished game.
 - That resuming an old tab of the kept game takes back no turn, which is tried on generated ways between tabs. That Back and Forward show what a reload would is tried on the built site, by test/cached_pages.mjs.
 - That the signs start exactly five steps away, on opposite sides, and that a quilt with no room for them out of the first word's reach gives way to the next one. About one in 50 million does.
 - That every patch which a word or a pull leaves is relit, which letters and which word relighting chooses, and which path typing takes first.

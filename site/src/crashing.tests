@@ -7,9 +7,9 @@ import ./rules/game { Game }
 
 with test_tabs
 
-fn lost(turns: Int) -> Game {
+fn all_but_one_turn_lost() -> Game {
   var game = Game(7, :noodles)
-  for _ in 0..turns { game.pass() }
+  for _ in 0..23 { game.pass() }
   game
 }
 
@@ -71,7 +71,7 @@ test "after any key or wait, what's kept has no more time than the turn that it'
 
 test "a game that comes back with no time on its last turn is forgotten once it's resumed" {
   set_time_limit(120s)
-  tab = open_with(lost(23), 25_000)
+  tab = open_with(all_but_one_turn_lost(), 25_000)
   tab.click("Resume")
   wait(24700ms)
   other = after_crash(tab)
@@ -86,7 +86,10 @@ type Finish = resume_with_no_time | enter | time_on_a_word | time_on_nothing
 test "however a game is finished, and whichever tab saved it last, it never comes back" {
   set_time_limit(120s)
   finish = each(Finish.all)
-  tab = open_with(lost(23), if finish == :resume_with_no_time { 0 } else { each(1, 2000) })
+  tab = open_with(
+    all_but_one_turn_lost(),
+    if finish == :resume_with_no_time { 0 } else { each(1, 2000) },
+  )
   if finish != :resume_with_no_time { tab.click("Resume") }
   if finish is :enter | :time_on_a_word { type_letters(tab, "her") }
 

@@ -1,7 +1,8 @@
 // Long and careless sessions.
 import test_tabs { BrowserTab, css, open_blank_tab, open_tab, wait }
 import ./helpers {
-  as_kept, distances, position_of_patch, letters_drawn, open_game, position_of, sew, text_of, type_letters, wandered,
+  as_kept, distances, position_of_patch, letters_drawn, open_game, position_of, sew, text_of,
+  type_letters, wandered,
 }
 import ./rules/game { Game }
 

@@ -78,6 +78,11 @@ pub fn keep(snapshot: Snapshot) {
   save(snapshot, drawn)
 }
 
+// A person has played this tab's game to its end, so it's forgotten, whichever tab saved it last.
+pub fn finish() {
+  if read() is some(kept) and kept.game_id() == @game_id { erase() }
+}
+
 // This tab's game has moved on by itself, or is over. That never displaces another tab's.
 pub fn update(latest: Snapshot?) {
   some(:drawn(drawn)) = @stamp else return

@@ -198,7 +198,8 @@ fn catch_up() -> Bool {
 
 // Only what a person does makes this the kept game, and not what the clock or the computer does.
 fn keep_game() {
-  if @snapshot is some(snapshot) { keeping.keep(snapshot) }
+  if not @is_under_way { return }
+  if @snapshot is some(snapshot) { keeping.keep(snapshot) } else { keeping.finish() }
 }
 
 // Each try at tracing, sewing, aiming or pulling ends here, with the reason if it was refused.
