@@ -2,7 +2,10 @@
 // pages that Back and Forward return to as they were left, which a page test can't.
 import random
 import test_tabs { BrowserTab, css, open_blank_tab, open_tab, wait }
-import ./helpers { distances, letters_drawn, open_game, play_turns, sew, text_of, type_letters }
+import ./helpers {
+  as_kept, distances, letters_drawn, open_game, play_turns, position_of_patch, sew, text_of,
+  type_letters, wandered,
+}
 
 with test_tabs
 
@@ -197,4 +200,20 @@ test "however a person goes between tabs, resuming one takes back no turn of its
     wait(1ms * rng.below(4000))
     if tab.stored(:local, "game") is none { return }
   }
+}
+
+test "a tab catches up from the first turn to the last, however far the game has wandered" {
+  set_time_limit(120s)
+  game = wandered(23)
+  tab = open_blank_tab()
+  tab.store(:local, "preferences", `{"is_muted":true}`)
+  tab.store(:local, "game", as_kept(wandered(0), :steady, 25_000))
+  tab.visit("/")
+  tab.store(:local, "game", as_kept(game, :steady, 9000))
+  tab.click("Resume")
+  expect tab.is_visible("Paused") and turns_shown(tab) == 23
+  tab.click("Resume")
+  wait(1s)
+  expect position_of_patch(tab, game.needle.name()) == (0.0, 0.0)
+  expect text_of(tab, "[role=timer]") == "8" and tab.count(css("[d*=NaN], [transform*=NaN]")) == 0
 }
