@@ -47,10 +47,10 @@ A game under way is kept in this browser. Reloading, or opening the page later, 
 - **A crash is like a reload.** Whenever the tab dies, the game comes back with no more time than it had, and never once it's finished.
 - **A game is forgotten** once its last word is sewn or its last turn lost, and by Leave this game. The first screen's game is never kept.
 - **An address that asks for a different quilt** shows the first screen, and the kept game stays until Play is pressed. One that asks for no quilt brings back whichever game is kept.
-- **Tabs never disturb each other's play,** and the game that was played in last is the one that's kept. Playing is starting, resuming, tracing, sewing, aiming or pulling. It isn't opening, pausing or closing a tab, or what the clock and the computer do there. So if they finish a game in one tab after it's been played in another, the other's stays kept. Leaving a game doesn't forget what has been played since in another tab.
+- **Tabs never disturb each other's play,** and the game that was played in last is the one that's kept. Playing is starting, resuming, tracing, sewing, aiming or pulling. It isn't opening, pausing or closing a tab, or what the clock and the computer do there. So if the clock or the computer ends a game in one tab after a person has taken it up in another, it stays kept for that one. Leaving a game doesn't forget what has been played since in another tab.
 - **A page that Back or Forward returns to** shows just what reloading it would.
-- **A paused tab catches up** when it's resumed, if its own game has been played on in another tab and is still the kept one. It stays paused, and says where things stand. If only the other tab's clock has run, it takes that time and goes straight on. So does a tab that already has all the kept turns and more, with its own turns and time.
-- **Only one game is kept, and only that one is caught up with.** Games that were begun separately are different games, even on the same quilt. If a tab's game has since been finished, left or replaced in another, resuming it goes on from where that tab stood, and makes it the kept game. So does playing in a tab that was never paused.
+- **A paused tab catches up** when it's resumed, if its own game has been played on in another tab and is still the kept one. It stays paused, and says where things stand. If nothing has happened there but the clock running down, it takes that tab's time and goes straight on. A tab that already has all the kept turns, and more, just goes on.
+- **Only one game is kept, and only that one is caught up with.** Games that were begun separately are different games, even on the same quilt. If a tab's game has since been finished, left or replaced in another, resuming it goes on from where that tab stood, and makes it the kept game. Playing in a tab that was never paused does the same.
 - **Whatever the browser has kept, the page opens,** and a game that comes back offers a playable word. If it's damaged or couldn't have been played, the first screen shows, with your choices intact. That includes a game with more time than a turn allows, with a pull or a repeated word that wasn't allowed, or with a turn that its computer wouldn't have played.
 - **A game that was kept before there were pulls still comes back,** with both pulls and the pins that its words earned. The computer's words from that time stand, even where it would now pull. From then on it plays by today's rules.
 - **A game that was kept before words were used up still comes back,** even with a word in it twice, and its words are used up from then on. It has the letters that it had, unless they offer only used words. Then the patches that the needle last left are relit.
