@@ -1,11 +1,27 @@
-// The advice under the quilt, in a small window.
+// The advice under the quilt: what it says, and that it fits a small window.
 import random
 import test_tabs { BrowserTab, css, open_blank_tab, wait }
 import ./helpers {
-  as_kept, letters_drawn, open_game, play_turns, quilt, text_of, type_letters, wandered,
+  as_kept, distances, letters_drawn, open_game, play_turns, quilt, sew, text_of, type_letters,
+  wandered,
 }
 
 with test_tabs
+
+test "the advice follows a word as it's traced, and mentions a pull while one is on offer" {
+  tab = open_game()
+  type_letters(tab, "he")
+  expect text_of(tab, ".advice") == "Keep following the glimmer."
+  tab.press("r")
+  expect text_of(tab, ".advice") == "That’s a word. Sew it, or tap its last letter again."
+  tab.press("escape")
+  sew(tab, "beast")
+  type_letters(tab, "ho")
+  expect text_of(tab, ".advice") == "Keep following the glimmer, or pull back to your pin."
+  type_letters(tab, "use")
+  expect text_of(tab, ".advice") == "That’s a word. Sew it, or pull back to your pin."
+  expect distances(tab) == "9 → 12|10 → 14"
+}
 
 fn shows_all_the_advice(tab: BrowserTab, width: Int, height: Int) -> Bool {
   advice = tab.bounding_box(css(".advice"))

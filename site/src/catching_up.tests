@@ -3,7 +3,7 @@
 import random
 import test_tabs { BrowserTab, css, open_blank_tab, open_tab, wait }
 import ./helpers {
-  as_kept, distances, letters_drawn, open_game, play_turns, position_of_patch, sew, text_of,
+  as_kept, distances, letters_drawn, open_game, play_turns, position_of_patch, pulls, sew, text_of,
   type_letters, wandered,
 }
 
@@ -43,6 +43,38 @@ test "a paused tab catches up with its game, and stays paused until it's resumed
   expect first.count(css("dialog .guide")) == 1
   first.reload()
   expect distances(first) == "9|5"
+}
+
+test "catching up calls off the pull that a paused tab had aimed" {
+  set_time_limit(120s)
+  first = open_game()
+  sew(first, "beast")
+  first.press("left")
+  first.click("Pause and rules")
+  play_elsewhere("< hero")
+  first.click("Resume")
+  expect first.is_visible("Paused") and pulls(first) == "2 pulls|1 pull"
+  expect text_of(first, "dialog p").ends_with(
+    "It’s turn 4, and the Tea House plays next. The Noodle Bar is 8 steps away, and the Tea House 2."
+  )
+  first.click("Resume")
+  expect not first.is_visible("Paused") and distances(first) == "8|2"
+  expect first.count(css(".way")) == 0 and first.is_disabled("Sew")
+}
+
+test "a game that the Tea House opened after Play again catches up too" {
+  set_time_limit(120s)
+  first = open_game()
+  play_turns(first, "taken tell gum")
+  expect text_of(first, ".turns") == "The shops are shut"
+  first.click("Play again")
+  first.click("Pause and rules")
+  play_elsewhere("her")
+  first.click("Resume")
+  expect text_of(first, ".shopfront.tea li") == "HER"
+  expect text_of(first, "dialog p").ends_with(
+    "It’s turn 2, and the Noodle Bar plays next. The Noodle Bar is 8 steps away, and the Tea House 3."
+  )
 }
 
 test "it catches up though it was frozen, and heard nothing" {

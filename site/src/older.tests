@@ -1,5 +1,5 @@
 // Games that the page kept before there were pulls, or before words were used up.
-import test_tabs { BrowserTab, becomes_true, css, open_blank_tab, wait }
+import test_tabs { BrowserTab, becomes_true, css, open_blank_tab, open_tab, wait }
 import ./helpers { distances, letters_drawn, pulls, sew, text_of }
 
 with test_tabs
@@ -52,6 +52,22 @@ test "the computer's word stands where it would now pull, through later reloads 
   expect becomes_true(27s, () => text_of(tab, ".shopfront.noodles li") == "BEAST|too slow")
   tab.reload()
   expect tab.is_visible("Resume") and text_of(tab, ".words li") == "BEAST|too slow|APT"
+}
+
+test "the computer's word stands when an older game catches up, and after a reload" {
+  set_time_limit(120s)
+  first = open_older([beast, apt], "apprentice")
+  second = open_tab("/?quilt=7")
+  second.set_frame_rate(4)
+  second.click("Resume")
+  expect becomes_true(35s, () => text_of(second, ".shopfront.tea li") == "APT|AIL")
+  second.close()
+  first.click("Resume")
+  expect first.is_visible("Paused") and distances(first) == "7|9"
+  expect text_of(first, "dialog p").contains("It’s turn 5,")
+  first.click("Resume")
+  first.reload()
+  expect distances(first) == "7|9" and text_of(first, ".words li") == "BEAST|too slow|APT|AIL"
 }
 
 test "on its next turn, an older game's computer pulls like any other" {

@@ -113,6 +113,19 @@ test "a lost turn stays lost, and the rival, the pace and the opener are the gam
   expect text_of(tab, ".advice").starts_with("Noodle Bar")
 }
 
+test "a game at 45 s a turn comes back with its time, and the next turn has all 45" {
+  tab = open_tab("/?quilt=7")
+  tab.set_frame_rate(4)
+  tab.store(:local, "preferences", `{"opponent":"friend","is_muted":true}`)
+  for button in ["45 s", "Play"] { tab.click(button) }
+  expect text_of(tab, "[role=timer]") == "45"
+  wait(5s)
+  reload_and_resume(tab)
+  expect text_of(tab, "[role=timer]") is "40" | "39"
+  sew(tab, "bee")
+  expect text_of(tab, ".advice").starts_with("Tea House") and text_of(tab, "[role=timer]") == "45"
+}
+
 test "a reload adds no time, loses a second at most, and loses none during a pause" {
   set_time_limit(120s)
   tab = open_game()

@@ -1,4 +1,4 @@
-import test_tabs { becomes_true, css, open_tab, wait }
+import test_tabs { becomes_true, css, open_blank_tab, open_tab, wait }
 import ./helpers {
   distances, open_game, play_turns, position_of_patch, pulls, sew, text_of, type_letters,
 }
@@ -14,6 +14,22 @@ test "the computer plays itself on the first screen, and Play cuts it off in mid
   wait(5s)
   expect text_of(tab, ".keeper") == "You|Apprentice" and text_of(tab, ".steps strong") == "5|5"
   expect text_of(tab, ".word") == "" and position_of_patch(tab, "o") == (0.0, 0.0)
+}
+
+test "with reduced motion the first screen keeps still, but the computer plays in a real game" {
+  set_time_limit(120s)
+  tab = open_blank_tab()
+  tab.set_reduced_motion(true)
+  tab.visit("/?quilt=7")
+  tab.set_frame_rate(4)
+  wait(20s)
+  expect text_of(tab, ".word") == "" and position_of_patch(tab, "o") == (0.0, 0.0)
+  tab.click(css("button", showing: "Master"))
+  tab.click("Play")
+  sew(tab, "taken")
+  expect text_of(tab, ".advice") == "The Tea House is choosing a word…"
+  expect becomes_true(6s, () => text_of(tab, ".shopfront.tea li") == "URN")
+  expect distances(tab) == "4|6"
 }
 
 test "the computer answers, and neither keys nor a pause change its word" {

@@ -1,6 +1,6 @@
 import random
 import test_tabs { becomes_true, css, wait }
-import ./helpers { click_patch, open_game, point_at_patch, sew, text_of, type_letters }
+import ./helpers { click_patch, distances, open_game, point_at_patch, sew, text_of, type_letters }
 
 with test_tabs
 
@@ -152,6 +152,20 @@ test "a drag that outlasts its turn doesn't trace for the rival" {
   wait(27s)
   point_at_patch(tab, "o2")
   expect text_of(tab, ".advice").starts_with("Tea House") and text_of(tab, ".word") == ""
+}
+
+test "a press that's held on the last letter sews nothing, even as it lifts on the next turn" {
+  set_time_limit(120s)
+  tab = open_game()
+  type_letters(tab, "her")
+  point_at_patch(tab, "o031")
+  tab.pointer_down()
+  wait(5s)
+  expect text_of(tab, ".word") == "HER" and text_of(tab, ".words li") == ""
+  expect becomes_true(25s, () => text_of(tab, ".advice").starts_with("Tea House"))
+  tab.pointer_up()
+  expect text_of(tab, ".words li") == "HER" and distances(tab) == "8|3"
+  expect text_of(tab, ".word") == "" and text_of(tab, ".advice").starts_with("Tea House")
 }
 
 test "at closing time the nearer sign wins" {

@@ -84,6 +84,13 @@ test "a word can be cut back, begun again or cleared" {
   expect text_of(tab, ".word") == "" and tab.is_disabled("Unpick a letter")
 }
 
+test "a letter is traced with Shift held, but not with Ctrl or Alt" {
+  tab = open_game()
+  (keys, traced) = each(("ctrl+h", ""), ("alt+h", ""), ("shift+h", "H"))
+  tab.press(keys)
+  expect text_of(tab, ".word") == traced
+}
+
 // TAKE has an N on two of its sides.
 test "the right arrow moves a typed word to its other path, and then back" {
   tab = open_game()
