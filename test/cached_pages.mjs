@@ -104,7 +104,10 @@ const sequels = {
   "nothing": tab => visit(tab, "/?quilt=82"),
   "another game on its quilt": async tab => {
     await start(tab, "/?quilt=7&again")
-    await type(tab, ..."her", "Enter")
+
+    // This pauses, or the next turn's clock could start on a slow machine. The page would then save
+    // its time once more as it went, which can be after the one that Back returns to has read it.
+    await type(tab, ..."her", "Enter", "Escape")
   },
   "a game on another quilt": tab => start(tab, "/?quilt=82"),
   "a game that's left, and another rival": async tab => {
