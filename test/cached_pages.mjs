@@ -64,21 +64,24 @@ async function playOn(tab, ...words) {
   await sew(tab, ...words)
 }
 
-await withTab(async tab => {
+async function backShowsTheWordsThatWereSewnSince(tab) {
   await start(tab)
   await sew(tab, "bee")
   await playOn(tab, "row", "beer")
   await go(tab, -1)
   assert.equal(await tab.run(texts("dialog h2, .steps strong")), "9|5|Paused")
-})
+}
 
-await withTab(async tab => {
+async function backShowsTheFirstScreenIfTheGameWasWonSince(tab) {
   await start(tab)
   await sew(tab, "taken")
   await playOn(tab, "tell", "gum")
   await go(tab, -1)
   assert.equal(await tab.run(texts("dialog h2, .start")), "Play")
-})
+}
+
+await withTab(backShowsTheWordsThatWereSewnSince)
+await withTab(backShowsTheFirstScreenIfTheGameWasWonSince)
 
 // All that a person sees, apart from the game that the first screen's computer is playing.
 const screen = `JSON.stringify([

@@ -77,7 +77,7 @@ test "a game that the Tea House opened after Play again catches up too" {
   )
 }
 
-test "it catches up though it was frozen, and heard nothing" {
+test "a paused tab catches up though it was frozen, and heard nothing" {
   first = paused_after_bee()
   elsewhere = open_blank_tab(browser: "other")
   elsewhere.store(:local, "game", first.stored(:local, "game"))
@@ -90,7 +90,7 @@ test "it catches up though it was frozen, and heard nothing" {
   expect first.is_visible("Paused") and distances(first) == "9|1"
 }
 
-test "it catches up with the time that was used, and keeps its word if the other tab only looked" {
+test "a tab catches up with the time that was used, and keeps its word if the other only looked" {
   first = open_game()
   type_letters(first, "he")
   first.click("Pause and rules")
@@ -104,7 +104,7 @@ test "it catches up with the time that was used, and keeps its word if the other
   expect text_of(first, ".word, [role=timer]") == if is_resumed { "|15" } else { "HE|25" }
 }
 
-test "it takes the time of a clock that's still running elsewhere, and stops only for a turn" {
+test "a tab takes the time of a clock that's still running elsewhere, and stops only for a turn" {
   set_time_limit(120s)
   first = open_game()
   type_letters(first, "her")
@@ -157,7 +157,7 @@ test "a game that was begun separately is another game, even with the same quilt
   expect distances(first) == "7|4"
 }
 
-test "so is one that's begun by Play again" {
+test "a game that's begun by Play again is another game than the one before it" {
   set_time_limit(120s)
   first = open_game()
   sew(first, "taken")

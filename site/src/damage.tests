@@ -45,7 +45,7 @@ test "a game that's been cut off, or given a word that isn't there, is passed ov
   )
 }
 
-test "so is a game that couldn't have been played" {
+test "a game that couldn't have been played is passed over" {
   (right, wrong) = each(
     ("20000", "25001"),
     ("20000", "-1"),
@@ -79,13 +79,13 @@ test "a game with a pull that wasn't allowed is passed over" {
   expect_a_fresh_start(open_with(pulled.replace(right, wrong)))
 }
 
-test "so is a game with a word that was sewn again after it was used up" {
+test "a game with a word that was sewn again after it was used up is passed over" {
   allowing = each(-1, 0, 2, 3, 4)
   tab = open_with(repeated.replace(`repeats":3`, `repeats":` + "{allowing}"))
   if allowing == 3 { expect distances(tab) == "12|10" } else { expect_a_fresh_start(tab) }
 }
 
-test "so is what isn't a game at all, however large" {
+test "what isn't a game at all is passed over, however large it is" {
   set_time_limit(120s)
   kept = each(
     "",

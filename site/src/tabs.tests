@@ -42,7 +42,7 @@ test "neither the clock nor the computer in another tab displaces the kept game"
   expect text_of(first, ".words li").starts_with("{turn}|") and kept_words() == "PAR"
 }
 
-test "nor does hiding, closing or reloading another tab, or leaving its game" {
+test "hiding, closing or reloading another tab, or leaving its game, doesn't displace the kept one" {
   first = open_game()
   second = open_game(seed: 82)
   sew(second, "par")

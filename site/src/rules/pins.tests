@@ -130,7 +130,7 @@ test "the apprentice pulls whenever it may, and its betters unless they're neare
     and Skill.all.map(skill => chooses_to_pull(game, skill)) == pulling
 }
 
-test "level isn't nearer" {
+test "the tailor and the master pull when the signs are level, since level isn't nearer" {
   game = after("HUNK EGO")
   expect steps(game) == (10, 10) and chooses_to_pull(game, each(Skill.tailor, Skill.master))
 }
