@@ -2,8 +2,8 @@
 import random
 import test_tabs { BrowserTab, css, open_blank_tab, wait }
 import ./helpers {
-  as_kept, distances, letters_drawn, open_game, play_turns, quilt, sew, text_of, type_letters,
-  wandered,
+  as_kept, distances, letters_drawn, load_kept, open_game, play_turns, quilt, sew, text_of,
+  type_letters, wandered,
 }
 
 with test_tabs
@@ -50,10 +50,7 @@ test "whatever the advice says, a small phone shows it all, and the quilt never 
   tab = open_blank_tab()
   if each(false, true) { tab.add_touch_screen() }
   tab.resize(320, 568)
-  tab.store(:local, "preferences", `{"is_muted":true}`)
-  tab.store(:local, "game", as_kept(wandered(turns), :brisk, 3000).replace("friend", rival))
-  tab.visit("/")
-  tab.set_frame_rate(4)
+  load_kept(tab, as_kept(wandered(turns), :brisk, 3000).replace("friend", rival))
   tab.click("Resume")
   board = tab.bounding_box(css(".board"))
   var rng = random.new(turns), seen = Set<Text>()

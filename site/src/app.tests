@@ -1,6 +1,7 @@
 import test_tabs { css, open_tab }
 import ./helpers {
-  distances, letters_drawn, open_game, position_of, position_of_patch, sew, text_of, type_letters,
+  distances, letters_drawn, open_game, position_of, position_of_patch, reload_and_resume, sew,
+  text_of, type_letters,
 }
 
 with test_tabs
@@ -91,8 +92,7 @@ test "muting is remembered" {
   tab = open_game(is_muted: false)
   expect tab.attribute("Mute", "aria-pressed") == "false"
   tab.click("Mute")
-  tab.reload()
-  tab.click("Resume")
+  reload_and_resume(tab)
   expect tab.attribute("Mute", "aria-pressed") == "true"
 }
 

@@ -1,10 +1,10 @@
 // An old page of a game that has been played on since. test/cached_pages.mjs tries the
 // pages that Back and Forward return to as they were left, which a page test can't.
 import random
-import test_tabs { BrowserTab, css, open_blank_tab, open_tab, wait }
+import test_tabs { BrowserTab, css, open_tab, wait }
 import ./helpers {
-  as_kept, distances, letters_drawn, open_game, play_turns, position_of_patch, pulls, sew, text_of,
-  type_letters, wandered,
+  as_kept, distances, kept_text, letters_drawn, open_game, open_kept, play_turns, position_of_patch,
+  pulls, resume_in_new_tab, sew, text_of, type_letters, wandered,
 }
 
 with test_tabs
@@ -19,9 +19,7 @@ fn paused_after_bee() -> BrowserTab {
 }
 
 fn play_elsewhere(turns: Str) {
-  tab = open_tab("/")
-  tab.set_frame_rate(4)
-  tab.click("Resume")
+  tab = resume_in_new_tab()
   play_turns(tab, turns)
   tab.close()
 }
@@ -79,13 +77,11 @@ test "a game that the Tea House opened after Play again catches up too" {
 
 test "a paused tab catches up though it was frozen, and heard nothing" {
   first = paused_after_bee()
-  elsewhere = open_blank_tab(browser: "other")
-  elsewhere.store(:local, "game", first.stored(:local, "game"))
-  elsewhere.visit("/")
+  elsewhere = open_kept(kept_text(first), browser: "other")
   elsewhere.click("Resume")
   type_letters(elsewhere, "row")
   elsewhere.press("enter")
-  first.store(:local, "game", elsewhere.stored(:local, "game"), is_heard: false)
+  first.store(:local, "game", kept_text(elsewhere), is_heard: false)
   first.click("Resume")
   expect first.is_visible("Paused") and distances(first) == "9|1"
 }
@@ -123,8 +119,7 @@ test "a tab takes the time of a clock that's still running elsewhere, and stops 
 test "a tab that's ahead of the kept game goes on from its own turns" {
   set_time_limit(120s)
   first = open_game()
-  second = open_tab("/")
-  second.click("Resume")
+  second = resume_in_new_tab()
   sew(second, "bee")
   second.press("escape")
   first.press("h")
@@ -136,10 +131,7 @@ test "a tab that's ahead of the kept game goes on from its own turns" {
 }
 
 test "a game that was kept before tabs caught up is one game in every tab" {
-  first = open_blank_tab()
-  first.store(:local, "preferences", `{"is_muted":true}`)
-  first.store(:local, "game", kept_without_first_stamp)
-  first.visit("/?quilt=7")
+  first = open_kept(kept_without_first_stamp, address: "/?quilt=7")
   play_elsewhere("row")
   first.click("Resume")
   expect first.is_visible("Paused") and text_of(first, ".words li") == "BEE|ROW"
@@ -162,9 +154,7 @@ test "a game that's begun by Play again is another game than the one before it" 
   first = open_game()
   sew(first, "taken")
   first.press("escape")
-  second = open_tab("/?quilt=7")
-  second.set_frame_rate(4)
-  second.click("Resume")
+  second = resume_in_new_tab(address: "/?quilt=7")
   play_turns(second, "tell gum")
   second.click("Play again")
   second.close()
@@ -237,10 +227,7 @@ test "however a person goes between tabs, resuming one takes back no turn of its
 test "a tab catches up from the first turn to the last, however far the game has wandered" {
   set_time_limit(120s)
   game = wandered(23)
-  tab = open_blank_tab()
-  tab.store(:local, "preferences", `{"is_muted":true}`)
-  tab.store(:local, "game", as_kept(wandered(0), :steady, 25_000))
-  tab.visit("/")
+  tab = open_kept(as_kept(wandered(0), :steady, 25_000))
   tab.store(:local, "game", as_kept(game, :steady, 9000))
   tab.click("Resume")
   expect tab.is_visible("Paused") and turns_shown(tab) == 23

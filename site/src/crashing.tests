@@ -1,25 +1,20 @@
 // A tab that dies with no chance to save.
 import json
 import random
-import test_tabs { BrowserTab, becomes_true, css, open_blank_tab, open_tab, wait }
-import ./helpers { as_kept, letters_drawn, ms_left, open_game, play_turns, text_of, type_letters }
+import test_tabs { BrowserTab, becomes_true, css, open_blank_tab, wait }
+import ./helpers {
+  as_kept, letters_drawn, ms_left, open_game, open_kept, play_turns, resume_in_new_tab, text_of,
+  type_letters,
+}
 import ./rules/game { Game }
 
 with test_tabs
 
-fn all_but_one_turn_lost() -> Game {
+// What's kept of a game that has lost all of its turns but the last.
+fn kept_on_last_turn(time_left: Int) -> Text {
   var game = Game(7, :noodles)
   for _ in 0..23 { game.pass() }
-  game
-}
-
-fn open_with(game: Game, time_left: Int) -> BrowserTab {
-  tab = open_blank_tab()
-  tab.store(:local, "preferences", `{"is_muted":true}`)
-  tab.store(:local, "game", as_kept(game, :steady, time_left))
-  tab.visit("/")
-  tab.set_frame_rate(4)
-  tab
+  as_kept(game, :steady, time_left)
 }
 
 // Opens another browser, with just what this tab's has kept at this instant.
@@ -71,7 +66,7 @@ test "after any key or wait, what's kept has no more time than the turn that it'
 
 test "a game that comes back with no time on its last turn is forgotten once it's resumed" {
   set_time_limit(120s)
-  tab = open_with(all_but_one_turn_lost(), 25_000)
+  tab = open_kept(kept_on_last_turn(25_000))
   tab.click("Resume")
   wait(24700ms)
   other = after_crash(tab)
@@ -86,18 +81,13 @@ type Finish = resume_with_no_time | enter | time_on_a_word | time_on_nothing
 test "however a game is finished, and whichever tab saved it last, it never comes back" {
   set_time_limit(120s)
   finish = each(Finish.all)
-  tab = open_with(
-    all_but_one_turn_lost(),
-    if finish == :resume_with_no_time { 0 } else { each(1, 2000) },
-  )
+  tab = open_kept(kept_on_last_turn(if finish == :resume_with_no_time { 0 } else { each(1, 2000) }))
   if finish != :resume_with_no_time { tab.click("Resume") }
   if finish is :enter | :time_on_a_word { type_letters(tab, "her") }
 
   // Another tab may take the game up, before a person last plays in this one.
   if finish != :resume_with_no_time and each(false, true) {
-    second = open_tab("/")
-    second.click("Resume")
-    second.close()
+    resume_in_new_tab().close()
     if finish != :enter { tab.press("right") }
   }
 

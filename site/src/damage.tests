@@ -1,6 +1,6 @@
 // A browser that has kept something wrong, or won't keep anything.
-import test_tabs { BrowserTab, open_blank_tab, open_tab }
-import ./helpers { distances, open_game, sew, text_of }
+import test_tabs { open_tab }
+import ./helpers { distances, kept_text, open_game, open_kept, sew, text_of }
 
 with test_tabs
 
@@ -13,15 +13,9 @@ const pulled = `{"snapshot":{"transcript":{"stet_version":2,"seed":7,"opener":"n
 // What it keeps of a game that had BEE, ONE and ONE by then.
 const repeated = `{"snapshot":{"transcript":{"stet_version":3,"seed":7,"opener":"noodles","turns":[{"sewed":{"word":"BEE","sides":[1,1,1]}},{"sewed":{"word":"ONE","sides":[3,2,2]}},{"sewed":{"word":"ONE","sides":[1,2,3]}}],"turns_before_pulls":0,"turns_allowing_repeats":3},"opponent":"friend","pace":"steady","ms_left":20000},"stamp":1}`
 
-fn open_with(kept: Str) -> BrowserTab {
-  tab = open_blank_tab()
-  tab.store(:local, "preferences", `{"opponent":"friend","pace":"steady","is_muted":true}`)
-  tab.store(:local, "game", kept)
-  tab.visit("/")
-  tab
-}
-
-fn expect_a_fresh_start(tab: BrowserTab) {
+// The page has to show its first screen, with the choice of rival intact, and keep the next game.
+fn expect_passed_over(kept: Str) {
+  tab = open_kept(kept, preferences: `{"opponent":"friend","pace":"steady","is_muted":true}`)
   expect not tab.is_visible("Resume")
   tab.click("Play")
   expect text_of(tab, ".keeper") == "Player one|Player two" and text_of(tab, ".words li") == ""
@@ -30,7 +24,7 @@ fn expect_a_fresh_start(tab: BrowserTab) {
 }
 
 test "the sound game that these tests damage comes back" {
-  tab = open_with(sound)
+  tab = open_kept(sound)
   tab.click("Resume")
   expect distances(tab) == "1|9" and text_of(tab, "[role=timer]") == "20"
 }
@@ -38,11 +32,9 @@ test "the sound game that these tests damage comes back" {
 test "a game that's been cut off, or given a word that isn't there, is passed over" {
   tab = open_game()
   sew(tab, "taken")
-  kept = tab.stored(:local, "game") else panic("the game is kept")
+  kept = kept_text(tab)
   tab.close()
-  expect_a_fresh_start(
-    open_with(each(kept.first_bytes(kept.size / 2), kept.replace("TAKEN", "QUILT")))
-  )
+  expect_passed_over(each(kept.first_bytes(kept.size / 2), kept.replace("TAKEN", "QUILT")))
 }
 
 test "a game that couldn't have been played is passed over" {
@@ -59,11 +51,11 @@ test "a game that couldn't have been played is passed over" {
     ("[2,2,", "[2,9223372036854775807,"),
     (`"turns"`, `"words"`),
   )
-  expect_a_fresh_start(open_with(sound.replace(right, wrong)))
+  expect_passed_over(sound.replace(right, wrong))
 }
 
 test "a game with a pull comes back" {
-  tab = open_with(pulled)
+  tab = open_kept(pulled)
   tab.click("Resume")
   expect distances(tab) == "5|5" and text_of(tab, ".words li") == "BEAST|pulled back"
 }
@@ -76,13 +68,17 @@ test "a game with a pull that wasn't allowed is passed over" {
     (`"turns_before_pulls":0`, `"turns_before_pulls":2`),
     (`"turns_before_pulls":0`, `"turns_before_pulls":-1`),
   )
-  expect_a_fresh_start(open_with(pulled.replace(right, wrong)))
+  expect_passed_over(pulled.replace(right, wrong))
 }
 
 test "a game with a word that was sewn again after it was used up is passed over" {
   allowing = each(-1, 0, 2, 3, 4)
-  tab = open_with(repeated.replace(`repeats":3`, `repeats":` + "{allowing}"))
-  if allowing == 3 { expect distances(tab) == "12|10" } else { expect_a_fresh_start(tab) }
+  kept = repeated.replace(`repeats":3`, `repeats":` + "{allowing}")
+  if allowing == 3 {
+    expect distances(open_kept(kept)) == "12|10"
+  } else {
+    expect_passed_over(kept)
+  }
 }
 
 test "what isn't a game at all is passed over, however large it is" {
@@ -95,7 +91,7 @@ test "what isn't a game at all is passed over, however large it is" {
     sound.replace("}]", "}{",null".repeat(100_000)}]"),
     sound.replace("[2,", "[{"2,".repeat(100_000)}"),
   )
-  expect_a_fresh_start(open_with(kept))
+  expect_passed_over(kept)
 }
 
 test "with the storage full, a game plays to its end" {

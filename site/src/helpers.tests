@@ -1,6 +1,6 @@
 // Steps and questions for the page's tests. They go by what's drawn, as a person would.
 import json
-import test_tabs { BrowserTab, becomes_true, css, open_tab, wait }
+import test_tabs { BrowserTab, becomes_true, css, open_blank_tab, open_tab, wait }
 import ./rules/game { Game }
 import ./rules/transcript { Transcript }
 import ./state/keeping { Snapshot }
@@ -8,14 +8,53 @@ import ./state/preferences { Pace }
 import ./views/alphabet { tube_for }
 
 // Sound needs Chromium, which is slower than the simulated browser.
+const muted = `{"is_muted":true}`
+
 pub fn open_game(rival: Str = "A friend", is_muted: Bool = true, seed: Int = 7) -> BrowserTab {
   tab = open_tab("/?quilt={seed}")
   tab.set_frame_rate(4)
-  if is_muted { tab.store(:local, "preferences", `{"is_muted":true}`) }
+  if is_muted { tab.store(:local, "preferences", muted) }
   if tab.is_visible("Resume") { tab.click("Leave this game") }
   tab.click(css("button", showing: rival))
   tab.click("Play")
   tab
+}
+
+// Opens a tab in a browser that has kept this text as its game.
+pub fn open_kept(
+  kept: Str,
+  address: Str = "/",
+  preferences: Str = muted,
+  browser: Str = "tab",
+) -> BrowserTab {
+  tab = open_blank_tab(browser: browser)
+  load_kept(tab, kept, address, preferences)
+  tab
+}
+
+// The same, for a blank tab whose device has been set up first.
+pub fn load_kept(tab: BrowserTab, kept: Str, address: Str = "/", preferences: Str = muted) {
+  tab.store(:local, "preferences", preferences)
+  tab.store(:local, "game", kept)
+  tab.visit(address)
+  tab.set_frame_rate(4)
+}
+
+// Opens one more tab on whichever game is kept, and resumes it.
+pub fn resume_in_new_tab(address: Str = "/") -> BrowserTab {
+  tab = open_tab(address)
+  tab.set_frame_rate(4)
+  tab.click("Resume")
+  tab
+}
+
+pub fn reload_and_resume(tab: BrowserTab) {
+  tab.reload()
+  tab.click("Resume")
+}
+
+pub fn kept_text(tab: BrowserTab) -> Text {
+  tab.stored(:local, "game") else panic("a game is kept")
 }
 
 // A game on quilt 7 whose every word has gone as far out as it could.

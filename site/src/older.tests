@@ -1,6 +1,6 @@
 // Games that the page kept before there were pulls, or before words were used up.
-import test_tabs { BrowserTab, becomes_true, css, open_blank_tab, open_tab, wait }
-import ./helpers { distances, letters_drawn, pulls, sew, text_of }
+import test_tabs { BrowserTab, becomes_true, css, wait }
+import ./helpers { distances, letters_drawn, open_kept, pulls, resume_in_new_tab, sew, text_of }
 
 with test_tabs
 
@@ -8,28 +8,20 @@ const beast = `{"word":"BEAST","sides":[1,3,2,2,3]}`
 const apt = `{"word":"APT","sides":[0,0,0]}`
 
 fn open_older(turns: [Str], opponent: Str) -> BrowserTab {
-  open_kept(7, `{"seed":7,"opener":"noodles","turns":[` + turns.join(",") + `]}`, opponent)
+  open_transcript(7, `{"seed":7,"opener":"noodles","turns":[` + turns.join(",") + `]}`, opponent)
 }
 
 // Each of `words` is a word and its sides, as the page kept them while they could be repeated.
 fn open_with_repeats(seed: Int, words: [(Str, Str)], opponent: Str) -> BrowserTab {
   turns = words.map(((word, sides)) => `{"sewed":{"word":"` + word + `","sides":[` + sides + `]}}`)
   start = `{"stet_version":2,"seed":` + "{seed}" + `,"opener":"noodles","turns":[`
-  open_kept(seed, start + turns.join(",") + `],"turns_before_pulls":0}`, opponent)
+  open_transcript(seed, start + turns.join(",") + `],"turns_before_pulls":0}`, opponent)
 }
 
-fn open_kept(seed: Int, transcript: Str, opponent: Str) -> BrowserTab {
-  tab = open_blank_tab()
-  tab.store(:local, "preferences", `{"is_muted":true}`)
+fn open_transcript(seed: Int, transcript: Str, opponent: Str) -> BrowserTab {
   terms = `"opponent":"` + opponent + `","pace":"steady","ms_left":25000`
-  tab.store(
-    :local,
-    "game",
-    `{"snapshot":{"transcript":` + transcript + "," + terms + `},"stamp":1}`,
-  )
-  tab.visit("/?quilt={seed}")
-  tab.set_frame_rate(4)
-  tab
+  kept = `{"snapshot":{"transcript":` + transcript + "," + terms + `},"stamp":1}`
+  open_kept(kept, address: "/?quilt={seed}")
 }
 
 test "an older game comes back with its words and its lost turns" {
@@ -57,9 +49,7 @@ test "the computer's word stands where it would now pull, through later reloads 
 test "the computer's word stands when an older game catches up, and after a reload" {
   set_time_limit(120s)
   first = open_older([beast, apt], "apprentice")
-  second = open_tab("/?quilt=7")
-  second.set_frame_rate(4)
-  second.click("Resume")
+  second = resume_in_new_tab(address: "/?quilt=7")
   expect becomes_true(35s, () => text_of(second, ".shopfront.tea li") == "APT|AIL")
   second.close()
   first.click("Resume")

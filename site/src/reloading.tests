@@ -1,16 +1,11 @@
 // A game that's brought back after a reload.
 import test_tabs { BrowserTab, becomes_true, css, open_tab, wait }
 import ./helpers {
-  distances, letters_drawn, ms_left, open_game, play_turns, position_of, position_of_patch, pull,
-  pulls, sew, text_of, type_letters,
+  distances, kept_text, letters_drawn, ms_left, open_game, open_kept, play_turns, position_of,
+  position_of_patch, pull, pulls, reload_and_resume, sew, text_of, type_letters,
 }
 
 with test_tabs
-
-fn reload_and_resume(tab: BrowserTab) {
-  tab.reload()
-  tab.click("Resume")
-}
 
 test "a game comes back paused, as it stood, and is forgotten once it's won" {
   set_time_limit(120s)
@@ -212,7 +207,7 @@ test "an aimed pull is called off, and one that's made comes to the same quilt f
   reload_and_resume(tab)
   expect distances(tab) == "52|54" and pulls(tab) == "2 pulls|2 pulls"
   expect text_of(tab, ".advice").starts_with("Tea House")
-  aimed_at = tab.stored(:local, "game") else panic("the game is kept")
+  aimed_at = kept_text(tab)
   pull(tab)
   expect distances(tab) == "5|5" and pulls(tab) == "2 pulls|1 pull"
   swung = picture(tab)
@@ -220,10 +215,7 @@ test "an aimed pull is called off, and one that's made comes to the same quilt f
   expect swung.0[1..5].all(((x, y)) => (x.hypot(y) - 485.9).abs() < 0.2)
   tab.close()
 
-  again = open_tab("/?quilt=82")
-  again.store(:local, "game", aimed_at)
-  again.visit("/")
-  again.set_frame_rate(4)
+  again = open_kept(aimed_at)
   again.click("Resume")
   for key in ["left", "enter"] { again.press(key) }
   wait(1s)

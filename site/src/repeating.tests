@@ -1,7 +1,8 @@
 // Words that have been sewn already.
 import test_tabs { BrowserTab, css, open_tab, wait }
 import ./helpers {
-  click_patch, distances, letters_drawn, open_game, play_turns, sew, text_of, type_letters,
+  click_patch, distances, letters_drawn, open_game, play_turns, reload_and_resume, sew, text_of,
+  type_letters,
 }
 
 with test_tabs
@@ -30,8 +31,7 @@ test "a patch that leads only to a used word is dark and refused, even after a r
     expect_sewn_already(tab, "ONE", "")
     if shop == "Tea House" { break }
     play_turns(tab, "-")
-    tab.reload()
-    tab.click("Resume")
+    reload_and_resume(tab)
   }
 }
 

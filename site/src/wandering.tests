@@ -1,8 +1,8 @@
 // Long and careless sessions.
-import test_tabs { BrowserTab, css, open_blank_tab, open_tab, wait }
+import test_tabs { BrowserTab, css, wait }
 import ./helpers {
-  as_kept, distances, position_of_patch, letters_drawn, open_game, position_of, sew, text_of,
-  type_letters, wandered,
+  as_kept, distances, letters_drawn, open_game, open_kept, position_of, position_of_patch, sew,
+  text_of, type_letters, wandered,
 }
 import ./rules/game { Game }
 
@@ -29,11 +29,8 @@ test "following the glimmer blindly makes a word on every turn, however far from
   expect 104.0 < (noodles.0 - tea.0).hypot(noodles.1 - tea.1) < 120.0
 }
 
-fn resume(game: Game) -> BrowserTab {
-  tab = open_blank_tab()
-  tab.store(:local, "game", as_kept(game, :brisk, 3000))
-  tab.visit("/")
-  tab.set_frame_rate(4)
+fn resume_with_sound(game: Game) -> BrowserTab {
+  tab = open_kept(as_kept(game, :brisk, 3000), preferences: `{"is_muted":false}`)
   tab.click("Resume")
   tab
 }
@@ -42,7 +39,7 @@ test "a game comes back on its last turn, however far it has wandered, and can b
   set_time_limit(120s)
   game = wandered(23)
   expect game.needle.depth() > 100
-  tab = resume(game)
+  tab = resume_with_sound(game)
   expect position_of_patch(tab, game.needle.name()) == (0.0, 0.0)
   expect tab.count(css("[d*=NaN], [transform*=NaN]")) == 0
   expect distances(tab) == "{game.steps_from_home(:noodles)}|{game.steps_from_home(:tea)}"
@@ -54,7 +51,7 @@ test "the longest pull is over in four seconds, however few frames there are" {
   set_time_limit(120s)
   game = wandered(19)
   expect game.way_to_pin().size > 80
-  tab = resume(game)
+  tab = resume_with_sound(game)
   tab.set_frame_rate(each(2, 10))
   tab.press("left")
   tab.press("enter")
