@@ -2,7 +2,7 @@
 import random
 import test_tabs { BrowserTab, css, open_blank_tab, wait }
 import ./helpers {
-  as_kept, distances, letters_drawn, load_kept, open_game, play_turns, quilt, sew, text_of,
+  as_kept, distances, follow_glimmer, load_kept, open_game, play_turns, quilt, sew, text_of,
   type_letters, wandered,
 }
 
@@ -59,7 +59,7 @@ test "whatever the advice says, a small phone shows it all, and the quilt never 
     seen.add(text_of(tab, ".advice"))
     expect shows_all_the_advice(tab, 320, 568) and tab.bounding_box(css(".board")) == board
     match if step > 60 { 7 } else { rng.below(7) } {
-      0..=2 => type_letters(tab, letters_drawn(tab, ".glimmer .tube").first_bytes(1))
+      0..=2 => follow_glimmer(tab)
       3 => tab.press(rng.choice(["w", "m", "left", "backspace"]) else panic("there are four"))
       4 if text_of(tab, ".word").size < 3 => tab.press("enter")
       4..=6 => {

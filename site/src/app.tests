@@ -1,7 +1,7 @@
 import test_tabs { css, open_tab }
 import ./helpers {
   distances, letters_drawn, open_game, position_of, position_of_patch, reload_and_resume, sew,
-  text_of, type_letters,
+  sew_traced, text_of, type_letters,
 }
 
 with test_tabs
@@ -35,7 +35,7 @@ test "a little word steals the game, and the other shop opens the next one" {
   sew(tab, "tell")
   type_letters(tab, "gum")
   expect text_of(tab, ".advice") == "That lands on your sign. Sew it!"
-  sew(tab, "")
+  sew_traced(tab)
   expect tab.is_visible("The Noodle Bar wins") and tab.count(css(".triumph.noodles")) == 1
   expect tab.is_visible("GUM brought the needle home on turn 3.")
   expect text_of(tab, ".shopfront.noodles li") == "TAKEN|GUM"

@@ -3,8 +3,8 @@
 import random
 import test_tabs { BrowserTab, css, open_tab, wait }
 import ./helpers {
-  as_kept, distances, kept_text, letters_drawn, open_game, open_kept, play_turns, position_of_patch,
-  pulls, resume_in_new_tab, sew, text_of, type_letters, wandered,
+  as_kept, distances, follow_glimmer, kept_text, open_game, open_kept, play_turns,
+  position_of_patch, pulls, resume_in_new_tab, sew, text_of, type_letters, wandered,
 }
 
 with test_tabs
@@ -214,10 +214,7 @@ test "however a person goes between tabs, resuming one takes back no turn of its
     kept_game = game
 
     // The tab may be left with half a word, with its needle running, or on the computer's turn.
-    for _ in 0..8 {
-      type_letters(tab, letters_drawn(tab, ".glimmer .tube").first_bytes(1))
-    }
-
+    for _ in 0..8 { follow_glimmer(tab) }
     if rng.chance(0.8) { tab.press("enter") }
     wait(1ms * rng.below(4000))
     if tab.stored(:local, "game") is none { return }

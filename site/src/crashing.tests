@@ -3,7 +3,7 @@ import json
 import random
 import test_tabs { BrowserTab, becomes_true, css, open_blank_tab, wait }
 import ./helpers {
-  as_kept, letters_drawn, ms_left, open_game, open_kept, play_turns, resume_in_new_tab, text_of,
+  as_kept, follow_glimmer, ms_left, open_game, open_kept, play_turns, resume_in_new_tab, text_of,
   type_letters,
 }
 import ./rules/game { Game }
@@ -48,7 +48,7 @@ test "after any key or wait, what's kept has no more time than the turn that it'
   keys = ["enter", "enter", "escape", "backspace", "left", "right", "z"]
   for _ in 0..80 {
     match rng.below(4) {
-      0 => type_letters(tab, letters_drawn(tab, ".glimmer .tube").first_bytes(1))
+      0 => follow_glimmer(tab)
       1 => wait(1ms * rng.below(1500))
       else => tab.press(rng.choice(keys) else panic("there are keys"))
     }

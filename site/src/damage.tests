@@ -1,6 +1,6 @@
 // A browser that has kept something wrong, or won't keep anything.
 import test_tabs { open_tab }
-import ./helpers { distances, kept_text, open_game, open_kept, sew, text_of }
+import ./helpers { distances, kept_text, open_game, open_kept, play_turns, sew, text_of }
 
 with test_tabs
 
@@ -100,7 +100,7 @@ test "with the storage full, a game plays to its end" {
   tab.store(:local, "preferences", `{"opponent":"friend","is_muted":true}`)
   tab.set_storage_full(true)
   tab.click("Play")
-  for word in ["taken", "tell", "gum"] { sew(tab, word) }
+  play_turns(tab, "taken tell gum")
   expect text_of(tab, "[role=alert] p") == "GUM brought the needle home on turn 3."
 }
 

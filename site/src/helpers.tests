@@ -102,12 +102,25 @@ pub fn type_letters(tab: BrowserTab, letters: Str) {
   for letter in letters.lower_ascii().chars { tab.press("{letter}") }
 }
 
-// Types a word, and waits until the needle has run along it.
-pub fn sew(tab: BrowserTab, word: Str) {
-  type_letters(tab, word)
+// Types the first of the glimmering letters, if there are any.
+pub fn follow_glimmer(tab: BrowserTab) { type_letters(tab, glimmering(tab).first_bytes(1)) }
+
+pub fn sew(tab: BrowserTab, letters: Str) {
+  type_letters(tab, letters)
+  sew_traced(tab)
+}
+
+// Presses Enter, and waits until the needle has run along the word.
+pub fn sew_traced(tab: BrowserTab) {
   tab.press("enter")
   expect becomes_true(4s, () => text_of(tab, ".word") == "")
 }
+
+// Once the clock has run out, the page waits this long before the next turn begins.
+pub const gap_after_lost_turn = 1200ms
+
+// How long it takes to lose a turn.
+pub fn lost_turn(clock: Duration = 25s) -> Duration { clock + gap_after_lost_turn }
 
 // Aims a pull, makes it, and waits for as long as the needle may take.
 pub fn pull(tab: BrowserTab) {
@@ -121,13 +134,13 @@ pub fn pull(tab: BrowserTab) {
 pub fn play_turns(tab: BrowserTab, turns: Str) {
   for turn in turns.words() {
     if turn == "-" {
-      wait(26300ms)
+      wait(lost_turn() + 100ms)  // This ends just inside the next turn.
     } else if turn == "<" {
       pull(tab)
     } else if turn.strip_suffix(">") is some(word) {
       type_letters(tab, word)
       tab.press("right")
-      sew(tab, "")
+      sew_traced(tab)
     } else {
       sew(tab, turn)
     }
@@ -155,3 +168,5 @@ pub fn letters_drawn(tab: BrowserTab, selector: Str) -> Text {
 
   letters
 }
+
+pub fn glimmering(tab: BrowserTab) -> Text { letters_drawn(tab, ".glimmer .tube") }

@@ -1,6 +1,6 @@
 // Games that the page kept before there were pulls, or before words were used up.
 import test_tabs { BrowserTab, becomes_true, css, wait }
-import ./helpers { distances, letters_drawn, open_kept, pulls, resume_in_new_tab, sew, text_of }
+import ./helpers { distances, glimmering, open_kept, pulls, resume_in_new_tab, sew, text_of }
 
 with test_tabs
 
@@ -94,7 +94,7 @@ test "the computer's repeated word stands, through later reloads too" {
 test "an older game's words are used up from then on" {
   tab = open_with_repeats(7, [("BEE", "1,1,1"), ("ONE", "3,2,2")], "friend")
   tab.click("Resume")
-  expect letters_drawn(tab, ".glimmer .tube") == "ARV"
+  expect glimmering(tab) == "ARV"
 }
 
 test "an older game that offered only a used word gets another, which outlasts a reload" {

@@ -1,8 +1,8 @@
 // Pins and pulls on the page. These play on quilt 7, where BEAST leaves the needle lost.
 import test_tabs { BrowserTab, css, open_blank_tab, wait }
 import ./helpers {
-  click_patch, distances, open_game, play_turns, position_of, position_of_patch, pull, pulls, sew,
-  text_of, type_letters,
+  click_patch, distances, gap_after_lost_turn, lost_turn, open_game, play_turns, position_of,
+  position_of_patch, pull, pulls, sew, text_of, type_letters,
 }
 
 with test_tabs
@@ -124,7 +124,7 @@ test "running out of time spends no pull that wasn't aimed, and nobody has a thi
   wait(25100ms)
   tab.press("left")
   expect not tab.is_visible("Back to pin")
-  wait(1200ms)
+  wait(gap_after_lost_turn)
   expect text_of(tab, ".shopfront.noodles li") == "BEAST|ANKLE|TAIL|too slow"
   tab.press("left")
   expect pulls(tab) == "2 pulls|0 pulls" and not tab.is_visible("Back to pin")
@@ -135,7 +135,7 @@ test "turn 20 is the last to offer a pull, and one that's aimed is made when tim
   set_time_limit(480s)
   tab = open_game()
   sew(tab, "beast")
-  wait(26200ms * 18 + 1s)
+  wait(lost_turn() * 18 + 1s)
   expect text_of(tab, ".turns") == "Closing in 5 turns" and tab.is_visible("Back to pin")
   if each(false, true) {
     wait(26s)
@@ -146,7 +146,7 @@ test "turn 20 is the last to offer a pull, and one that's aimed is made when tim
   tab.press("left")
   wait(28s)
   expect pulls(tab) == "2 pulls|1 pull" and text_of(tab, ".turns") == "Closing in 4 turns"
-  wait(26200ms * 4)
+  wait(lost_turn() * 4)
   expect tab.is_visible("A draw") and distances(tab) == "5|5"
   tab.click("Play again")
   expect pulls(tab) == "2 pulls|2 pulls"

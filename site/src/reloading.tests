@@ -1,8 +1,9 @@
 // A game that's brought back after a reload.
 import test_tabs { BrowserTab, becomes_true, css, open_tab, wait }
 import ./helpers {
-  distances, kept_text, letters_drawn, ms_left, open_game, open_kept, play_turns, position_of,
-  position_of_patch, pull, pulls, reload_and_resume, sew, text_of, type_letters,
+  distances, glimmering, kept_text, letters_drawn, lost_turn, ms_left, open_game, open_kept,
+  play_turns, position_of, position_of_patch, pull, pulls, reload_and_resume, sew, text_of,
+  type_letters,
 }
 
 with test_tabs
@@ -22,7 +23,7 @@ test "a game comes back paused, as it stood, and is forgotten once it's won" {
   expect text_of(tab, ".words li") == "TAKEN|TELL" and text_of(tab, ".word") == ""
   expect text_of(tab, "[role=timer]") is "15" | "14"
   expect text_of(tab, ".advice").starts_with("Noodle Bar")
-  expect letters_drawn(tab, ".glimmer .tube") == "AGP"
+  expect glimmering(tab) == "AGP"
   sew(tab, "gum")
   expect tab.is_visible("GUM brought the needle home on turn 3.")
   tab.reload()
@@ -93,7 +94,7 @@ test "a lost turn stays lost, and the rival, the pace and the opener are the gam
   tab.set_frame_rate(4)
   tab.store(:local, "preferences", `{"opponent":"friend","pace":"brisk","is_muted":true}`)
   tab.click("Play")
-  for word in ["taken", "tell", "gum"] { sew(tab, word) }
+  play_turns(tab, "taken tell gum")
   tab.click("Play again")
   tab.store(:local, "preferences", `{"opponent":"master","pace":"gentle","is_muted":true}`)
   wait(12100ms)
@@ -102,7 +103,7 @@ test "a lost turn stays lost, and the rival, the pace and the opener are the gam
   expect text_of(tab, ".shopfront.tea li") == "too slow" and distances(tab) == "5|5"
   expect text_of(tab, ".advice").starts_with("Noodle Bar") and text_of(tab, "[role=timer]") == "12"
   expect text_of(tab, ".turns") == "Closing in 23 turns"
-  wait(13200ms * 23 + 1s)
+  wait(lost_turn(clock: 12s) * 23 + 1s)
   expect tab.is_visible("A draw")
   tab.click("Play again")
   expect text_of(tab, ".advice").starts_with("Noodle Bar")

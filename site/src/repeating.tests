@@ -1,8 +1,8 @@
 // Words that have been sewn already.
 import test_tabs { BrowserTab, css, open_tab, wait }
 import ./helpers {
-  click_patch, distances, letters_drawn, open_game, play_turns, reload_and_resume, sew, text_of,
-  type_letters,
+  click_patch, distances, glimmering, open_game, play_turns, reload_and_resume, sew, sew_traced,
+  text_of, type_letters,
 }
 
 with test_tabs
@@ -12,8 +12,6 @@ fn after(turns: Str, seed: Int = 7) -> BrowserTab {
   play_turns(tab, turns)
   tab
 }
-
-fn glimmering(tab: BrowserTab) -> Text { letters_drawn(tab, ".glimmer .tube") }
 
 fn expect_sewn_already(tab: BrowserTab, word: Str, traced: Str) {
   expect text_of(tab, ".advice") == "{word} has been sewn already."
@@ -63,7 +61,7 @@ test "a word that begins a used one is whole, and can't go on to it" {
   expect distances(tab) == "7 → 9|4 → 2" and glimmering(tab) == ""
   tab.press("e")
   expect_sewn_already(tab, "RODE", "ROD")
-  sew(tab, "")
+  sew_traced(tab)
   expect distances(tab) == "9|2"
 }
 

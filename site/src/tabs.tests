@@ -1,6 +1,6 @@
 // Two tabs at once. Both are in view, so both their clocks run.
 import test_tabs { open_tab, wait }
-import ./helpers { distances, open_game, sew, text_of, type_letters }
+import ./helpers { distances, open_game, play_turns, sew, text_of, type_letters }
 
 with test_tabs
 
@@ -63,7 +63,7 @@ test "hiding, closing or reloading another tab, or leaving its game, doesn't dis
 test "a tab whose game is over leaves the kept game alone" {
   set_time_limit(120s)
   first = open_game()
-  for word in ["taken", "tell", "gum"] { sew(first, word) }
+  play_turns(first, "taken tell gum")
   sew(open_game(seed: 82), "par")
   for button in ["Pause and rules", "Resume", "Change rival"] { first.click(button) }
   expect kept_words() == "PAR"

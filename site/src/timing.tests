@@ -1,6 +1,8 @@
 import random
 import test_tabs { becomes_true, css, wait }
-import ./helpers { click_patch, distances, open_game, point_at_patch, sew, text_of, type_letters }
+import ./helpers {
+  click_patch, distances, lost_turn, open_game, point_at_patch, sew, text_of, type_letters,
+}
 
 with test_tabs
 
@@ -172,7 +174,7 @@ test "at closing time the nearer sign wins" {
   set_time_limit(120s)
   tab = open_game()
   sew(tab, "hood")
-  wait(26200ms * 22 + 1s)
+  wait(lost_turn() * 22 + 1s)
   expect text_of(tab, ".turns") == "Last turn: nearer sign wins"
   wait(26s)
   expect tab.is_visible("The Tea House wins")

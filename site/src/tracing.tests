@@ -2,8 +2,8 @@
 // through the patches o0, o03, o031 and o023.
 import test_tabs { css, wait }
 import ./helpers {
-  click_patch, letters_drawn, open_game, point_at_patch, position_of, position_of_patch, quilt, sew,
-  text_of, type_letters,
+  click_patch, glimmering, letters_drawn, open_game, point_at_patch, position_of, position_of_patch,
+  quilt, sew, sew_traced, text_of, type_letters,
 }
 import ./rules/game { Game }
 import ./rules/routes { walk }
@@ -20,11 +20,11 @@ test "each patch shows its own letter" {
 
 test "just the letters that can continue a word glimmer" {
   tab = open_game()
-  expect letters_drawn(tab, ".glimmer .tube") == "ABHT"
+  expect glimmering(tab) == "ABHT"
   click_patch(tab, "o3")
-  expect letters_drawn(tab, ".glimmer .tube") == "N"
+  expect glimmering(tab) == "N"
   click_patch(tab, "o33")
-  expect letters_drawn(tab, ".glimmer .tube") == "KT"
+  expect glimmering(tab) == "KT"
   expect tab.count(css("[data-glimmer=o331], [data-glimmer=o332]")) == 2
   expect letters_drawn(tab, ".traced .tube") == "AN" and text_of(tab, ".word") == "AN"
 }
@@ -50,7 +50,7 @@ test "on a relit quilt, the glimmer is drawn and read out for each letter of a w
       if move.path.get(traced) is some(patch) { click_patch(tab, patch.name()) }
     }
 
-    sew(tab, "")
+    sew_traced(tab)
     game.play(move)
   }
 }
@@ -100,7 +100,7 @@ test "the right arrow moves a typed word to its other path, and then back" {
     tab.press("right")
   }
 
-  sew(tab, "")
+  sew_traced(tab)
   expect text_of(tab, ".shopfront.noodles strong") == "3"
 }
 
@@ -243,7 +243,7 @@ test "Enter sews a word that was typed or tapped after a button had the focus" {
   type_letters(tab, "he")
   tab.focus("Pause and rules")
   if each(true, false) { tab.press("r") } else { click_patch(tab, "o031") }
-  sew(tab, "")
+  sew_traced(tab)
   expect text_of(tab, ".words li") == "HER"
 }
 

@@ -1,8 +1,8 @@
 // Long and careless sessions.
 import test_tabs { BrowserTab, css, wait }
 import ./helpers {
-  as_kept, distances, letters_drawn, open_game, open_kept, position_of, position_of_patch, sew,
-  text_of, type_letters, wandered,
+  as_kept, distances, follow_glimmer, glimmering, open_game, open_kept, position_of,
+  position_of_patch, sew, sew_traced, text_of, wandered,
 }
 import ./rules/game { Game }
 
@@ -12,11 +12,8 @@ test "following the glimmer blindly makes a word on every turn, however far from
   set_time_limit(180s)
   tab = open_game()
   for _ in 0..24 {
-    while letters_drawn(tab, ".glimmer .tube").bytes.first() is some(letter) {
-      type_letters(tab, "{Char(letter)}")
-    }
-
-    sew(tab, "")
+    while glimmering(tab) != "" { follow_glimmer(tab) }
+    sew_traced(tab)
     expect position_of(tab, ".needle") == (0.0, 0.0)
     expect tab.count(css("[d*=NaN], [transform*=NaN]")) == 0
   }
