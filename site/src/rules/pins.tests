@@ -1,27 +1,10 @@
 // Pins and pulls, on quilt 7 and in generated games.
 import ./computer { Skill, chooses_to_pull }
 import ./game { Game, Refusal }
+import ./helpers { after }
 import ./routes { distance }
 import ./shops { Shop }
 import ./tiling { Patch, origin }
-
-// Plays each word on the path that typing gives it. A dash loses a turn, and < pulls.
-pub fn after(turns: Str, seed: u32 = 7) -> Game {
-  var game = Game(seed, :noodles)
-  for word in turns.words() {
-    if word == "-" {
-      game.pass()
-    } else if word == "<" {
-      game.pull()
-    } else {
-      home = game.signs.of(game.mover)
-      paths = game.moves().filter(move => move.word == word)
-      game.play(paths.min_by(move => distance(move.landing(), home)) else panic("it's there"))
-    }
-  }
-
-  game
-}
 
 // How far this shop's pin is from the Noodle Bar's sign, and from the Tea House's.
 fn pin_steps(game: Game, shop: Shop) -> (Int, Int) {

@@ -1,7 +1,7 @@
 // Words that are used up.
 import ./computer { Skill, reply }
 import ./game { Game, Refusal }
-import ./pins { after }
+import ./helpers { after }
 import ./shops { Shop }
 
 fn on_offer(game: Game) -> Set<Text> { Set.of(game.moves().map(move => move.word)) }

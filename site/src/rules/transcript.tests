@@ -1,15 +1,10 @@
+import ./helpers { after }
 import ./routes
 
 fn is_same(replayed: Game?, game: Game) -> Bool {
   other = replayed else return false
   (other.quilt, other.signs, other.pins, other.needle, other.mover, other.turns, other.ending)
     == (game.quilt, game.signs, game.pins, game.needle, game.mover, game.turns, game.ending)
-}
-
-fn after_her() -> Game {
-  var game = Game(7, :noodles)
-  game.play(game.moves().first_where(move => move.word == "HER") else panic("it's on the quilt"))
-  game
 }
 
 // A choice picks one of a person's moves, or is none to lose the turn. One in three is a
@@ -57,7 +52,7 @@ test "a word is refused unless it's known, and lies along its path" {
     turns_allowing_repeats: 0,
   }
 
-  expect is_same(sound.replay(none), after_her())
+  expect is_same(sound.replay(none), after("HER"))
 
   sewn = each(
     Sewn { ..her, word: "ZOO" },
@@ -78,7 +73,7 @@ test "a game doesn't come back after closing time" {
 }
 
 test "a friend could have sewn another word than the master, or lost the turn" {
-  var game = after_her()
+  var game = after("HER")
   if each(true, false) {
     game.play(game.moves().first_where(move => move.word != "OWE") else panic("there's another"))
   } else {
@@ -169,18 +164,8 @@ test "an older game comes back whichever words it had, and goes on alike through
   expect game.ending is not none or is_same(Transcript(game).replay(rival), game)
 }
 
-// After ASH and OUR, such a game offers nothing but ASH.
-fn older_on_quilt_3224(words: Str) -> Game {
-  var game = Game(3224, :noodles, allows_repeats: true)
-  for word in words.words() {
-    game.play(game.moves().first_where(move => move.word == word) else panic("it's there"))
-  }
-
-  game
-}
-
 test "an older game that offers only used words is relit behind the needle, even after lost turns" {
-  var older = older_on_quilt_3224("ASH OUR")
+  var older = after("ASH OUR", seed: 3224, allows_repeats: true)
   expect older.moves().map(move => move.word) == ["ASH"]
   for _ in 0..each(0, 1, 21) { older.pass() }
   var game = Transcript(older).replay(none) else panic("it plays back")
@@ -195,7 +180,7 @@ test "an older game that offers only used words is relit behind the needle, even
 }
 
 test "a word plays back a second time just in a turn that allowed repeats" {
-  var transcript = Transcript(older_on_quilt_3224("ASH OUR ASH"))
+  var transcript = Transcript(after("ASH OUR ASH", seed: 3224, allows_repeats: true))
   transcript.turns_allowing_repeats = each(0..=4)
   expect (transcript.replay(none) is not none) == (transcript.turns_allowing_repeats == 3)
 }
