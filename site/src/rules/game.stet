@@ -1,4 +1,8 @@
 // A game from its first turn to its last.
+//
+// The claims spell out 2, 8, 20 and 24, as README.md does, though the code has names for them. If
+// they used the names, a wrong constant would change the claim along with the code, and still
+// prove.
 import random { Rng }
 import ./quilt { Move, Quilt, are_distinct, is_trail }
 import ./relight { ensure_unused_word, relight }
@@ -24,15 +28,6 @@ pub const lost_beyond = 8
 pub type Deed = sewed(Move) | pulled(pin: Patch) | ran_out_of_time
 pub data Turn { shop: Shop, from: Patch, deed: Deed }
 
-// Where this turn left the needle.
-spec fn Turn.to(self) -> Patch {
-  match @deed {
-    :sewed(move) => move.path.last() else @from
-    :pulled(pin) => pin
-    :ran_out_of_time => @from
-  }
-}
-
 pub fn Turn.spent(self) -> List<Patch> {
   path = match @deed {
     :sewed(move) => move.path
@@ -41,17 +36,6 @@ pub fn Turn.spent(self) -> List<Patch> {
   }
 
   [@from] + path[..path.size - 1]
-}
-
-spec fn Turn.sews(self, word: Str) -> Bool { @deed is :sewed(move) and move.word == word }
-
-// Whether no earlier turn sewed this turn's word.
-spec fn is_new_at(at: Int, turns: [Turn]) -> Bool {
-  require 0 <= at < turns.size
-
-  every earlier in 0..at {
-    not (turns[at].deed is :sewed(move) and turns[earlier].sews(move.word))
-  }
 }
 
 // Words weren't always used up. A game that was kept before then allows repeats while it's being
@@ -66,10 +50,6 @@ fn used_words(turns: [Turn], repeats: Repeats) -> List<Text> {
 
   if repeats == :allowed { return [] }
   turns.filter_map(turn => if turn.deed is :sewed(move) { some(move.word) } else { none })
-}
-
-spec fn pulls_made(shop: Shop, turns: [Turn]) -> Int {
-  turns.count(turn => turn.shop == shop and turn.deed is :pulled(_))
 }
 
 pub type Ending = landed(Shop) | nearer_at_closing(Shop) | level_at_closing
@@ -108,8 +88,6 @@ pub type Game {
   claim every pub method { old @repeats == :allowed or @repeats == old @repeats }
   // Another word can always be laid behind the needle.
   claim (if is_trail(@needle, @last_relit) returns answer { answer }) and @last_relit.size >= 3
-  // No game goes on for ever.
-  claim @turns.size < turn_limit or @ending is not none
   // The shops close on the 24th turn and no sooner. Then the nearer sign wins, or it's a draw.
   claim match @ending {
     none => @turns.size < 24
@@ -182,17 +160,6 @@ pub fn Game.new(seed: u32, opener: Shop, allows_repeats: Bool = false) -> Game {
 
 pub fn Game.steps_from_home(self, shop: Shop) -> Int { distance(@needle, @signs.of(shop)) }
 
-// Nobody is robbed at closing time: every path to the loser's sign is longer than the winner's.
-pub proof fn the_loser_had_further_to_go(game: Game, winner: Shop, path: [Patch]) {
-  require game.ending == Ending.nearer_at_closing(winner)
-  require leads(game.needle, path, game.signs.of(winner.rival()))
-
-  spec way_home = route(game.needle, game.signs.of(winner))
-  claim leads(game.needle, way_home, game.signs.of(winner)) and way_home.size < path.size
-
-  no_path_is_shorter_than_the_distance(game.needle, path, game.signs.of(winner.rival()))
-}
-
 pub fn Game.is_used_up(self, word: Str) -> Bool {
   claim result == (@repeats != :allowed and any turn in @turns { turn.sews(word) })
 
@@ -201,12 +168,6 @@ pub fn Game.is_used_up(self, word: Str) -> Bool {
 
 pub spec fn Game.accepts(self, move: Move) -> Bool {
   @ending is none and @quilt.allows(@needle, move) and not @is_used_up(move.word)
-}
-
-// A word that either shop has sewn is never accepted again, along any path.
-pub proof fn no_word_is_accepted_twice(game: Game, turn: Turn, move: Move) {
-  require game.repeats != :allowed, game.turns.has(turn), turn.sews(move.word)
-  claim not game.accepts(move)
 }
 
 // The moves on offer, which both the glimmer and the computer go by.

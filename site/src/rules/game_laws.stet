@@ -1,5 +1,57 @@
-// Where the pins belong, and why a pull always leaves room for a word.
+// What follows from the game's rules, and then the definitions and lemmas that its claims use. A
+// definition that looks like a copy of the code is kept apart on purpose, so that a slip in one
+// isn't also in the other.
 part of game
+
+// Nobody is robbed at closing time: every path to the loser's sign is longer than the winner's.
+pub proof fn the_loser_had_further_to_go(game: Game, winner: Shop, path: [Patch]) {
+  require game.ending == Ending.nearer_at_closing(winner)
+  require leads(game.needle, path, game.signs.of(winner.rival()))
+
+  spec way_home = route(game.needle, game.signs.of(winner))
+  claim leads(game.needle, way_home, game.signs.of(winner)) and way_home.size < path.size
+
+  no_path_is_shorter_than_the_distance(game.needle, path, game.signs.of(winner.rival()))
+}
+
+// A word that either shop has sewn is never accepted again, along any path.
+pub proof fn no_word_is_accepted_twice(game: Game, turn: Turn, move: Move) {
+  require game.repeats != :allowed, game.turns.has(turn), turn.sews(move.word)
+  claim not game.accepts(move)
+}
+
+// The computer gives up no win by pulling.
+pub proof fn no_word_ends_a_game_that_allows_a_pull(game: Game, move: Move) {
+  require game.may_pull(), game.accepts(move)
+  claim game.ending_after(move) is none
+
+  no_word_has_over_eight_letters(move.word)
+  a_path_goes_no_further_than_its_steps(game.needle, move.path, move.landing())
+}
+
+// Where this turn left the needle.
+spec fn Turn.to(self) -> Patch {
+  match @deed {
+    :sewed(move) => move.path.last() else @from
+    :pulled(pin) => pin
+    :ran_out_of_time => @from
+  }
+}
+
+spec fn Turn.sews(self, word: Str) -> Bool { @deed is :sewed(move) and move.word == word }
+
+// Whether no earlier turn sewed this turn's word.
+spec fn is_new_at(at: Int, turns: [Turn]) -> Bool {
+  require 0 <= at < turns.size
+
+  every earlier in 0..at {
+    not (turns[at].deed is :sewed(move) and turns[earlier].sews(move.word))
+  }
+}
+
+spec fn pulls_made(shop: Shop, turns: [Turn]) -> Int {
+  turns.count(turn => turn.shop == shop and turn.deed is :pulled(_))
+}
 
 // Where the needle began, and where each of this shop's words ended, earliest first.
 spec fn places_reached(shop: Shop, turns: [Turn]) -> [Patch] {
@@ -67,6 +119,7 @@ proof fn pins_after(pins: Pins, turns: [Turn], signs: Signs, turn: Turn) {
   only_a_nearer_word_moves_a_pin(pins.tea, :tea, turns, signs.tea, turn)
 }
 
+// This is why a word can always be laid along the way of a pull.
 proof fn a_shortest_path_is_a_trail(from: Patch, path: [Patch], to: Patch) {
   require is_in_range(from), is_in_range(to), leads(from, path, to)
   require path.size == steps_between(from, to), not path.is_empty()
@@ -81,13 +134,4 @@ proof fn a_shortest_path_is_a_trail(from: Patch, path: [Patch], to: Patch) {
   } by {
     a_shortest_path_never_returns(from, path, to, earlier + 1, later)
   }
-}
-
-// So the computer gives up no win by pulling.
-pub proof fn no_word_ends_a_game_that_allows_a_pull(game: Game, move: Move) {
-  require game.may_pull(), game.accepts(move)
-  claim game.ending_after(move) is none
-
-  no_word_has_over_eight_letters(move.word)
-  a_path_goes_no_further_than_its_steps(game.needle, move.path, move.landing())
 }
