@@ -3,9 +3,10 @@
 // The claims spell out 2, 8, 20 and 24, as README.md does, though the code has names for them. If
 // they used the names, a wrong constant would change the claim along with the code, and still
 // prove.
-import random { Rng }
+import random
+import ./promise { Promise }
 import ./quilt { Move, Quilt, are_distinct, is_trail }
-import ./relight { ensure_unused_word, relight }
+import ./relight { relight }
 import ./routes {
   a_path_goes_no_further_than_its_steps, distance, steps_between, is_in_range, leads,
   no_path_is_shorter_than_the_distance, route, walk, no_detour_is_shorter,
@@ -75,19 +76,19 @@ pub type Game {
   pub readonly turns: List<Turn>,
   pub readonly ending: Ending?,
   pub readonly repeats: Repeats,
-  promised: Move,
-  last_relit: List<Patch>,
-  rng: Rng,
+  promise: Promise,
 }
   // Every turn offers a playable word.
-  claim @quilt.allows(@needle, @promised) and not used_words(@turns, @repeats).has(@promised.word)
+  claim @quilt.allows(@needle, @promise.move)
+    and not used_words(@turns, @repeats).has(@promise.move.word)
   // No word is in the record twice, unless it was repeated before words were used up.
   claim if @repeats is :barred_after(older) {
     older <= @turns.size and every later in older..@turns.size { is_new_at(later, @turns) }
   }
   claim every pub method { old @repeats == :allowed or @repeats == old @repeats }
   // Another word can always be laid behind the needle.
-  claim (if is_trail(@needle, @last_relit) returns answer { answer }) and @last_relit.size >= 3
+  claim (if is_trail(@needle, @promise.spent) returns answer { answer })
+    and @promise.spent.size >= 3
   // The shops close on the 24th turn and no sooner. Then the nearer sign wins, or it's a draw.
   claim match @ending {
     none => @turns.size < 24
@@ -152,9 +153,7 @@ pub fn Game.new(seed: u32, opener: Shop, allows_repeats: Bool = false) -> Game {
     turns: [],
     ending: none,
     repeats: if allows_repeats { :allowed } else { :barred_after(0) },
-    promised,
-    last_relit: opening_trail,
-    rng,
+    promise: Promise { move: promised, spent: opening_trail, rng },
   }
 }
 
@@ -240,11 +239,7 @@ pub fn Game.play(edit self, move: Move) {
   @needle = move.landing()
   @pins.advance(@mover, @needle, @signs)
   @mover = @mover.rival()
-  homeward = route(@needle, @signs.of(@mover))
-  laid = relight(edit @quilt, @needle, spent, homeward, edit @rng)
-  used = used_words(@turns, @repeats)
-  @promised = ensure_unused_word(edit @quilt, @needle, spent, homeward, edit @rng, laid, used)
-  @last_relit = spent
+  @promise.renew(edit @quilt, @needle, spent, @signs.of(@mover), used_words(@turns, @repeats))
 }
 
 pub fn Game.pulls_left(self, shop: Shop) -> Int {
@@ -314,11 +309,7 @@ pub fn Game.pull(edit self) {
   @turns.push(turn)
   @needle = @pins.of(@mover)
   @mover = @mover.rival()
-  homeward = route(@needle, @signs.of(@mover))
-  laid = relight(edit @quilt, @needle, spent, homeward, edit @rng)
-  used = used_words(@turns, @repeats)
-  @promised = ensure_unused_word(edit @quilt, @needle, spent, homeward, edit @rng, laid, used)
-  @last_relit = spent
+  @promise.renew(edit @quilt, @needle, spent, @signs.of(@mover), used_words(@turns, @repeats))
 }
 
 // The mover's clock has run out.
@@ -343,15 +334,8 @@ pub fn Game.bar_repeats(edit self) {
   spec was = old self
   proved require @repeats == :allowed
   claim @repeats == Repeats.barred_after(@turns.size)
-  claim identical(self, Game {
-    ..was,
-    repeats: @repeats,
-    quilt: @quilt,
-    promised: @promised,
-    rng: @rng,
-  })
-
-  claim @quilt.differs_only_at(was.quilt, @last_relit)
+  claim identical(self, Game { ..was, repeats: @repeats, quilt: @quilt, promise: @promise })
+  claim @promise.spent == was.promise.spent and @quilt.differs_only_at(was.quilt, @promise.spent)
 
   // No letter changes while there's a word to sew that hasn't been.
   claim every move: Move {
@@ -359,10 +343,7 @@ pub fn Game.bar_repeats(edit self) {
   }
 
   @repeats = :barred_after(@turns.size)
-  homeward = route(@needle, @signs.of(@mover))
-  used = used_words(@turns, @repeats)
-  @promised =
-    ensure_unused_word(edit @quilt, @needle, @last_relit, homeward, edit @rng, @promised, used)
+  @promise.avoid_used_words(edit @quilt, @needle, @signs.of(@mover), used_words(@turns, @repeats))
 }
 
 fn closing(turns_taken: Int, needle: Patch, signs: Signs) -> Ending? {

@@ -32,7 +32,7 @@ test "landing on your own sign wins, and nothing more can be played" {
   var game = start
   game.play(move)
   expect game.ending == Ending.landed(:noodles)
-  expect game.play(copy game.promised) fails Refusal.game_over
+  expect game.play(copy game.promise.move) fails Refusal.game_over
 }
 
 test "landing on your rival's sign wins for nobody, even if they then stay there" {
@@ -90,7 +90,7 @@ test "however far the longest words carry the needle, the search finds the promi
   var game = Game(u32(each(0..12)), :noodles)
   while game.ending is none {
     moves = game.moves()
-    expect moves.has(game.promised)
+    expect moves.has(game.promise.move)
     game.play(moves.max_by(move => move.landing().depth()) else panic("there's always a move"))
   }
 

@@ -9,7 +9,7 @@ pub const longest_laid = 5
 
 // The proof falls back on these words, since it can't search the vocabulary for another. There are
 // more of them than a game can use up.
-const spare_words: List<Text> = [
+pub const spare_words: List<Text> = [
   "SEW", "HEM", "PIN", "RIP", "TIE", "DYE", "CUT", "FIT", "RAG", "RUG", "MAT", "NET", "BOW",
   "CAP", "HAT", "BAG", "BIB", "FUR", "PAD", "ROW", "DOT", "TAG", "TOP", "WEB", "ZIP",
 ]
@@ -57,33 +57,6 @@ pub fn relight(
 
   lay(edit quilt, move)
   move
-}
-
-// Returns a move whose word isn't `used`. If the quilt has none, neither the one that was `laid`
-// nor any other, the spent patches are relit again.
-pub fn ensure_unused_word(
-  edit quilt: Quilt,
-  needle: Patch,
-  spent: [Patch],
-  homeward: [Patch],
-  edit rng: Rng,
-  laid: Move,
-  used: [Text],
-) -> Move {
-  proved require if is_trail(needle, spent) returns answer { answer }
-  proved require spent.size >= shortest and used.size < spare_words.size
-  proved require quilt.allows(needle, laid)
-  claim quilt.allows(needle, result) and not used.has(result.word)
-  claim quilt.differs_only_at(old quilt, spent)
-
-  // No letter changes while there's another word to sew.
-  claim every move: Move {
-    if (old quilt).allows(needle, move) and not used.has(move.word) { identical(quilt, old quilt) }
-  }
-
-  if not used.has(laid.word) { return laid }
-  quilt.moves(needle).first_where(move => not used.has(move.word))
-    else relight(edit quilt, needle, spent, homeward, edit rng, barred: used)
 }
 
 fn spare_word(barred: [Text]) -> Text {
