@@ -39,17 +39,18 @@ pub fn Turn.spent(self) -> List<Patch> {
   [@from] + path[..path.size - 1]
 }
 
-// Words weren't always used up. A game that was kept before then allows repeats while it's being
-// played back, and bars them after those turns.
-pub type Repeats = allowed | barred_after(turns: Size)
+// When a rule came into a game. There weren't always pulls, and words weren't always used up. A
+// game that was kept before such a rule is played back without it, and takes it up after those
+// turns.
+pub type Onset = not_yet | after(turns: Size)
 
-fn used_words(turns: [Turn], repeats: Repeats) -> List<Text> {
+fn used_words(turns: [Turn], repeats_barred: Onset) -> List<Text> {
   claim result.size <= turns.size
   claim every word: Text {
-    result.has(word) == (repeats != :allowed and any turn in turns { turn.sews(word) })
+    result.has(word) == (repeats_barred != :not_yet and any turn in turns { turn.sews(word) })
   }
 
-  if repeats == :allowed { return [] }
+  if repeats_barred == :not_yet { return [] }
   turns.filter_map(turn => if turn.deed is :sewed(move) { some(move.word) } else { none })
 }
 
@@ -75,17 +76,24 @@ pub type Game {
   pub readonly mover: Shop,
   pub readonly turns: List<Turn>,
   pub readonly ending: Ending?,
-  pub readonly repeats: Repeats,
+  pub readonly pulls_allowed: Onset,
+  pub readonly repeats_barred: Onset,
   promise: Promise,
 }
   // Every turn offers a playable word.
   claim @quilt.allows(@needle, @promise.move)
-    and not used_words(@turns, @repeats).has(@promise.move.word)
+    and not used_words(@turns, @repeats_barred).has(@promise.move.word)
   // No word is in the record twice, unless it was repeated before words were used up.
-  claim if @repeats is :barred_after(older) {
+  claim if @repeats_barred is :after(older) {
     older <= @turns.size and every later in older..@turns.size { is_new_at(later, @turns) }
   }
-  claim every pub method { old @repeats == :allowed or @repeats == old @repeats }
+  // A rule that has come into a game stays.
+  claim every pub method {
+    old @repeats_barred == :not_yet or @repeats_barred == old @repeats_barred
+  }
+  claim every pub method {
+    old @pulls_allowed == :not_yet or @pulls_allowed == old @pulls_allowed
+  }
   // Another word can always be laid behind the needle.
   claim (if is_trail(@needle, @promise.spent) returns answer { answer })
     and @promise.spent.size >= 3
@@ -121,10 +129,12 @@ pub type Game {
 const opening_trail: List<Patch> = route(origin, walk([1, 2, 1]))
 const opening_is_a_trail: Bool = is_trail(origin, opening_trail) and opening_trail.size == 3
 
-pub fn Game.new(seed: u32, opener: Shop, allows_repeats: Bool = false) -> Game {
+// An older game begins without pulls, and with no word used up.
+pub fn Game.new(seed: u32, opener: Shop, is_older: Bool = false) -> Game {
   claim result.needle == origin and result.mover == opener
   claim result.turns.is_empty() and result.ending is none
-  claim result.repeats == if allows_repeats { Repeats.allowed } else { Repeats.barred_after(0) }
+  claim result.repeats_barred == if is_older { Onset.not_yet } else { Onset.after(0) }
+  claim result.pulls_allowed == result.repeats_barred
 
   // Nobody loses before they've had a turn.
   claim every move: Move {
@@ -134,8 +144,8 @@ pub fn Game.new(seed: u32, opener: Shop, allows_repeats: Bool = false) -> Game {
   var quilt = Quilt { seed }, rng = random.new(seed)
   prove opening_is_a_trail
   promised = relight(edit quilt, origin, opening_trail, [], edit rng)
-  signs =
-    hang_signs(quilt, edit rng) else return Game(seed +% 1, opener, allows_repeats: allows_repeats)
+  signs = hang_signs(quilt, edit rng) else return Game(seed +% 1, opener, is_older: is_older)
+  onset: Onset = if is_older { :not_yet } else { :after(0) }
   pins = Pins { noodles: origin, tea: origin }
 
   // Each pin starts within five steps of its sign.
@@ -152,17 +162,24 @@ pub fn Game.new(seed: u32, opener: Shop, allows_repeats: Bool = false) -> Game {
     mover: opener,
     turns: [],
     ending: none,
-    repeats: if allows_repeats { :allowed } else { :barred_after(0) },
+    pulls_allowed: onset,
+    repeats_barred: onset,
     promise: Promise { move: promised, spent: opening_trail, rng },
   }
 }
 
+pub fn Game.has_todays_rules(self) -> Bool {
+  @pulls_allowed != :not_yet and @repeats_barred != :not_yet
+}
+
+pub fn Game.opener(self) -> Shop { @turns.first()?.shop else @mover }
+
 pub fn Game.steps_from_home(self, shop: Shop) -> Int { distance(@needle, @signs.of(shop)) }
 
 pub fn Game.is_used_up(self, word: Str) -> Bool {
-  claim result == (@repeats != :allowed and any turn in @turns { turn.sews(word) })
+  claim result == (@repeats_barred != :not_yet and any turn in @turns { turn.sews(word) })
 
-  used_words(@turns, @repeats).has(word)
+  used_words(@turns, @repeats_barred).has(word)
 }
 
 pub spec fn Game.accepts(self, move: Move) -> Bool {
@@ -239,7 +256,13 @@ pub fn Game.play(edit self, move: Move) {
   @needle = move.landing()
   @pins.advance(@mover, @needle, @signs)
   @mover = @mover.rival()
-  @promise.renew(edit @quilt, @needle, spent, @signs.of(@mover), used_words(@turns, @repeats))
+  @promise.renew(
+    edit @quilt,
+    @needle,
+    spent,
+    @signs.of(@mover),
+    used_words(@turns, @repeats_barred),
+  )
 }
 
 pub fn Game.pulls_left(self, shop: Shop) -> Int {
@@ -250,7 +273,8 @@ pub fn Game.pulls_left(self, shop: Shop) -> Int {
 
 pub fn Game.may_pull(self) -> Bool {
   claim result
-    == (pulls_made(@mover, @turns) < 2
+    == (@pulls_allowed != :not_yet
+      and pulls_made(@mover, @turns) < 2
       and @turns.size + 1 <= 20
       and every shop: Shop { steps_between(@needle, @signs.of(shop)) > 8 })
 
@@ -258,7 +282,8 @@ pub fn Game.may_pull(self) -> Bool {
   claim if result { @ending is none }
 
   proof a_path_goes_no_further_than_its_steps(@needle, [], @needle)
-  @pulls_left(@mover) > 0
+  @pulls_allowed != :not_yet
+    and @pulls_left(@mover) > 0
     and @turns.size < last_turn_to_pull
     and min(@steps_from_home(:noodles), @steps_from_home(:tea)) > lost_beyond
 }
@@ -309,7 +334,13 @@ pub fn Game.pull(edit self) {
   @turns.push(turn)
   @needle = @pins.of(@mover)
   @mover = @mover.rival()
-  @promise.renew(edit @quilt, @needle, spent, @signs.of(@mover), used_words(@turns, @repeats))
+  @promise.renew(
+    edit @quilt,
+    @needle,
+    spent,
+    @signs.of(@mover),
+    used_words(@turns, @repeats_barred),
+  )
 }
 
 // The mover's clock has run out.
@@ -329,12 +360,26 @@ pub fn Game.pass(edit self) {
   @mover = @mover.rival()
 }
 
+// From now on either shop may pull, to the pin that its words have earned.
+pub fn Game.allow_pulls(edit self) {
+  proved require @pulls_allowed == :not_yet
+  claim identical(self, Game { ..old self, pulls_allowed: :after(@turns.size) })
+
+  @pulls_allowed = :after(@turns.size)
+}
+
 // From now on every word that has been sewn is used up, though some may have been sewn twice.
 pub fn Game.bar_repeats(edit self) {
   spec was = old self
-  proved require @repeats == :allowed
-  claim @repeats == Repeats.barred_after(@turns.size)
-  claim identical(self, Game { ..was, repeats: @repeats, quilt: @quilt, promise: @promise })
+  proved require @repeats_barred == :not_yet
+  claim @repeats_barred == Onset.after(@turns.size)
+  claim identical(self, Game {
+    ..was,
+    repeats_barred: @repeats_barred,
+    quilt: @quilt,
+    promise: @promise,
+  })
+
   claim @promise.spent == was.promise.spent and @quilt.differs_only_at(was.quilt, @promise.spent)
 
   // No letter changes while there's a word to sew that hasn't been.
@@ -342,8 +387,13 @@ pub fn Game.bar_repeats(edit self) {
     if was.accepts(move) and not @is_used_up(move.word) { identical(@quilt, was.quilt) }
   }
 
-  @repeats = :barred_after(@turns.size)
-  @promise.avoid_used_words(edit @quilt, @needle, @signs.of(@mover), used_words(@turns, @repeats))
+  @repeats_barred = :after(@turns.size)
+  @promise.avoid_used_words(
+    edit @quilt,
+    @needle,
+    @signs.of(@mover),
+    used_words(@turns, @repeats_barred),
+  )
 }
 
 fn closing(turns_taken: Int, needle: Patch, signs: Signs) -> Ending? {

@@ -16,7 +16,7 @@ pub proof fn the_loser_had_further_to_go(game: Game, winner: Shop, path: [Patch]
 
 // A word that either shop has sewn is never accepted again, along any path.
 pub proof fn no_word_is_accepted_twice(game: Game, turn: Turn, move: Move) {
-  require game.repeats != :allowed, game.turns.has(turn), turn.sews(move.word)
+  require game.repeats_barred != :not_yet, game.turns.has(turn), turn.sews(move.word)
   claim not game.accepts(move)
 }
 

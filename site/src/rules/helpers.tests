@@ -4,7 +4,8 @@ import ./routes { distance }
 
 // Plays each word on the path that typing gives it. A dash loses a turn, and < pulls.
 pub fn after(turns: Str, seed: u32 = 7, allows_repeats: Bool = false) -> Game {
-  var game = Game(seed, :noodles, allows_repeats: allows_repeats)
+  var game = Game(seed, :noodles, is_older: allows_repeats)
+  if allows_repeats { game.allow_pulls() }
   for word in turns.words() {
     if word == "-" {
       game.pass()

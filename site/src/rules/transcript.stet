@@ -3,7 +3,7 @@
 // game of it.
 import json { Json }
 import ./computer { Skill, chooses_to_pull, reply }
-import ./game { Game, Repeats, Turn }
+import ./game { Game, Onset, Turn }
 import ./quilt { Move }
 import ./shops { Shop }
 import ./tiling { Patch }
@@ -69,17 +69,17 @@ fn written(turn: Turn) -> Entry {
   }
 }
 
-pub fn Transcript.new(game: Game, turns_before_pulls: Size = 0) -> Transcript {
+fn turns_before(onset: Onset, game: Game) -> Size {
+  if onset is :after(turns) { turns } else { game.turns.size }
+}
+
+pub fn Transcript.new(game: Game) -> Transcript {
   Transcript {
     seed: game.quilt.seed,
-    opener: game.turns.first()?.shop else game.mover,
+    opener: game.opener(),
     turns: game.turns.map(written),
-    turns_before_pulls,
-    turns_allowing_repeats: if game.repeats is :barred_after(turns) {
-      turns
-    } else {
-      game.turns.size
-    },
+    turns_before_pulls: turns_before(game.pulls_allowed, game),
+    turns_allowing_repeats: turns_before(game.repeats_barred, game),
   }
 }
 
@@ -88,61 +88,82 @@ pub fn Transcript.new(game: Game, turns_before_pulls: Size = 0) -> Transcript {
 pub fn Transcript.replay(self, rival: Skill?) -> Game? {
   // No turn is dropped, added or changed.
   claim if result is some(game) {
-    if Transcript(game, turns_before_pulls: @turns_before_pulls) returns transcript {
-      transcript == self
-    }
+    if Transcript(game) returns transcript { transcript == self }
   }
 
   // It's under way, so by Game's own claims it offers a playable word.
   claim if result is some(game) { game.ending is none }
 
-  // However old it is, its words are used up from now on.
+  // However old it is, it has pulls from now on, and its words are used up.
   claim if result is some(game) {
-    game.repeats == Repeats.barred_after(@turns_allowing_repeats)
+    game.pulls_allowed == Onset.after(@turns_before_pulls)
+      and game.repeats_barred == Onset.after(@turns_allowing_repeats)
   }
 
   if not (@turns_before_pulls <= @turns_allowing_repeats <= @turns.size) { return none }
-  var game = Game(@seed, @opener, allows_repeats: true)
-  for at, turn in @turns {
-    invariant game.ending is none and game.turns.map(written) == @turns[..at]
-    invariant (game.turns.first()?.shop else game.mover) == @opener
-    invariant game.repeats
-      == if at <= @turns_allowing_repeats {
-        Repeats.allowed
-      } else {
-        Repeats.barred_after(@turns_allowing_repeats)
-      }
 
-    if at == @turns_allowing_repeats { game.bar_repeats() }
-    computer = if game.mover == :tea { rival } else { none }
-    if at < @turns_before_pulls {
-      if turn == :pulled { return none }
-    } else if computer is some(skill) and chooses_to_pull(game, skill) != (turn == :pulled) {
-      return none
-    }
-
-    match turn {
-      :sewed(sewn) => {
-        choices: List<Move> = if computer is some(skill) {
-          [reply(game, skill)]
-        } else {
-          game.moves()
-        }
-
-        move = try choices.first_where(move => Sewn(game.needle, move) == sewn)
-        game.play(move) catch _ { panic("the game accepts the moves that it offers") }
-      }
-      :pulled => game.pull() catch _ { return none }
-
-      // The computer never runs out of time.
-      :lost => if computer is none { game.pass() } else { return none }
-    }
-
-    if game.ending is not none { return none }
-  }
-
-  if game.repeats == :allowed { game.bar_repeats() }
+  // A game that was begun under today's rules has all of its turns in the last stretch.
+  var game = Game(@seed, @opener, is_older: true)
+  game = try play_back(game, @turns[..@turns_before_pulls], rival)
+  game.allow_pulls()
+  game = try play_back(game, @turns[@turns_before_pulls..@turns_allowing_repeats], rival)
+  game.bar_repeats()
+  game = try play_back(game, @turns[@turns_allowing_repeats..], rival)
 
   // Nobody plays on a quilt that gives way to the next one.
   if game.quilt.seed == @seed { game } else { none }
+}
+
+// The game after these further turns, unless they end it or couldn't have been played.
+fn play_back(take game: Game, turns: [Entry], rival: Skill?) -> Game? {
+  spec was = old game
+  proved require game.ending is none
+  claim if result is some(later) { goes_on_from(later, was, turns) }
+
+  for at, turn in turns {
+    invariant goes_on_from(game, was, turns[..at])
+
+    has_played = if game.mover == :tea and rival is some(skill) {
+      play_as_computer(edit game, turn, skill)
+    } else {
+      play_as_person(edit game, turn)
+    }
+
+    if not has_played or game.ending is not none { return none }
+  }
+
+  game
+}
+
+// Takes this turn, or returns false if the rules don't allow it.
+fn play_as_person(edit game: Game, turn: Entry) -> Bool {
+  match turn {
+    :sewed(sewn) => return sew_among(edit game, game.moves(), sewn)
+    :pulled => game.pull() catch _ { return false }
+    :lost => game.pass()
+  }
+
+  true
+}
+
+// Takes this turn, or returns false if it isn't the one that the computer would have taken. The
+// computer never runs out of time.
+fn play_as_computer(edit game: Game, turn: Entry, skill: Skill) -> Bool {
+  if chooses_to_pull(game, skill) { return turn == :pulled and play_as_person(edit game, turn) }
+  turn is :sewed(sewn) and sew_among(edit game, [reply(game, skill)], sewn)
+}
+
+fn sew_among(edit game: Game, choices: [Move], sewn: Sewn) -> Bool {
+  move = choices.first_where(move => Sewn(game.needle, move) == sewn) else return false
+  game.play(move) catch _ { panic("the game accepts the moves that it offers") }
+  true
+}
+
+// Whether `game` is `earlier` with just these turns added, and is still under way.
+spec fn goes_on_from(game: Game, earlier: Game, turns: [Entry]) -> Bool {
+  game.ending is none
+    and game.turns.map(written) == earlier.turns.map(written) + turns
+    and game.opener() == earlier.opener()
+    and game.pulls_allowed == earlier.pulls_allowed
+    and game.repeats_barred == earlier.repeats_barred
 }

@@ -144,7 +144,8 @@ test "an older game comes back whichever words it had, and goes on alike through
   older_turns: u8,
 ) {
   set_time_limit(120s)
-  var older = Game(seed, opener, allows_repeats: true)
+  var older = Game(seed, opener, is_older: true)
+  older.allow_pulls()
   while older.ending is none and older.turns.size < older_turns % 24 {
     take_turn(edit older, rival, choices[older.turns.size])
   }
@@ -162,6 +163,30 @@ test "an older game comes back whichever words it had, and goes on alike through
   }
 
   expect game.ending is not none or is_same(Transcript(game).replay(rival), game)
+}
+
+test "a game that took up each rule on a different turn is written down so, and plays back" (
+  seed: u32,
+  rival: Skill?,
+  choices: [u8?; 12],
+  without_pulls: u8,
+  with_repeats: u8,
+) {
+  set_time_limit(120s)
+  (pulls_at, barred_at) = (without_pulls % 6, without_pulls % 6 + with_repeats % 6)
+  var game = Game(seed, :noodles, is_older: true)
+  for at, choice in choices {
+    if at == pulls_at { game.allow_pulls() }
+    if at == barred_at { game.bar_repeats() }
+    expect at >= pulls_at or not game.may_pull()
+    take_turn(edit game, rival, choice)
+    if game.ending is not none { return }
+  }
+
+  transcript = Transcript(game)
+  expect transcript.turns_before_pulls == pulls_at
+    and transcript.turns_allowing_repeats == barred_at
+  expect is_same(transcript.replay(rival), game)
 }
 
 test "an older game that offers only used words is relit behind the needle, even after lost turns" {

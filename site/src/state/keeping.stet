@@ -10,7 +10,7 @@ pub data Snapshot is Json { transcript: Transcript, opponent: Opponent, pace: Pa
 // The game that this is a snapshot of, if one could have stood like that.
 pub fn Snapshot.game(self) -> Game? {
   claim if result is some(game) {
-    game.ending is none and game.repeats != :allowed and 0 <= @ms_left <= 1000 * @pace.seconds
+    game.ending is none and game.has_todays_rules() and 0 <= @ms_left <= 1000 * @pace.seconds
   }
 
   game = try @transcript.replay(@opponent.skill)

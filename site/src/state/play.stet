@@ -19,9 +19,7 @@ pub type Slip = not_adjoining | dead_end | no_such_word(Text) | used_up(Text) | 
 // This is none on the first screen, where the computer plays itself.
 pub var opponent: Opponent? = none
 var pace = Pace.steady
-var opener = Shop.noodles
-var turns_before_pulls: Size = 0
-pub var game = Game(new_seed(), @opener)
+pub var game = Game(new_seed(), :noodles)
 pub var trace = Trace(@game)
 pub var is_aimed = false
 pub var slip: Slip? = none
@@ -32,8 +30,8 @@ pub var has_caught_up = false
 // What's proved of the glimmer and of sewing needs a trace that was made for the present turn.
 tested claim Set.of(@trace.moves) == Set.of(@game.moves())
 
-// Repeats are allowed only while an older game is played back, and never on the page.
-tested claim @game.repeats != :allowed
+// A rule is missing only while an older game is played back, and never on the page.
+tested claim @game.has_todays_rules()
 
 // A pull is aimed only while it's allowed, and never together with a word.
 tested claim if @is_aimed { @game.may_pull() and @trace.path.is_empty() }
@@ -114,11 +112,7 @@ fn settled_game() -> Game {
 
 fn settled_transcript() -> Transcript? {
   settled = settled_game()
-  if settled.ending is none {
-    Transcript(settled, turns_before_pulls: @turns_before_pulls)
-  } else {
-    none
-  }
+  if settled.ending is none { Transcript(settled) } else { none }
 }
 
 fn take_snapshot() -> Snapshot? {
@@ -151,7 +145,7 @@ pub fn start(preferences: Preferences) {
 }
 
 // Going first is an advantage, so the shops take it in turns.
-pub fn play_again() { begin_game(@opener.rival()) }
+pub fn play_again() { begin_game(@game.opener().rival()) }
 
 pub fn leave() {
   keeping.forget()
@@ -167,8 +161,6 @@ fn begin_game(first: Shop) {
   sew.stop()
   pull.stop()
   keeping.begin()
-  @opener = first
-  @turns_before_pulls = 0
   @game = Game(new_seed(), first)
   viewpoint.reset()
   begin_turn()
@@ -328,8 +320,6 @@ fn bring_back(kept: Snapshot) -> Bool {
   sew.stop()
   pull.stop()
   keeping.adopt()
-  @opener = kept.transcript.opener
-  @turns_before_pulls = kept.transcript.turns_before_pulls
   set_terms(kept.opponent, kept.pace)
   viewpoint.reset()
   if @game.turns.any(turn => turn.deed is :sewed(_)) { viewpoint.jump(@game.needle, @game.signs) }
