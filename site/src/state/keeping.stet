@@ -1,4 +1,7 @@
-// The one game that's kept in this browser, which is the one that was played in last.
+// The one game that's kept in this browser, and when this tab may replace or erase it.
+//
+// It's the game that a person played in last. So playing replaces any other, and nothing else that
+// happens in a tab undoes what has been played in another since.
 import json { Json }
 import storage
 import ../rules/game { Game }
@@ -23,85 +26,74 @@ pub fn Snapshot.game(self) -> Game? {
 
 // Each time that a person plays, their tab draws a new stamp. So a tab can tell whether anyone has
 // played elsewhere since. A game is known by its first stamp, in whichever tab it goes on.
-data Kept { snapshot: Snapshot, stamp: Int, first_stamp: Int? = none }
+pub data Kept { snapshot: Snapshot, stamp: Int, first_stamp: Int? = none }
 Kept is Json { is_saved = true }
 
 // A game that was kept without its first stamp goes by the one that it was found with.
-fn Kept.game_id(self) -> Int { @first_stamp else @stamp }
+fn Kept.known_by(self) -> Int { @first_stamp else @stamp }
 
 const key = "game"
 
 live saved = storage.slot<Kept?>(key, none, shows_notice: false)
 
-// This tab's stamp. Until someone plays here, it has only the one that its game came back with.
-type Stamp = drawn(Int) | adopted(Int)
-var stamp: Stamp? = none
+// The stamps that this tab's game was last kept or brought back with, if it has been either.
+data Stamps { stamp: Int, first_stamp: Int, was_drawn_here: Bool }
+var own_stamps: Stamps? = none
 
-// This is none until this tab's game has been kept.
-var game_id: Int? = none
+// What the kept game is to this tab. Unless it's another game, this says where a person last played
+// it: in this tab, in another before this one brought it back, or in another since.
+pub type Standing = another_game | played_here | played_before | played_elsewhere_since
 
-fn read() -> Kept? {
+pub fn standing_of(kept: Kept) -> Standing {
+  own = @own_stamps else return :another_game
+  if kept.known_by() != own.first_stamp { return :another_game }
+  if kept.stamp != own.stamp { return :played_elsewhere_since }
+  if own.was_drawn_here { :played_here } else { :played_before }
+}
+
+fn standing() -> Standing { read().map(kept => standing_of(kept)) else :another_game }
+
+pub fn read() -> Kept? {
   // A tab that was frozen hasn't heard the others' saves.
   @saved.read_again()
   @saved.value
 }
 
-pub fn find() -> Snapshot? { read()?.snapshot }
+// The rest of the page says what has happened in this tab, and these decide what that does to the
+// kept game. `latest` is this tab's game as it now stands, or none if it's over.
 
-// This tab's game, if it's the kept one and another tab saved it.
-pub fn find_from_elsewhere() -> Snapshot? {
-  kept = try read()
-  if kept.game_id() == @game_id and @stamp != Stamp.drawn(kept.stamp) {
-    kept.snapshot
-  } else {
-    none
+pub fn game_begun() { @own_stamps = none }
+
+pub fn game_brought_back(kept: Kept) {
+  @own_stamps = Stamps { stamp: kept.stamp, first_stamp: kept.known_by(), was_drawn_here: false }
+}
+
+// This replaces any game at all. But finishing one erases only that game, whichever tab saved it
+// last.
+pub fn person_played(latest: Snapshot?) {
+  if latest is some(snapshot) {
+    stamp = Random.below(1 << 48)
+    first_stamp = @own_stamps?.first_stamp else stamp
+    @own_stamps = Stamps { stamp, first_stamp, was_drawn_here: true }
+    save(snapshot)
+  } else if standing() != :another_game {
+    erase()
   }
 }
 
-// This tab has brought back the game that it found.
-pub fn adopt() {
-  @stamp = @saved.value.map(kept => Stamp.adopted(kept.stamp))
-  @game_id = @saved.value?.game_id()
+pub fn person_left() {
+  if standing() is :played_here | :played_before { erase() }
 }
 
-// This tab has begun a game of its own.
-pub fn begin() {
-  @stamp = none
-  @game_id = none
+// The clock, the computer or a pause has changed this tab's game.
+pub fn game_moved_on(latest: Snapshot?) {
+  if standing() != :played_here { return }
+  if latest is some(snapshot) { save(snapshot) } else { erase() }
 }
 
-// A person has played in this tab, so its game replaces any other.
-pub fn keep(snapshot: Snapshot) {
-  drawn = Random.below(1 << 48)
-  @stamp = :drawn(drawn)
-  @game_id = @game_id else drawn
-  save(snapshot, drawn)
-}
-
-// A person has played this tab's game to its end, so it's forgotten, whichever tab saved it last.
-pub fn finish() {
-  if read() is some(kept) and kept.game_id() == @game_id { erase() }
-}
-
-// This tab's game has moved on by itself, or is over. That never displaces another tab's.
-pub fn update(latest: Snapshot?) {
-  some(:drawn(drawn)) = @stamp else return
-  if not is_latest() { return }
-  if latest is some(snapshot) { save(snapshot, drawn) } else { erase() }
-}
-
-// Forgets this tab's game, but not what has been played in another since.
-pub fn forget() {
-  if is_latest() { erase() }
-}
-
-// Whether this tab's game is kept, and nobody has played in another tab since it got its stamp.
-pub fn is_latest() -> Bool {
-  @stamp is some(:drawn(own) | :adopted(own)) and read()?.stamp == own
-}
-
-fn save(snapshot: Snapshot, drawn: Int) {
-  @saved.set(Kept { snapshot, stamp: drawn, first_stamp: @game_id })
+fn save(snapshot: Snapshot) {
+  own = @own_stamps else panic("only a tab that has been played in saves")
+  @saved.set(Kept { snapshot, stamp: own.stamp, first_stamp: own.first_stamp })
 
   // Bringing back an older snapshot would undo all that has happened since.
   if @saved.has_failed { erase() }

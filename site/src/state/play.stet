@@ -8,7 +8,7 @@ import ../rules/trace { Trace, used_word_along, used_word_beginning }
 import ../rules/transcript { Transcript }
 import ../rules/vocabulary { Letter }
 import ./animation { animate, ease, eased_share, prefers_stillness }
-import ./keeping { Snapshot }
+import ./keeping { Kept, Snapshot }
 import ./preferences { Opponent, Pace, Preferences }
 import ./timer
 import ./viewpoint
@@ -148,7 +148,7 @@ pub fn start(preferences: Preferences) {
 pub fn play_again() { begin_game(@game.opener().rival()) }
 
 pub fn leave() {
-  keeping.forget()
+  keeping.person_left()
   show_first_screen()
 }
 
@@ -160,7 +160,7 @@ fn show_first_screen() {
 fn begin_game(first: Shop) {
   sew.stop()
   pull.stop()
-  keeping.begin()
+  keeping.game_begun()
   @game = Game(new_seed(), first)
   viewpoint.reset()
   begin_turn()
@@ -177,21 +177,22 @@ pub fn resume() {
 
 // Takes in what has become of this game in another tab, and says whether there's anything to see.
 fn catch_up() -> Bool {
-  kept = keeping.find_from_elsewhere() else return false
-  (turns, own_turns) = (kept.transcript.turns, Transcript(settled_game()).turns)
+  kept = keeping.read() else return false
+  standing = keeping.standing_of(kept)
+  if standing is :another_game | :played_here { return false }
+  (turns, own_turns) = (kept.snapshot.transcript.turns, Transcript(settled_game()).turns)
 
   // If this tab is the one that's ahead, following the other would take back a turn.
   if turns.size < own_turns.size and turns == own_turns[..turns.size] { return false }
 
   // The other tab's clock may still be running, so stopping for that alone would never end.
-  has_news = not keeping.is_latest() or turns.size != @game.turns.size
-  if has_news or kept != @snapshot { bring_back(kept) and has_news } else { false }
+  has_news = standing == :played_elsewhere_since or turns.size != @game.turns.size
+  if has_news or kept.snapshot != @snapshot { bring_back(kept) and has_news } else { false }
 }
 
 // Only what a person does makes this the kept game, and not what the clock or the computer does.
 fn keep_game() {
-  if not @is_under_way { return }
-  if @snapshot is some(snapshot) { keeping.keep(snapshot) } else { keeping.finish() }
+  if @is_under_way { keeping.person_played(@snapshot) }
 }
 
 // Each try at tracing, sewing, aiming or pulling ends here, with the reason if it was refused.
@@ -308,23 +309,25 @@ task open_page {
 }
 
 fn open_kept_game() {
-  kept = keeping.find() else return
+  kept = keeping.read() else return
 
   // Several numbers can give the same quilt, so this goes by the one that the address has given.
-  if asked_for() is none or kept.transcript.seed == @game.quilt.seed { _ = bring_back(kept) }
+  if asked_for() is none or kept.snapshot.transcript.seed == @game.quilt.seed {
+    _ = bring_back(kept)
+  }
 }
 
 // Shows the kept game, paused. Returns false if it couldn't have been played.
-fn bring_back(kept: Snapshot) -> Bool {
-  @game = kept.game() else return false
+fn bring_back(kept: Kept) -> Bool {
+  @game = kept.snapshot.game() else return false
   sew.stop()
   pull.stop()
-  keeping.adopt()
-  set_terms(kept.opponent, kept.pace)
+  keeping.game_brought_back(kept)
+  set_terms(kept.snapshot.opponent, kept.snapshot.pace)
   viewpoint.reset()
   if @game.turns.any(turn => turn.deed is :sewed(_)) { viewpoint.jump(@game.needle, @game.signs) }
   begin_turn()
-  timer.pause_at(1ms * kept.ms_left)
+  timer.pause_at(1ms * kept.snapshot.ms_left)
   true
 }
 
@@ -332,7 +335,7 @@ task update_kept_game {
   run while not @is_demo
   restart on @snapshot
 
-  keeping.update(@snapshot)
+  keeping.game_moved_on(@snapshot)
 }
 
 // When time runs out, a whole word is sewn as it stands, an aimed pull is made, and anything less
