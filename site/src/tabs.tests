@@ -1,6 +1,8 @@
 // Two tabs at once. Both are in view, so both their clocks run.
-import test_tabs { open_tab, wait }
-import ./helpers { distances, open_game, play_turns, sew, text_of, type_letters }
+import test_tabs { BrowserTab, open_tab, wait }
+import ./helpers {
+  distances, kept_text, open_game, play_turns, point_at_patch, sew, text_of, type_letters,
+}
 
 with test_tabs
 
@@ -104,6 +106,40 @@ test "aiming and pulling are playing, and a left arrow that's not on offer isn't
   expect kept_words() == ""
   first.press("enter")
   expect kept_words() == "BEAST|pulled back"
+}
+
+// Plays in `other`, on quilt 82, and expects that `step` then makes quilt 7's game the kept one
+// again.
+fn expect_to_count_as_play(other: BrowserTab, step: fn()) {
+  other.press("backspace")
+  expect kept_text(other).contains(`"seed":82`)
+  step()
+  expect kept_text(other).contains(`"seed":7`)
+}
+
+test "each press, drag and button that plays makes its tab's game the kept one" {
+  set_time_limit(120s)
+  tab = open_game()
+  other = open_game(seed: 82)
+  point_at_patch(tab, "o0")
+  expect_to_count_as_play(other, () => tab.pointer_down())
+  for patch in ["o03", "o0"] {
+    expect_to_count_as_play(other, () => point_at_patch(tab, patch))
+  }
+
+  tab.pointer_up()
+  expect_to_count_as_play(other, () => tab.click("Unpick a letter"))
+  type_letters(tab, "her")
+  point_at_patch(tab, "o031")
+  tab.pointer_down()
+  expect_to_count_as_play(other, () => tab.pointer_up())
+  tab.close()
+
+  lost = open_game()
+  sew(lost, "beast")
+  expect_to_count_as_play(other, () => lost.click("Back to pin"))
+  type_letters(lost, "aye")
+  for button in ["2 paths", "Sew"] { expect_to_count_as_play(other, () => lost.click(button)) }
 }
 
 test "a pull that the clock or the computer makes in another tab doesn't displace the kept game" {

@@ -1,6 +1,7 @@
-// What the pointer and the keys do.
+// What the pointer, the keys and the tray's buttons do. All that a person plays comes through here.
 import ../rules/tiling { Patch }
 import ./play
+import ./progress
 import ./timer
 import ./viewpoint
 
@@ -56,6 +57,8 @@ pub fn press(pointer: Int, patch: Patch) {
   } else {
     play.add_patch(patch)
   }
+
+  progress.note_play()
 }
 
 pub fn is_holding(pointer: Int) -> Bool { @held == pointer }
@@ -66,9 +69,10 @@ pub fn drag_over(under: Patch?) {
   patch = under else return
   if not play.takes_input { return }
   if play.trail.get(play.trail.size - 2) == patch {
-    play.unpick_one()
+    unpick_one()
   } else if play.trace.continuations().has(patch) {
     play.add_patch(patch)
+    progress.note_play()
   }
 }
 
@@ -76,32 +80,52 @@ pub fn drag_over(under: Patch?) {
 pub fn release(pointer: Int, under: Patch?) {
   if not is_holding(pointer) { return }
   @held = none
-  if @tapped.take() is some(patch) and under == patch and play.takes_input { play.sew() }
+  if @tapped.take() is some(patch) and under == patch and play.takes_input {
+    play.sew()
+    progress.note_play()
+  }
+}
+
+pub fn unpick_one() {
+  play.unpick_one()
+  progress.note_play()
+}
+
+pub fn sew_or_pull() {
+  play.sew_or_pull()
+  progress.note_play()
 }
 
 pub fn switch_path() {
   play.switch_path()
+  progress.note_play()
   take_focus()
 }
 
 pub fn aim() {
   play.aim()
+  progress.note_play()
   take_focus()
 }
 
 pub fn press_key(event: KeyEvent) {
   if not play.is_under_way or event.ctrl or event.meta or event.alt { return }
   key = event.key.upper_ascii()
-  match key {
-    "ESCAPE" if not play.takes_input or not play.has_begun => timer.pause()
-    _ if not play.takes_input => return
-    "ENTER" if event.target_is_self and play.has_begun => play.sew_or_pull()
-    "ARROWLEFT" if play.offers_pull => play.aim()
-    "ARROWRIGHT" => play.switch_path()
-    "BACKSPACE" => play.unpick_one()
-    "ESCAPE" => play.unpick_to(0)
-    _ if key.size == 1 and key[0] is 'A'..='Z' => play.add_letter(key[0])
-    else => return
+  if key == "ESCAPE" and not (play.takes_input and play.has_begun) {
+    timer.pause()
+  } else {
+    match key {
+      _ if not play.takes_input => return
+      "ENTER" if event.target_is_self and play.has_begun => play.sew_or_pull()
+      "ARROWLEFT" if play.offers_pull => play.aim()
+      "ARROWRIGHT" => play.switch_path()
+      "BACKSPACE" => play.unpick_one()
+      "ESCAPE" => play.unpick_to(0)
+      _ if key.size == 1 and key[0] is 'A'..='Z' => play.add_letter(key[0])
+      else => return
+    }
+
+    progress.note_play()
   }
 
   event.prevent_default()

@@ -8,8 +8,9 @@ import ../rules/trace { Trace, used_word_along, used_word_beginning }
 import ../rules/transcript { Transcript }
 import ../rules/vocabulary { Letter }
 import ./animation { animate, ease, eased_share, prefers_stillness }
-import ./keeping { Kept, Snapshot }
+import ./keeping { Kept }
 import ./preferences { Opponent, Pace, Preferences }
+import ./progress
 import ./timer
 import ./viewpoint
 
@@ -18,7 +19,7 @@ pub type Slip = not_adjoining | dead_end | no_such_word(Text) | used_up(Text) | 
 
 // This is none on the first screen, where the computer plays itself.
 pub var opponent: Opponent? = none
-var pace = Pace.steady
+pub var pace = Pace.steady
 pub var game = Game(new_seed(), :noodles)
 pub var trace = Trace(@game)
 pub var is_aimed = false
@@ -64,9 +65,11 @@ pub live is_pulling = pull.running
 
 pub live is_demo = @opponent is none
 pub live is_under_way = not @is_demo and @game.ending is none
-live is_tracing = @game.ending is none and not @is_running and not timer.is_paused
+
+// Whether the mover's clock or the computer may go ahead with this turn.
+live is_open = @game.ending is none and not @is_running and not timer.is_paused
 pub live is_computers_turn = skill_of(@game.mover) is not none
-pub live takes_input = @is_tracing and not @is_computers_turn and not timer.has_run_out
+pub live takes_input = @is_open and not @is_computers_turn and not timer.has_run_out
 live may_pull = @game.may_pull()
 
 pub live offers_pull =
@@ -86,42 +89,6 @@ pub live landing: Patch? = if @is_aimed {
 live passed = @stitches_sewn.ceil().to_int_clamped(0, @course.size - 1)
 pub live spent: List<Patch> = @course[..@passed]
 pub live relit = @game.turns.last()?.spent() else []
-
-// A turn is settled as soon as it's made or its time is up, though it takes a while to pass.
-live is_settled = @is_running or timer.has_run_out
-
-// What a reload would bring back. The clock moves far more often than the transcript changes.
-live transcript = settled_transcript()
-live snapshot = take_snapshot()
-
-fn settled_game() -> Game {
-  var settled = copy @game
-  match @trace.finished_move() {
-    some(move) if @is_settled => settled.play(move) catch _ {
-      panic("the game accepts a whole word")
-    }
-    none if @is_aimed and @is_settled => settled.pull() catch _ {
-      panic("an aimed pull is allowed")
-    }
-    none if timer.has_run_out => settled.pass()
-    else => {}
-  }
-
-  settled
-}
-
-fn settled_transcript() -> Transcript? {
-  settled = settled_game()
-  if settled.ending is none { Transcript(settled) } else { none }
-}
-
-fn take_snapshot() -> Snapshot? {
-  written = try @transcript
-
-  // Only a turn that hasn't begun yet has all of its time.
-  left = if written.turns.size > @game.turns.size { timer.allowed } else { timer.surely_left }
-  Snapshot { opponent: try @opponent, transcript: written, pace: @pace, ms_left: left.ms() }
-}
 
 // An address such as ?quilt=7 always gives the same quilt.
 fn asked_for() -> Int? { router.query("quilt")?.to_int() }
@@ -172,7 +139,7 @@ pub fn resume() {
   @has_caught_up = catch_up()
   if @has_caught_up { return }
   timer.resume()
-  keep_game()
+  progress.note_play()
 }
 
 // Takes in what has become of this game in another tab, and says whether there's anything to see.
@@ -180,62 +147,58 @@ fn catch_up() -> Bool {
   kept = keeping.read() else return false
   standing = keeping.standing_of(kept)
   if standing is :another_game | :played_here { return false }
-  (turns, own_turns) = (kept.snapshot.transcript.turns, Transcript(settled_game()).turns)
+  (turns, own_turns) = (kept.snapshot.transcript.turns, Transcript(progress.settled_game()).turns)
 
   // If this tab is the one that's ahead, following the other would take back a turn.
   if turns.size < own_turns.size and turns == own_turns[..turns.size] { return false }
 
   // The other tab's clock may still be running, so stopping for that alone would never end.
   has_news = standing == :played_elsewhere_since or turns.size != @game.turns.size
-  if has_news or kept.snapshot != @snapshot { bring_back(kept) and has_news } else { false }
+  if has_news or kept.snapshot != progress.snapshot { bring_back(kept) and has_news } else { false }
 }
 
-// Only what a person does makes this the kept game, and not what the clock or the computer does.
-fn keep_game() {
-  if @is_under_way { keeping.person_played(@snapshot) }
-}
-
-// Each try at tracing, sewing, aiming or pulling ends here, with the reason if it was refused.
-fn answer(refusal: Slip?) {
-  @slip = refusal
-  if not @trace.path.is_empty() { @is_aimed = false }
-  if not @is_computers_turn and not timer.has_run_out { keep_game() }
-}
-
+// A letter that's traced calls off an aimed pull, and one that's refused doesn't.
 pub fn add_patch(patch: Patch) {
-  // A patch beside the needle starts the word again.
-  paths: List<List<Patch>> = [@trace.path + [patch], [patch]]
-  for path in paths {
-    if @trace.follow(path) { return answer(none) }
-    if used_word_along(@game, path) is some(word) { return answer(:used_up(word)) }
-  }
-
-  answer(
-    if patch.adjoins(@trace.path.last() else @game.needle) { :dead_end } else { :not_adjoining }
-  )
+  @slip = follow_to(patch)
+  if @slip is none { @is_aimed = false }
 }
 
 pub fn add_letter(letter: Letter) {
+  @slip = type_on(letter)
+  if @slip is none { @is_aimed = false }
+}
+
+// These two trace one more letter, or else return the reason why not.
+fn follow_to(patch: Patch) -> Slip? {
+  // A patch beside the needle starts the word again.
+  paths: List<List<Patch>> = [@trace.path + [patch], [patch]]
+  for path in paths {
+    if @trace.follow(path) { return none }
+    if used_word_along(@game, path) is some(word) { return :used_up(word) }
+  }
+
+  if patch.adjoins(@trace.path.last() else @game.needle) { :dead_end } else { :not_adjoining }
+}
+
+fn type_on(letter: Letter) -> Slip? {
   typed = "{@trace.letters()}{Char(letter)}"
-  if @trace.type_letter(letter) { return answer(none) }
-  answer(
-    if used_word_beginning(@game, typed) is some(word) {
-      :used_up(word)
-    } else {
-      :no_such_word(typed)
-    }
-  )
+  if @trace.type_letter(letter) { return none }
+  if used_word_beginning(@game, typed) is some(word) {
+    :used_up(word)
+  } else {
+    :no_such_word(typed)
+  }
 }
 
 pub fn switch_path() {
   @trace.switch_path()
-  answer(none)
+  @slip = none
 }
 
 pub fn unpick_to(size: Size) {
   @trace.cut_to(size)
   @is_aimed = false
-  answer(none)
+  @slip = none
 }
 
 pub fn unpick_one() { unpick_to(max(0, @trace.path.size - 1)) }
@@ -243,7 +206,7 @@ pub fn unpick_one() { unpick_to(max(0, @trace.path.size - 1)) }
 pub fn aim() {
   @trace.cut_to(0)
   @is_aimed = true
-  answer(none)
+  @slip = none
 }
 
 pub fn sew_or_pull() {
@@ -257,11 +220,11 @@ pub action sew() {
   skip if running
 
   move = @trace.finished_move() else {
-    answer(@used_word_traced else Slip.unfinished)
+    @slip = @used_word_traced else Slip.unfinished
     return
   }
 
-  answer(none)
+  @slip = none
   await animate(running_time(move.path.size), (from, to) => {
     @stitches_sewn = min(1.0, to * 1.3) * F64(move.path.size)
     viewpoint.swing(move.landing(), @game.signs, eased_share(from, to))
@@ -275,7 +238,7 @@ pub action sew() {
 action pull() {
   skip if running
 
-  answer(none)
+  @slip = none
   way = @game.way_to_pin()
   time = min(running_time(way.size), 3s)
   await animate(time, (from, to) => {
@@ -331,17 +294,10 @@ fn bring_back(kept: Kept) -> Bool {
   true
 }
 
-task update_kept_game {
-  run while not @is_demo
-  restart on @snapshot
-
-  keeping.game_moved_on(@snapshot)
-}
-
 // When time runs out, a whole word is sewn as it stands, an aimed pull is made, and anything less
 // loses the turn.
 task keep_time {
-  run while @is_tracing and not @is_computers_turn
+  run while @is_open and not @is_computers_turn
   restart on @turns_begun
 
   await timer.count_down()
@@ -354,7 +310,7 @@ task keep_time {
 }
 
 task play_for_computer {
-  run while @is_tracing and @is_computers_turn
+  run while @is_open and @is_computers_turn
   restart on @turns_begun
 
   if @is_demo and prefers_stillness() { return }

@@ -82,7 +82,7 @@ pub view Tray() {
       class="unpick"
       aria-label="Unpick a letter"
       disabled={not play.takes_input or not play.has_begun}
-      on.click={play.unpick_one()}
+      on.click={controls.unpick_one()}
     >
       <Icon name={icons.delete}/>
     </button>
@@ -104,7 +104,7 @@ pub view Tray() {
     <button
       class="bright"
       disabled={not play.takes_input or play.landing is none}
-      on.click={play.sew_or_pull()}
+      on.click={controls.sew_or_pull()}
     >
       if play.is_aimed { "Pull" } else { "Sew" }
     </button>
