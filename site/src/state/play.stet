@@ -5,12 +5,9 @@ import ../rules/game { Game }
 import ../rules/shops { Shop }
 import ../rules/tiling { Patch }
 import ../rules/trace { Trace, used_word_along, used_word_beginning }
-import ../rules/transcript { Transcript }
 import ../rules/vocabulary { Letter }
 import ./animation { animate, ease, eased_share, prefers_stillness }
-import ./keeping { Kept }
-import ./preferences { Opponent, Pace, Preferences }
-import ./progress
+import ./preferences { Opponent, Pace }
 import ./timer
 import ./viewpoint
 
@@ -24,9 +21,6 @@ pub var game = Game(new_seed(), :noodles)
 pub var trace = Trace(@game)
 pub var is_aimed = false
 pub var slip: Slip? = none
-
-// Whether the game has caught up with another tab during this pause.
-pub var has_caught_up = false
 
 // What's proved of the glimmer and of sewing needs a trace that was made for the present turn.
 tested claim Set.of(@trace.moves) == Set.of(@game.moves())
@@ -91,8 +85,8 @@ pub live spent: List<Patch> = @course[..@passed]
 pub live relit = @game.turns.last()?.spent() else []
 
 // An address such as ?quilt=7 always gives the same quilt.
-fn asked_for() -> Int? { router.query("quilt")?.to_int() }
-fn new_seed() -> u32 { u32.wrap(asked_for() else Random.below(1_000_000_000)) }
+pub fn asked_for() -> Int? { router.query("quilt")?.to_int() }
+pub fn new_seed() -> u32 { u32.wrap(asked_for() else Random.below(1_000_000_000)) }
 
 // How well the computer plays this shop, or none if a person does.
 fn skill_of(shop: Shop) -> Skill? {
@@ -100,61 +94,22 @@ fn skill_of(shop: Shop) -> Skill? {
   if shop == :tea { rival.skill } else { none }
 }
 
-fn set_terms(rival: Opponent, chosen: Pace) {
+pub fn set_terms(rival: Opponent, chosen: Pace) {
   @opponent = rival
   @pace = chosen
   timer.allow(1s * chosen.seconds)
 }
 
-pub fn start(preferences: Preferences) {
-  set_terms(preferences.opponent, preferences.pace)
-  begin_game(:noodles)
-}
+pub fn begin_demo() { @opponent = none }
 
-// Going first is an advantage, so the shops take it in turns.
-pub fn play_again() { begin_game(@game.opener().rival()) }
-
-pub fn leave() {
-  keeping.person_left()
-  show_first_screen()
-}
-
-fn show_first_screen() {
-  @opponent = none
-  begin_game(:noodles)
-}
-
-fn begin_game(first: Shop) {
+// Drops whatever was going on, and shows this game at the start of its turn.
+pub fn set_out(take game: Game) {
   sew.stop()
   pull.stop()
-  keeping.game_begun()
-  @game = Game(new_seed(), first)
+  @game = game
   viewpoint.reset()
+  if @game.turns.any(turn => turn.deed is :sewed(_)) { viewpoint.jump(@game.needle, @game.signs) }
   begin_turn()
-  resume()
-}
-
-// A game that has to catch up stays paused, so that a person can see where it stands.
-pub fn resume() {
-  @has_caught_up = catch_up()
-  if @has_caught_up { return }
-  timer.resume()
-  progress.note_play()
-}
-
-// Takes in what has become of this game in another tab, and says whether there's anything to see.
-fn catch_up() -> Bool {
-  kept = keeping.read() else return false
-  standing = keeping.standing_of(kept)
-  if standing is :another_game | :played_here { return false }
-  (turns, own_turns) = (kept.snapshot.transcript.turns, Transcript(progress.settled_game()).turns)
-
-  // If this tab is the one that's ahead, following the other would take back a turn.
-  if turns.size < own_turns.size and turns == own_turns[..turns.size] { return false }
-
-  // The other tab's clock may still be running, so stopping for that alone would never end.
-  has_news = standing == :played_elsewhere_since or turns.size != @game.turns.size
-  if has_news or kept.snapshot != progress.snapshot { bring_back(kept) and has_news } else { false }
 }
 
 // A letter that's traced calls off an aimed pull, and one that's refused doesn't.
@@ -261,39 +216,6 @@ fn begin_turn() {
   timer.wind()
 }
 
-// Back and Forward may return to the page as it was left, and then it opens all over again.
-task open_page {
-  loop {
-    open_kept_game()
-    await Window.wait_for(["pagehide"])
-    await Window.wait_for(["pageshow"])
-    show_first_screen()
-  }
-}
-
-fn open_kept_game() {
-  kept = keeping.read() else return
-
-  // Several numbers can give the same quilt, so this goes by the one that the address has given.
-  if asked_for() is none or kept.snapshot.transcript.seed == @game.quilt.seed {
-    _ = bring_back(kept)
-  }
-}
-
-// Shows the kept game, paused. Returns false if it couldn't have been played.
-fn bring_back(kept: Kept) -> Bool {
-  @game = kept.snapshot.game() else return false
-  sew.stop()
-  pull.stop()
-  keeping.game_brought_back(kept)
-  set_terms(kept.snapshot.opponent, kept.snapshot.pace)
-  viewpoint.reset()
-  if @game.turns.any(turn => turn.deed is :sewed(_)) { viewpoint.jump(@game.needle, @game.signs) }
-  begin_turn()
-  timer.pause_at(1ms * kept.snapshot.ms_left)
-  true
-}
-
 // When time runs out, a whole word is sewn as it stands, an aimed pull is made, and anything less
 // loses the turn.
 task keep_time {
@@ -331,18 +253,4 @@ task play_for_computer {
   }
 
   sew()
-}
-
-task repeat_demo {
-  run while @is_demo and @game.ending is not none
-
-  await sleep(4s)
-  play_again()
-}
-
-task pause_when_hidden {
-  loop {
-    await Window.wait_for(["visibilitychange"])
-    if not Window.is_visible() and @is_under_way { timer.pause() }
-  }
 }

@@ -24,7 +24,7 @@ pub fn wind() {
 }
 
 pub fn pause() {
-  catch_up()
+  update_left()
   @deadline = none
   @is_paused = true
 }
@@ -41,10 +41,10 @@ pub fn count_down() {
   @deadline = Clock.monotonic() + @left
   while @left > 0s {
     await sleep(min(@left, 100ms))
-    catch_up()
+    update_left()
   }
 }
 
-fn catch_up() {
+fn update_left() {
   if @deadline is some(deadline) { @left = max(0s, deadline - Clock.monotonic()) }
 }

@@ -1,6 +1,7 @@
 // The first screen, where a game is set up while the computer plays itself.
 import ../state/play
 import ../state/preferences { Opponent, Pace }
+import ../state/session
 import ./guide { Guide }
 
 pub view Menu() {
@@ -11,7 +12,7 @@ pub view Menu() {
       </h1>
       <p>"Two shops, one needle. Spell it home before your rival does."</p>
     </hgroup>
-    <button class="bright start" autofocus on.click={play.start(preferences.current)}>
+    <button class="bright start" autofocus on.click={session.start(preferences.current)}>
       "Play"
     </button>
     <div class="choices" role="group" aria-labelledby="rival">

@@ -1,6 +1,7 @@
 import widgets/dialog { Dialog }
 import ../rules/shops { Shop }
 import ../state/play
+import ../state/session
 import ./guide { Guide }
 
 // The dialog hides the street, so it has to say what has changed there.
@@ -16,15 +17,15 @@ view Standing() {
 }
 
 pub view PauseDialog() {
-  <Dialog class="panel" aria-label="Paused" on.close={play.resume()}>
+  <Dialog class="panel" aria-label="Paused" on.close={session.resume()}>
     <h2 class="neon">"Paused"</h2>
     <div aria-live="polite">
-      if play.has_caught_up { <Standing/> }
+      if session.has_caught_up { <Standing/> }
     </div>
-    if not play.has_caught_up { <Guide/> }
+    if not session.has_caught_up { <Guide/> }
     <footer>
-      <button on.click={play.leave()}>"Leave this game"</button>
-      <button class="bright" autofocus on.click={play.resume()}>"Resume"</button>
+      <button on.click={session.leave()}>"Leave this game"</button>
+      <button class="bright" autofocus on.click={session.resume()}>"Resume"</button>
     </footer>
   </Dialog>
 }

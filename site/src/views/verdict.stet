@@ -1,6 +1,7 @@
 // How the game ended.
 import ../rules/game { Ending }
 import ../state/play
+import ../state/session
 
 fn headline(ending: Ending) -> Text {
   if ending.winner() is some(shop) { "The {shop.title} wins" } else { "A draw" }
@@ -25,8 +26,8 @@ pub view Verdict(ending: Ending) {
       <p>{reason(ending)}</p>
     </div>
     <div class="row">
-      <button class="bright" autofocus on.click={play.play_again()}>"Play again"</button>
-      <button on.click={play.leave()}>"Change rival"</button>
+      <button class="bright" autofocus on.click={session.play_again()}>"Play again"</button>
+      <button on.click={session.leave()}>"Change rival"</button>
     </div>
   </section>
 }
