@@ -1,4 +1,5 @@
 import ./rules/shops { Shop }
+import ./state/autoplay  // Nothing calls this. Its tasks start with the page.
 import ./state/controls
 import ./state/play
 import ./state/timer

@@ -4,9 +4,11 @@ import ../rules/transcript { Transcript }
 import ./keeping { Snapshot }
 import ./play
 import ./timer
+import ./tracing
+import ./turn
 
 // A turn is settled as soon as it's made or its time is up, though it takes a while to pass.
-live is_settled = play.is_running or timer.has_run_out
+live is_settled = turn.is_running or timer.has_run_out
 
 // These are none once the game is over. The clock moves far more often than the transcript changes.
 live transcript = settled_transcript()
@@ -15,11 +17,11 @@ pub live snapshot = take_snapshot()
 // The game as it will be once a settled turn has passed.
 pub fn settled_game() -> Game {
   var settled = copy play.game
-  match play.trace.finished_move() {
+  match tracing.trace.finished_move() {
     some(move) if @is_settled => settled.play(move) catch _ {
       panic("the game accepts a whole word")
     }
-    none if play.is_aimed and @is_settled => settled.pull() catch _ {
+    none if tracing.is_aimed and @is_settled => settled.pull() catch _ {
       panic("an aimed pull is allowed")
     }
     none if timer.has_run_out => settled.pass()

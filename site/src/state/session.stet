@@ -7,6 +7,7 @@ import ./play
 import ./preferences { Preferences }
 import ./progress
 import ./timer
+import ./turn
 
 // Whether the game has caught up with another tab during this pause.
 pub var has_caught_up = false
@@ -31,7 +32,7 @@ fn show_first_screen() {
 
 fn begin_game(opener: Shop) {
   keeping.game_begun()
-  play.set_out(Game(play.new_seed(), opener))
+  turn.set_out(Game(play.new_seed(), opener))
   go_on()
 }
 
@@ -39,7 +40,7 @@ fn begin_game(opener: Shop) {
 fn bring_back(kept: Kept, take game: Game) {
   keeping.game_brought_back(kept)
   play.set_terms(kept.snapshot.opponent, kept.snapshot.pace)
-  play.set_out(game)
+  turn.set_out(game)
   timer.pause_at(1ms * kept.snapshot.ms_left)
 }
 
@@ -101,13 +102,6 @@ fn open_kept_game() {
   // Several numbers can give the same quilt, so this goes by the one that the address has given.
   is_wanted = play.asked_for() is none or kept.snapshot.transcript.seed == play.game.quilt.seed
   if is_wanted and kept.snapshot.game() is some(game) { bring_back(kept, game) }
-}
-
-task repeat_demo {
-  run while play.is_demo and play.game.ending is not none
-
-  await sleep(4s)
-  play_again()
 }
 
 task pause_when_hidden {

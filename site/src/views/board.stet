@@ -6,6 +6,8 @@ import ../rules/tiling { Patch }
 import ../state/controls
 import ../state/play
 import ../state/timer
+import ../state/tracing
+import ../state/turn
 import ../state/viewpoint
 import ./cloth { Cloth }
 import ./marks { Glimmers, TracedWord, WayToPin }
@@ -56,10 +58,10 @@ pub view Board() {
       />
       for shop in Shop.all if play.game.ending != Ending.landed(shop) { <Sign shop={shop}/> }
       <TracedWord/>
-      if play.is_aimed and not play.is_pulling { <WayToPin/> }
-      if not play.is_running { <Glimmers/> }
+      if tracing.is_aimed and not turn.is_pulling { <WayToPin/> }
+      if not turn.is_running { <Glimmers/> }
       for shop in Shop.all {
-        if play.game.ending is not some(:landed(_)) and not play.is_pulling {
+        if play.game.ending is not some(:landed(_)) and not turn.is_pulling {
           <WayHome shop={shop}/>
         }
         <HemTag shop={shop}/>

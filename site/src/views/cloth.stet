@@ -4,6 +4,7 @@ import ../geometry/disk { Motion, scale_at }
 import ../rules/tiling { Patch }
 import ../rules/weave { noise_at }
 import ../state/play
+import ../state/turn
 import ../state/viewpoint
 import ./alphabet { tube_for }
 import ./outlines { Block, border, letter_at, outline, pieces, rough_outline, stitching }
@@ -65,7 +66,7 @@ view LetteredPatch(scrap: Scrap, frame: Motion) {
 
   <g
     class="dye-{scrap.dye}"
-    class.spent={play.spent.has(scrap.patch)}
+    class.spent={turn.spent.has(scrap.patch)}
     class.relit={play.relit.has(scrap.patch)}
     data-patch={scrap.name}
   >

@@ -2,6 +2,8 @@
 import ../geometry/disk { scale_at }
 import ../rules/tiling { Patch }
 import ../state/play
+import ../state/tracing
+import ../state/turn
 import ../state/viewpoint
 import ./alphabet { tube_for }
 import ./outlines { border, letter_at, outline, standing_at, steps_in_sight }
@@ -9,7 +11,7 @@ import ./outlines { border, letter_at, outline, standing_at, steps_in_sight }
 const sparkle = "M0-30Q3-3 30 0 3 3 0 30-3 3-30 0-3-3 0-30"
 
 pub view Glimmers() {
-  for patch in play.trace.continuations() key patch.name() {
+  for patch in tracing.trace.continuations() key patch.name() {
     <g class="glimmer" data-glimmer={patch.name()}>
       <LitPatch patch={patch}/>
       <g transform={standing_at(viewpoint.camera.center_of(patch))}>
@@ -21,13 +23,13 @@ pub view Glimmers() {
 }
 
 pub view TracedWord() {
-  for patch in play.trace.path if not play.spent.has(patch) key patch.name() {
+  for patch in tracing.trace.path if not turn.spent.has(patch) key patch.name() {
     <g class="traced" data-traced={patch.name()}><LitPatch patch={patch}/></g>
   }
 }
 
 pub view WayToPin() {
-  for patch in play.course[1..min(play.course.size, steps_in_sight + 1)] key patch.name() {
+  for patch in tracing.course[1..min(tracing.course.size, steps_in_sight + 1)] key patch.name() {
     frame = viewpoint.camera.frame_of(patch)
     <path
       class="way"

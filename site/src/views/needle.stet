@@ -1,22 +1,23 @@
 // The needle and its thread.
 import math { tau }
 import ../geometry/disk { Point, between, scale_at }
-import ../state/play
+import ../state/tracing
+import ../state/turn
 import ../state/viewpoint
 import ./outlines { curve, plot, steps_in_sight }
 
 // A pull's course can be very long, so these are only the stops that are in sight of the needle.
-live reached = play.stitches_sewn.floor().to_int_clamped(0, play.course.size - 1)
+live reached = turn.stitches_sewn.floor().to_int_clamped(0, tracing.course.size - 1)
 live first = max(0, @reached - steps_in_sight)
 
-live stops = play.course[@first..min(play.course.size, @reached + steps_in_sight + 1)].map(
+live stops = tracing.course[@first..min(tracing.course.size, @reached + steps_in_sight + 1)].map(
   patch => viewpoint.camera.center_of(patch)
 )
 
 fn needle_point() -> Point {
   index = @reached - @first
   next = @stops.get(index + 1) else return @stops[index]
-  between(@stops[index], next, play.stitches_sewn - F64(@reached))
+  between(@stops[index], next, turn.stitches_sewn - F64(@reached))
 }
 
 // A stitch crosses each seam of the course, and stops short of the letters.
@@ -34,7 +35,7 @@ pub view Thread() {
 pub view Needle() {
   live point = needle_point()
   live size = (0.25 + 0.75 * scale_at(@point)).round_to(3)
-  live tilt = (24.0 + 14.0 * (play.stitches_sewn * tau).sin()).round_to(1)
+  live tilt = (24.0 + 14.0 * (turn.stitches_sewn * tau).sin()).round_to(1)
 
   <g class="needle" transform="translate({plot(@point)}) scale({@size})">
     <circle class="ring" r="178" pathLength="48"/>

@@ -3,6 +3,7 @@ import ../rules/game { Deed }
 import ../rules/routes { distance }
 import ../rules/shops { Shop }
 import ../state/play
+import ../state/tracing
 import ./emblems { Emblem }
 
 fn keeper(shop: Shop) -> Str {
@@ -24,7 +25,7 @@ fn entry(deed: Deed) -> Text {
 
 pub view Shopfront(shop: Shop) {
   live steps = play.game.steps_from_home(shop)
-  live steps_after = play.landing.map(patch => distance(patch, play.game.signs.of(shop)))
+  live steps_after = tracing.landing.map(patch => distance(patch, play.game.signs.of(shop)))
 
   <section class="shopfront {shop.name}" class.lit={play.spotlight == shop} aria-label={shop.title}>
     <div class="signboard">

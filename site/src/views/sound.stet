@@ -4,6 +4,8 @@ import icons { Icon }
 import ../state/play
 import ../state/preferences
 import ../state/timer
+import ../state/tracing
+import ../state/turn
 
 // A pentatonic scale, in semitones above middle C, with a note for each letter of the longest word.
 const scale = [0, 2, 4, 7, 9, 12, 14, 16]
@@ -31,21 +33,21 @@ pub view Sound() {
   live is_muted = preferences.current.is_muted
 
   task ring_letters {
-    restart on play.trace.path.size
+    restart on tracing.trace.path.size
 
-    if scale.get(play.trace.path.size - 1) is some(note) { pluck(note) }
+    if scale.get(tracing.trace.path.size - 1) is some(note) { pluck(note) }
   }
 
   task ring_stitches {
-    restart on play.spent.size
+    restart on turn.spent.size
 
-    if scale.get(play.spent.size - 1) is some(note) { pluck(note + 12, lasting: 0.2) }
+    if scale.get(turn.spent.size - 1) is some(note) { pluck(note + 12, lasting: 0.2) }
   }
 
   task grumble {
-    restart on play.slip
+    restart on tracing.slip
 
-    if play.slip is not none { pluck(-17, lasting: 0.2) }
+    if tracing.slip is not none { pluck(-17, lasting: 0.2) }
   }
 
   task tick {

@@ -3,13 +3,19 @@ import icons { Icon }
 import ../state/controls
 import ../state/play
 import ../state/timer
+import ../state/tracing
+import ../state/turn
 
-live refusal: play.Slip? = if play.slip is none { play.used_word_traced } else { play.slip }
+live refusal: tracing.Slip? = if tracing.slip is none {
+  tracing.used_word_traced
+} else {
+  tracing.slip
+}
 
 fn advice() -> Text {
-  if play.is_pulling { return "Pulling back…" }
-  if play.is_running { return "Sewing…" }
-  if play.is_computers_turn and play.is_aimed {
+  if turn.is_pulling { return "Pulling back…" }
+  if turn.is_running { return "Sewing…" }
+  if play.is_computers_turn and tracing.is_aimed {
     return "The {play.game.mover.title} is aiming a pull at its pin…"
   }
 
@@ -17,27 +23,27 @@ fn advice() -> Text {
   if timer.has_run_out { return "Out of time. The turn passes." }
 
   if @refusal is some(slip) {
-    return reason(slip) + if play.offers_pull { " A pull is on offer." } else { "" }
+    return reason(slip) + if turn.offers_pull { " A pull is on offer." } else { "" }
   }
 
-  if play.is_aimed {
+  if tracing.is_aimed {
     return "Pull to go back to your pin, or unpick to call it off."
   }
 
   shop = play.game.mover
-  match (play.has_begun, play.landing) {
-    (false, _) if play.offers_pull => "{shop.title}: trace a word, or pull back to your pin."
+  match (tracing.has_begun, tracing.landing) {
+    (false, _) if turn.offers_pull => "{shop.title}: trace a word, or pull back to your pin."
     (false, _) => "{shop.title}: tap, drag or type the glimmering letters."
-    (_, none) if play.offers_pull => "Keep following the glimmer, or pull back to your pin."
+    (_, none) if turn.offers_pull => "Keep following the glimmer, or pull back to your pin."
     (_, none) => "Keep following the glimmer."
     (_, some(patch)) if patch == play.game.signs.of(shop) => "That lands on your sign. Sew it!"
-    _ if play.offers_pull => "That’s a word. Sew it, or pull back to your pin."
+    _ if turn.offers_pull => "That’s a word. Sew it, or pull back to your pin."
     else => "That’s a word. Sew it, or tap its last letter again."
   }
 }
 
-fn reason(slip: play.Slip) -> Text {
-  is_empty = play.trace.path.is_empty()
+fn reason(slip: tracing.Slip) -> Text {
+  is_empty = tracing.trace.path.is_empty()
   match slip {
     :no_such_word(letters) => "No known word here begins with {letters}."
     :used_up(word) => "{word} has been sewn already."
@@ -49,7 +55,7 @@ fn reason(slip: play.Slip) -> Text {
 }
 
 fn glimmering_letters() -> Text {
-  play.trace.continuations()
+  tracing.trace.continuations()
     .map(patch => "{Char(play.game.quilt.letter(patch))}")
     .sorted()
     .join(", ")
@@ -57,11 +63,11 @@ fn glimmering_letters() -> Text {
 
 // The computer's word, as it plays itself on the first screen.
 pub view DemoTray() {
-  <div class="tray" aria-hidden="true"><p class="word neon">{play.trace.letters()}</p></div>
+  <div class="tray" aria-hidden="true"><p class="word neon">{tracing.trace.letters()}</p></div>
 }
 
 view OtherPaths() {
-  live count = play.trace.paths_of_word().size
+  live count = tracing.trace.paths_of_word().size
 
   if @count > 1 {
     <button class="paths" aria-keyshortcuts="ArrowRight" on.click={controls.switch_path()}>
@@ -81,17 +87,17 @@ pub view Tray() {
     <button
       class="unpick"
       aria-label="Unpick a letter"
-      disabled={not play.takes_input or not play.has_begun}
+      disabled={not turn.takes_input or not tracing.has_begun}
       on.click={controls.unpick_one()}
     >
       <Icon name={icons.delete}/>
     </button>
     <div class="label">
-      <span class="word neon" style.--letters={max(1, play.trace.path.size)}>
-        {play.trace.letters()}
+      <span class="word neon" style.--letters={max(1, tracing.trace.path.size)}>
+        {tracing.trace.letters()}
       </span>
-      if play.offers_pull { <BackToPin/> }
-      if not play.is_computers_turn and not play.is_running { <OtherPaths/> }
+      if turn.offers_pull { <BackToPin/> }
+      if not play.is_computers_turn and not turn.is_running { <OtherPaths/> }
       <span
         role="timer"
         hidden={play.is_computers_turn}
@@ -103,14 +109,14 @@ pub view Tray() {
     </div>
     <button
       class="bright"
-      disabled={not play.takes_input or play.landing is none}
+      disabled={not turn.takes_input or tracing.landing is none}
       on.click={controls.sew_or_pull()}
     >
-      if play.is_aimed { "Pull" } else { "Sew" }
+      if tracing.is_aimed { "Pull" } else { "Sew" }
     </button>
     <p role="status">
-      <span class="advice" class.long={play.offers_pull and @refusal is not none}>{advice()}</span>
-      if not play.trace.continuations().is_empty() {
+      <span class="advice" class.long={turn.offers_pull and @refusal is not none}>{advice()}</span>
+      if not tracing.trace.continuations().is_empty() {
         <span class="sr-only">" Glimmering: {glimmering_letters()}"</span>
       }
     </p>
