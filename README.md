@@ -1,161 +1,124 @@
 # Needle on the Endless Quilt
 
-A word game for two, on a neon quilt that goes on for ever. The Noodle Bar and the Tea House share one needle, and each spells words to drag it onto their own sign. Play a friend on one screen, or the computer at one of three skills.
+This is a word game for two, on a neon quilt that goes on for ever. The Noodle Bar and the Tea House share one needle, and take turns to spell words that drag it across the quilt. The first shop to end a word on its own sign wins. You can play a friend on one screen, or the computer at one of three skills.
 
-It's a page of HTML and SVG, written in Stet. Stet's pages are experimental, and this one has only been tried in Chromium.
+To start it, run `stet run --watch` in this folder, and open http://127.0.0.1:8080. That needs Stet, and Node 22.15 or later. Stet's pages are experimental, and this one has only been tried in Chromium.
 
-    stet run --watch    # serves it at http://127.0.0.1:8080, and needs Node 22.15 or later
-    stet test           # runs the tests
-    stet test --scripts # also drives the built site in Chromium
-    stet prove          # proves the claims
-    stet release        # writes the site to site/dist
+## A first game
+
+Open http://127.0.0.1:8080/?quilt=7, which always gives the same letters. Choose **A friend**, press **Play**, and take both sides yourself. Each shop's card says that its sign is 5 steps from the needle. You have 25 seconds for a turn, and the pause button stops the clock while you read.
+
+1. The Noodle Bar goes first. Type **TAKEN**, and the cards show where that would leave the shops: 5 → 1 and 5 → 9. Press Enter to sew it, and the needle runs to the N.
+2. For the Tea House, type **TELL** and press Enter. That's a poor word, since it leaves the Tea House 13 steps from home, and the Noodle Bar only 3.
+3. For the Noodle Bar, type **GUM**. The advice under the quilt says "That lands on your sign. Sew it!" Press Enter, and the Noodle Bar wins.
 
 ## How to play
 
-- **Trace a word** of three letters or more. Start beside the needle, and go through patches that share a side. Tap, drag or type. The game knows about 3,200 words, with hardly any plurals, so the letters that lead to one glimmer.
-- **Try its other paths.** A typed word keeps to the path that it began on, and the right arrow key moves it to the next. While a whole word has several, a control by the word says how many, and tapping that does the same.
-- **Sew it** with the button, with Enter, or by tapping its last letter again. Before you do, each shop shows how far away that would leave it. Backspace unpicks a letter, and Escape clears the word or pauses.
-- **A drag never sews.** A press on the last letter sews as it lifts, and only if it hasn't left that patch. It sews nothing if the touch is interrupted, the game is paused or the word changes meanwhile.
-- **Each word can be sewn only once in a game,** by either shop and along any path.
-- **End a word on your own sign** to win. Arrows in your color show a shortest way. Running over your sign does nothing, and nor does landing on your rival's: each shop has to land its own word.
+- **Trace a word** of three letters or more, by tapping, dragging or typing. Start beside the needle, and go through patches that share a side. The game knows about 3,200 words, with hardly any plurals, so the letters that lead to one glimmer. Backspace unpicks a letter, and Escape clears the word or pauses.
+- **Sew it** with the button, with Enter, or by tapping its last letter again. Each word can be sewn only once in a game.
+- **Head for your own sign.** Arrows in your color show a shortest way, and the cards show how far away a word would leave each shop.
 - **Mind the clock.** When it runs out, a whole word is sewn as it stands, and anything less loses the turn.
-- **The shops close after 24 turns.** Then the nearer sign wins, or it's a draw. Going first helps, so Play again lets the other shop open.
+- **Pull back if you're lost.** Your pin marks the nearest that your words have come to your sign. When Back to pin shows, you can spend your turn taking the needle there.
+- **Be the nearer shop at closing time.** If nobody has landed after 24 turns, the nearer sign wins, or it's a draw.
 
 The patches that the needle leaves behind relight with a word of three to five letters, which heads for the next player's sign if it can. So think twice before you leave the needle three to five steps from your rival's door.
 
-An address that ends in `?quilt=7`, or any other whole number of up to 18 digits, always gives the same quilt.
+You can close the page and come back to your game later. An upright window that's shorter than about 566 pixels may need scrolling for the advice.
 
-## Words that are used up
+## What's proved, and what's only tested
 
-- **Sewing a word uses it up** until the game ends, through pulls, lost turns and reloads. It's only that very word, so BEER may follow BEE, and ROD may follow RODE. Tracing uses nothing up. The computer chooses among the other words.
-- **A patch that leads only to used words doesn't glimmer.** Tapping it or typing its letter is refused, and the advice names the first of those words in alphabetical order. If it would have gone on with the word so far, the tap is refused even where that patch is beside the needle and could begin another.
-- **A used word can be traced on the way to a longer one, but it isn't whole.** It shows no distances and no count of paths, nothing sews it, and if time runs out on it, the turn is lost.
-- **Every turn still offers a word.** Relighting may happen to lay a used word. If that leaves nothing else to sew, the same patches are relit again at once, with a word that hasn't been sewn.
+What a turn may do and how a game ends are proved, for every quilt and every way of playing. The clock, the controls, the picture and what the browser keeps are only tested.
 
-## Pins and pulls
+### These are proved
 
-- **Each shop has a pin,** which starts on the needle's first patch. When the shop's own word ends nearer its sign than the pin is, the pin moves there. Nothing else moves it, and words go through its patch as through any other. When its patch is only a speck, it sticks out by the hem.
-- **A shop may pull the needle back to its pin** instead of sewing, twice in a game, when the needle is more than eight steps from both signs and it's turn 20 or earlier. That's its whole turn. The needle runs by a shortest way, in four seconds at most, and the patches that it leaves relight as they do after a word.
-- **Back to pin, or the left arrow key, aims the pull.** That unpicks the word, marks the way and shows where it would leave both shops. Enter or Pull makes it, and so does running out of time. Escape, unpicking or tracing a glimmering letter calls it off. A refused letter doesn't, and nor does a pause.
-- **The apprentice pulls whenever it may.** So do the tailor and the master, unless their own sign is the nearer one. Level isn't nearer. They aim first, so that you can see it coming.
+- **The quilt holds together.** Every patch always has the same four neighbors, and is a neighbor of each. Five different patches meet at every corner. A distance is the fewest steps, and a route goes from neighbor to neighbor in just that many. That holds for a million steps from the start, and a game stays within 192.
+- **Every turn offers a word** that isn't used up, including the first turn and the one after a pull. The first word can't land on either sign.
+- **A word is accepted just when the rules allow it,** and so is a pull. One that's refused changes nothing. A word is used up just when either shop has sewn it, so none is sewn twice, apart from in the turns that an older game had before that rule.
+- **A turn does just what it should.** It hands over to the other shop, and adds who played, from where and what to a record whose earlier entries never change. A word leaves the needle on its last letter. A pull takes it by a shortest way to the shop's own pin, which is nearer its sign. Only the patches that it leaves can get new letters, so a lost turn changes neither the needle nor a letter. The signs never move, and each pin is always where the rules put it.
+- **A game ends just as the rules say,** by landing or on turn 24, and with the right winner. A pull never ends one or reopens one.
+- **The hints are right.** The moves on offer are just those that the game would accept, and just the patches that can continue one are picked to glimmer. Until the game is over, either a patch is picked or the word is whole. A word counts as whole just when it would be accepted, and then each of its paths is counted once. Every move can be traced, or typed and then switched to its path. The used word that's picked for the advice is the first in alphabetical order that the refused tap or letter leads to, if there is one.
+- **The computer plays fairly.** It always has a move, the game accepts the one that it chooses, and it pulls just when its rule says. The master plays a word that wins on this turn if there is one, and one that loses on this turn only if they all do. No word can win on a turn that allows a pull, though even the master's pull can leave its rival a winning word.
+- **A game that comes back is the one that was written down,** with the same turns, quilt number and opening shop. It isn't over, it plays by today's rules, and its time is within what a turn allows.
 
-## Coming back to a game
+The proofs are about the functions in site/src/rules, and the check of a kept game. They don't rule out a panic or a call that never ends. They take `Quilt.allows` on trust for which words lie on the quilt, and `Quilt.letter` for what's on a patch. In an older game, the rules for pulls and used words hold from the turn on which it took them up, and the kept game itself says which turn that was.
 
-A game under way is kept in this browser. Reloading, or opening the page later, brings it back paused, and it goes on just as it would have.
+### These are only tested
 
-- **A reload never changes a game.** It takes back no word, gives back no turn and adds no time, though the turn may lose up to a second. A word counts from the moment it's sewn, a pull from the moment it's made, and a turn is lost from the moment its time runs out. A word that was only being traced is unpicked, and a pull that was only aimed is called off.
-- **A crash is like a reload.** Whenever the tab dies, the game comes back with no more time than it had, and never once it's finished.
-- **A game is forgotten** once its last word is sewn or its last turn lost, and by Leave this game. The first screen's game is never kept.
-- **An address that asks for a different quilt** shows the first screen, and the kept game stays until Play is pressed. One that asks for no quilt brings back whichever game is kept.
-- **Tabs never disturb each other's play,** and the game that was played in last is the one that's kept. Playing is starting, resuming, tracing, sewing, aiming or pulling. It isn't opening, pausing or closing a tab, or what the clock and the computer do there. So if the clock or the computer ends a game in one tab after a person has taken it up in another, it stays kept for that one. Leaving a game doesn't forget what has been played since in another tab.
-- **A page that Back or Forward returns to** shows just what reloading it would.
-- **A paused tab catches up** when it's resumed, if its own game has been played on in another tab and is still the kept one. It stays paused, and says where things stand. If nothing has happened there but the clock running down, it takes that tab's time and goes straight on. A tab that already has all the kept turns, and more, just goes on.
-- **Only one game is kept, and only that one is caught up with.** Games that were begun separately are different games, even on the same quilt. If a tab's game has since been finished, left or replaced in another, resuming it goes on from where that tab stood, and makes it the kept game. Playing in a tab that was never paused does the same.
-- **Whatever the browser has kept, the page opens,** and a game that comes back offers a playable word. If it's damaged or couldn't have been played, the first screen shows, with your choices intact. That includes a game with more time than a turn allows, with a pull or a repeated word that wasn't allowed, or with a turn that its computer wouldn't have played.
-- **A game that was kept before there were pulls still comes back,** with both pulls and the pins that its words earned. The computer's words from that time stand, even where it would now pull. From then on it plays by today's rules.
-- **A game that was kept before words were used up still comes back,** even with a word in it twice, and its words are used up from then on. It has the letters that it had, unless they offer only used words. Then the patches that the needle last left are relit.
-- **If the browser won't keep the game,** it plays on all the same. What was kept before is dropped, since bringing that back would undo the turns since.
+- **The words are the right ones.** `Quilt.allows` and the search are compared with trying every trail of up to eight letters. Tests also cover where the signs start, that every spent patch is relit and with what, and which path typing takes first. They replay old games to see that the same words give the same letters and result.
+- **The page uses the rules rightly.** After every event of its tests, the trace is for the present turn, the game has today's rules, and a pull is aimed only while it's allowed and never with a word. That the computer gets the skill you chose is only tested, and so is how well it plays.
+- **Games are kept and come back as the rules below say.** That includes writing them down and reading them back, older and damaged games, and full storage. Reloads, crashes and ways between tabs are tried on generated play. Back and Forward are tried on the built site.
+- **The controls, the clock and the advice work.** Generated presses by mouse and by finger show that only a tap sews.
+- **The picture is right.** The figures and the glimmer are drawn as they were worked out, and a tap finds the patch that's drawn there. Neighbors still share their corners after a slide of over 150 patches, and a pull of over 80 steps ends undistorted within four seconds. A pin's head covers no letter. The controls stay off the quilt and shift nothing, in windows of many shapes, and one of 320 by 568 shows all of the advice.
 
-## The rules that it keeps
+A few things are checked as the page runs: that the computer is only asked for a move on its own turn in a game that's on, that every letter drawn is a capital, and any index or sum that the compiler couldn't prove safe. The tests run the code for sound, but nobody has listened to it.
 
-### Proved
+## The rest of the rules
 
-The quilt:
+### Starting and winning
 
-- Neighbors stay neighbors. However far out a patch lies, it always has the same four, and it's a neighbor of each of them.
-- Five different patches meet at every corner.
-- A distance is the fewest steps between two patches, and a route goes from neighbor to neighbor in just that many. That holds within a million steps of the start, and the needle and the signs are never more than 192 steps out.
+- An address that ends in `?quilt=7`, or any other whole number of up to 18 digits, always gives the same quilt.
+- The signs start exactly five steps away, on opposite sides, and out of the first word's reach. About one quilt in 50 million has no room for that, and gives way to the next one.
+- Running over your sign does nothing, and nor does landing on your rival's. Each shop has to land its own word.
+- Going first helps, so Play again lets the other shop open.
 
-A turn:
+### Tracing and sewing
 
-- Every turn offers a playable word that hasn't been used up, including the first and the one after a pull.
-- The moves on offer, for the glimmer and the computer, are just those that the game would accept.
-- Just the patches that can continue a word that may still be sewn are picked to glimmer. Until the game is over, either one is picked or the word is whole.
-- What's been traced counts as a whole word just when the game would accept it.
-- Every playable move can be traced, and can also be made by typing its letters, A to Z, and then switching paths.
-- The paths that are counted for a whole word are just those along which the game would accept it, each once. Half a word has none.
-- The computer always has a move to choose from, and the game accepts the one that it chooses.
-- If a word would win on this turn, by landing or at closing time, the master plays such a word. It plays one that loses on this turn only if they all do.
-- No word can win on a turn that allows a pull. A pull can still leave the rival a winning word, even when the master makes it.
-- The apprentice chooses to pull just when it may, and the others just when they may and their own sign isn't the nearer.
+- A word can't use a patch twice, or the needle's own.
+- A typed word keeps to the path that it began on, and the right arrow key moves it to the next. While a whole word has several, a control by the word says how many, and tapping that does the same.
+- A drag never sews. A press on the last letter sews as it lifts, and only if it hasn't left that patch. It sews nothing if the touch is interrupted, the game is paused or the word changes meanwhile.
 
-A game:
+### Words that are used up
 
-- The first word can't land on either sign.
-- A move is accepted just when the game isn't over, and it spells a known word that isn't used up, from beside the needle, through adjoining patches, using none twice and never the needle's own. A refused move changes nothing.
-- A move leaves the needle on its last letter and hands over the turn. Only the patches that the needle has left get new letters, and the signs never move. A lost turn leaves the needle and the letters as they were.
-- Each turn adds one entry to the record, with who played, from where, and the word or the pull if any. Earlier entries never change.
-- A shop wins by landing just when its own word ends on its own sign.
-- Otherwise the game ends on its 24th turn, and no sooner. The shop whose sign is nearer wins, and it's a draw just when they're equally far.
+- Sewing a word uses it up for both shops and along every path, until the game ends. That lasts through pulls, lost turns and reloads. It's only that very word, so BEER may follow BEE, and ROD may follow RODE. Tracing uses nothing up.
+- A patch that leads only to used words doesn't glimmer. Tapping it or typing its letter is refused, and the advice names the first of those words in alphabetical order. If it would have gone on with the word so far, the tap is refused even where that patch is beside the needle and could begin another.
+- A used word can be traced on the way to a longer one, but it isn't whole. It shows no distances and no count of paths, nothing sews it, and if time runs out on it, the turn is lost.
+- Relighting may happen to lay a used word. If that leaves nothing else to sew, the same patches are relit again at once, with a word that hasn't been sewn.
 
-Used words:
+### Pins and pulls
 
-- A word is used up just when either shop has sewn that very word in this game, and then it's never accepted again, along any path.
-- No word is in the record twice, apart from in the turns that an older game had played before this rule.
-- If a refused tap or letter leads to used words, the one that's picked for the advice is the first in alphabetical order. Otherwise none is picked.
+- Each shop's pin starts on the needle's first patch. When the shop's own word ends nearer its sign than the pin is, the pin moves there. Nothing else moves it, and words go through its patch as through any other. When its patch is only a speck, it sticks out by the hem.
+- A shop may pull instead of sewing, twice in a game, when the needle is more than eight steps from both signs and it's turn 20 or earlier. The needle runs to its pin by a shortest way, in four seconds at most, and the patches that it leaves relight as they do after a word.
+- Back to pin, or the left arrow key, aims the pull. That unpicks the word, marks the way and shows where it would leave both shops. Enter or Pull makes it, and so does running out of time. Escape, unpicking or tracing a glimmering letter calls it off. A refused letter doesn't, and nor does a pause.
+- The apprentice pulls whenever it may. So do the tailor and the master, unless their own sign is the nearer one. Level isn't nearer. They aim first, so that you can see it coming.
 
-Pins and pulls:
+### Coming back to a game
 
-- A shop's pin is always the nearest to its sign of the starting patch and its own words' last patches, and the earliest on a tie.
-- A pull is accepted just when the shop has made fewer than two, both signs are more than eight steps away, and it's turn 20 or earlier. A refused pull changes nothing.
-- A pull puts the needle on the puller's own pin, which is nearer its sign, and hands over the turn. It never ends a game, and is never accepted in one that's over.
-- Its way is a shortest one, and only the patches that it leaves can get new letters.
+- **A game comes back paused, and goes on just as it would have,** after a reload, a later visit or a crash. It loses no word, gives back no turn and gains no time, though the turn may lose up to a second. A word counts from the moment it's sewn, a pull from the moment it's made, and a lost turn from the moment its time runs out. A word that was only traced is unpicked, and a pull that was only aimed is called off. A browser that's killed outright may lose its last minute of saves.
+- **A page that Back or Forward returns to shows just what reloading it would** at that moment. The page that was left saves its clock once more as it goes, so the time may be out by under a second until Resume.
+- **The browser keeps one game, which is the one that was played in last.** Playing is starting, resuming, tracing, sewing, aiming or pulling. It isn't opening, pausing or closing a tab, or what the clock and the computer do there. The first screen's game is never kept.
+- **A game is forgotten once its last word is sewn or its last turn lost,** and by Leave this game. But leaving doesn't forget what has been played since in another tab. And if the clock or the computer ends a game in one tab after a person has taken it up in another, it stays kept for that one.
+- **An address that asks for a different quilt shows the first screen,** and the kept game stays until Play is pressed. One that asks for no quilt brings back whichever game is kept.
+- **A paused tab catches up when it's resumed,** if its own game has been played on in another tab and is still the kept one. It stays paused, and says where things stand. If nothing has happened there but the clock running down, it takes that tab's time and goes straight on. A tab that already has all the kept turns, and more, just goes on.
+- **Otherwise tabs never disturb each other's play.** Games that were begun separately are different games, even on the same quilt. If a tab's game has since been finished, left or replaced in another, resuming it goes on from where that tab stood, and makes it the kept game. Playing in a tab that was never paused does the same.
+- **An older game still comes back, and plays by today's rules from then on.** One from before there were pulls has both pulls, and the pins that its words earned. Its computer's words stand, even where it would now pull. One from before words were used up may have a word in it twice. It has the letters that it had, unless they offer only used words, and then the patches that the needle last left are relit.
+- **Whatever the browser has kept, the page opens.** If the game is damaged or couldn't have been played, the first screen shows, with your choices intact. That includes a game with more time than a turn allows, with a pull or a repeated word that wasn't allowed, or with a turn that its computer wouldn't have played.
+- **If the browser won't keep the game, it plays on all the same.** What was kept before is dropped, since bringing that back would undo the turns since.
 
-A kept game, if it comes back:
+## For its next programmer
 
-- Playing its turns back drops none, adds none and changes no word. It has the same quilt number, and the same shop opens.
-- Its words are used up, however old it is.
-- It isn't over, so it offers a playable word, and its time is within what a turn allows.
+It's a page of HTML and SVG, written in Stet.
 
-### Where the proofs stop
+    stet test           # runs the tests, in about ten minutes
+    stet test --scripts # also runs test/cached_pages.mjs, which drives the built site
+    stet prove          # proves the claims
+    stet release        # writes the site to site/dist
 
-- They're about calls that return. They don't rule out a panic, such as a bad index, or a call that never ends.
-- They're about the functions in rules/, and the check of a kept game in state/keeping. None says that the right one is called, or that the page draws its answer.
-- The computer's rules are proved for the skill that it's given. That it's given the one you chose is only tested.
-- A kept game is proved only to be played back as it's written. Writing it down rightly, with each word's path, and reading it back from the browser are only tested.
-- The rules for used words hold from a new game's first turn, and in an older game from the turn on which it came back. The kept game itself says which turn that was.
-- They take `Quilt.allows` on trust for which words lie on the quilt, and `Quilt.letter` for what's on a patch.
-
-### Only tested
-
-- That `Quilt.allows` and the search say what was meant. They're compared with trying every trail of up to eight letters, through whole games and on quilts that are crowded with words.
-- That the page's trace was made for the present turn, which the proofs about the glimmer and whole words need. It's checked after every event of the page's tests.
-- That the page's game bars repeats, and that a pull is aimed only while it's allowed, and never together with a word. Those are checked after every event too.
-- That the same words give the letters and the result that they always did, unless that would leave nothing to sew.
-- That games which were kept before there were pulls, or before words were used up, come back, and which patches are relit if one offers only used words.
-- That a game that was really played does come back, with the same letters, and goes on alike. It's tried after every turn of generated games against each rival.
-- What the page keeps and when, and so that a reload takes back no word, gives back no turn and adds no time. Also which address and which tab get the game, that a turn which the computer wouldn't have played is refused, and that the page opens with damaged or full storage.
-- That a crash adds no time, which is tried after generated keys and waits, and that it brings back no finished game.
-- That resuming an old tab of the kept game takes back no turn, which is tried on generated ways between tabs. That Back and Forward show what a reload would is tried on the built site, by test/cached_pages.mjs.
-- That the signs start exactly five steps away, on opposite sides, and that a quilt with no room for them out of the first word's reach gives way to the next one. About one in 50 million does.
-- That every patch which a word or a pull leaves is relit, which letters and which word relighting chooses, and which path typing takes first.
-- The picture: the glimmer is drawn on the patches that were picked, neighbors still share their corners after a slide of over 150 patches, a pull of over 80 steps takes under four seconds and ends undistorted, a pin's head covers no letter, a tap finds the patch that's drawn there, and the controls stay off the quilt in windows of many shapes.
-- That only a tap sews, and never a drag. It's tried on generated presses, by mouse and by finger.
-- When the advice says that a word has been sewn already, and that running out of time on one loses the turn.
-- That a window of 320 by 568 shows all of the advice without scrolling, and that the quilt doesn't shift as it changes. It's tried through generated play, with and without a touch screen.
-- When the controls for a word's paths and for a pull show, and that they shift nothing.
-- How well the computer plays otherwise, the clock, pausing, the pointer and the keys, and the figures that the page shows.
-
-### Checked as it runs
-
-- The computer is only asked for a move on its own turn, while the game is on.
-- Every letter that's drawn is a capital from A to Z.
-- Any index or sum that the compiler couldn't prove safe.
-
-The tests run the code for sound, but nobody has listened to it.
-
-## How it's made
+test/cached_pages.mjs starts Chromium without its sandbox when it's run as root.
 
 The quilt is the hyperbolic plane, tiled by squares and drawn in the Poincaré disk. A patch is named by a way to it from the origin, and its first letter follows from that name and a seed, so only relit patches are stored.
 
-A game is kept as its seed and its turns, and is brought back by playing them again. It also says how many of those turns came before there were pulls, and how many before words were used up. It has a random number, by which every tab knows it from other games. After a change to the vocabulary, relighting or the computer, games that were kept before it may not come back as they were, or at all. A browser that's killed outright may lose its last minute of saves.
+A game is kept as its seed and its turns, and is brought back by playing them again. So after a change to the vocabulary, relighting or the computer, games that were kept before it may not come back as they were, or at all. A kept game also says how many of its turns came before pulls and before used words, and has a random number by which every tab knows it.
 
 | In site/src | What it has |
 |-|-|
-| rules/ | The tiling, the words, relighting, the game, its transcript and the computer, with nearly all the proved claims. The longer proofs are in the files named _laws |
+| rules/ | The tiling, the words, relighting, the game, its transcript and the computer. The longer proofs are in the files named _laws |
 | geometry/ | The disk, and the camera that places patches in it |
-| state/ | The game in progress, its clock and its controls, and what the browser keeps |
+| state/play, tracing, turn | The game, the word that's being traced in it, and how a turn passes |
+| state/controls, autoplay | What a person does, and what the computer does |
+| state/session | Starting a game, bringing one back and catching up |
+| state/progress, keeping | What a reload would bring back, and when this tab may replace or erase the kept game |
 | views/ | The drawings, each with its style sheet |
+| helpers.tests, rules/helpers.tests | The steps that the tests share |
 
 It uses Stet's look, icons, dialog and tooltips. It leaves out three parts that might seem to fit:
 
