@@ -80,9 +80,6 @@ async function backShowsTheFirstScreenIfTheGameWasWonSince(tab) {
   assert.equal(await tab.run(texts("dialog h2, .start")), "Play")
 }
 
-await withTab(backShowsTheWordsThatWereSewnSince)
-await withTab(backShowsTheFirstScreenIfTheGameWasWonSince)
-
 // All that a person sees, apart from the game that the first screen's computer is playing.
 const screen = `JSON.stringify([
   document.querySelector(".menu, main:not(.demo)").innerText,
@@ -127,16 +124,21 @@ async function expectWhatReloadingShows(tab, title) {
   assert.equal(shown, await tab.run(screen), title)
 }
 
-await Promise.all(Object.entries(waysToBeLeft).map(([way, prepare]) =>
-  withTab(async tab => {
-    for (const [sequel, follow] of Object.entries(sequels)) {
-      await start(tab)
-      await prepare(tab)
-      await follow(tab)
-      await go(tab, -1)
-      await expectWhatReloadingShows(tab, `Back to a page ${way}, after ${sequel}`)
-      await go(tab, 1)
-      await expectWhatReloadingShows(tab, `Forward from a page ${way}, after ${sequel}`)
-    }
-  })
-))
+async function backAndForwardShowWhatReloadingDoes(tab, way) {
+  for (const [sequel, follow] of Object.entries(sequels)) {
+    await start(tab)
+    await waysToBeLeft[way](tab)
+    await follow(tab)
+    await go(tab, -1)
+    await expectWhatReloadingShows(tab, `Back to a page ${way}, after ${sequel}`)
+    await go(tab, 1)
+    await expectWhatReloadingShows(tab, `Forward from a page ${way}, after ${sequel}`)
+  }
+}
+
+// Each case has a browser of its own.
+await Promise.all([
+  backShowsTheWordsThatWereSewnSince,
+  backShowsTheFirstScreenIfTheGameWasWonSince,
+  ...Object.keys(waysToBeLeft).map(way => tab => backAndForwardShowWhatReloadingDoes(tab, way)),
+].map(withTab))
